@@ -1,0 +1,49 @@
+// One laboratory result, and what can be known from it for certain.
+
+// Concentrations are only ever compared, so no rounding builds up. Numbers of up to 15 significant
+// digits compare exactly as they were written.
+pub type Concentration = F64 where it > 0.0
+
+pub type Reading =
+  | detected(Concentration)
+  | below(Concentration)  // A nondetect, with the laboratory's detection limit.
+
+// Whether a sample with this true concentration could have given this reading. The claims use this
+// to say what "certain" means.
+pub spec fn Reading.allows(self, truth: F64) -> Bool {
+  match self {
+    :detected(value) => truth == value
+    :below(detection_limit) => 0.0 <= truth < detection_limit
+  }
+}
+
+// Reads "12.5", "1.2e-6" or "<0.5". Zero is refused, since it's usually a nondetect in disguise.
+pub fn parse(text: Str) -> Reading? {
+  number = try Concentration.of(try text.trim_prefix("<").trim().to_float())
+  if text.starts_with("<") { :below(number) } else { :detected(number) }
+}
+
+pub fn Reading.is_certainly_below(self, other: Reading) -> Bool {
+  // The true concentrations are in this order, whatever they were.
+  claim every low: F64 {
+    every high: F64 {
+      if result and @allows(low) and other.allows(high) { low < high }
+    }
+  }
+
+  // No certain order is missed: otherwise some true concentrations aren't in this order.
+  claim result or any low: F64 {
+    any high: F64 { @allows(low) and other.allows(high) and low >= high }
+  }
+
+  spec least = if other is :detected(value) { value } else { 0.0 }
+  spec rival = if self is :detected(value) { value } else { least }
+  prove other.allows(least)
+  prove @allows(rival) or (self is :below(bound) and bound <= least)
+
+  match (self, other) {
+    (:detected(low), :detected(high)) => low < high
+    (:below(detection_limit), :detected(high)) => detection_limit <= high
+    (_, :below(_)) => false
+  }
+}
