@@ -47,3 +47,11 @@ pub fn Reading.is_certainly_below(self, other: Reading) -> Bool {
     (_, :below(_)) => false
   }
 }
+
+// A sort key that puts every reading before those that it's certainly below.
+pub fn Reading.rank(self) -> (F64, Bool) {
+  match self {
+    :detected(value) => (value, true)
+    :below(detection_limit) => (detection_limit, false)
+  }
+}
