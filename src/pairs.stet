@@ -13,6 +13,13 @@ pub fn Pairs.score(self) -> Int { @rises - @falls }
 pub fn compare_all(readings: [Reading]) -> Pairs {
   claim result.rises == range_list(0, readings.size).sum(at => rises_to(readings, at))
   claim result.falls == range_list(0, readings.size).sum(at => falls_to(readings, at))
+  claim if result.rises > 0 {
+    any at in 0..readings.size { rises_to(readings, at) > 0 }
+  }
+
+  claim if result.falls > 0 {
+    any at in 0..readings.size { falls_to(readings, at) > 0 }
+  }
 
   var pairs = Pairs {}
   for at, later in readings {

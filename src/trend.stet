@@ -1,0 +1,101 @@
+// Decides what a series of readings, one for each date and oldest first, says about a trend.
+import ./chance { Chance, Level }
+import ./pairs { Pairs }
+import ./reading { Reading }
+
+pub type Alpha = F64 where 0.0 < it < 1.0, "must be above 0 and below 1"
+
+pub const min_usable_to_test = 4
+pub const min_detected_to_test = 2
+
+// Finding nothing reassures people, so it takes more data than finding a trend does.
+pub const min_usable_for_no_trend = 8
+
+pub type Verdict = increasing | decreasing | no_trend | insufficient(Shortage)
+
+pub type Shortage =
+  | too_few_to_test
+  | too_few_for_no_trend
+  | mostly_uncertain
+  | alpha_out_of_reach  // Even a steady rise in the detected results wouldn't be significant.
+
+pub data Trend {
+  dates: Size,
+  usable: Size,
+  detected: Size,
+  pairs: Pairs,
+  chance: Chance,
+  verdict: Verdict,
+}
+
+pub fn assess(readings: [Reading], alpha: Alpha) -> Trend {
+  spec counts = result.pairs
+  spec is_testable = count_usable(readings) >= 4 and count_detected(readings) >= 2
+  spec is_significant = is_testable and result.chance.p <= alpha
+  claim counts == pairs.compare_all(readings)
+  claim (result.verdict is :increasing) == (is_significant and counts.rises > counts.falls)
+  claim (result.verdict is :decreasing) == (is_significant and counts.rises < counts.falls)
+
+  // Too little usable data is never presented as a stable well.
+  claim if result.verdict is :no_trend {
+    count_usable(readings) >= 8
+      and count_detected(readings) >= 2
+      and counts.uncertain <= counts.rises + counts.falls + counts.ties
+  }
+
+  usable = count_usable(readings)
+  detected = count_detected(readings)
+  compared = pairs.compare_all(readings)
+  levels = chance.levels(readings)
+  likelihood = chance.of_score(compared.score(), levels)
+
+  verdict: Verdict = if usable < min_usable_to_test or detected < min_detected_to_test {
+    :insufficient(:too_few_to_test)
+  } else if likelihood.p <= alpha {
+    if compared.score() > 0 { :increasing } else { :decreasing }
+  } else if usable < min_usable_for_no_trend {
+    :insufficient(:too_few_for_no_trend)
+  } else if compared.uncertain > compared.rises + compared.falls + compared.ties {
+    :insufficient(:mostly_uncertain)
+  } else if chance_of_steady_rise(levels).p > alpha {
+    :insufficient(:alpha_out_of_reach)
+  } else {
+    :no_trend
+  }
+
+  Trend { dates: readings.size, usable, detected, pairs: compared, chance: likelihood, verdict }
+}
+
+fn count_detected(readings: [Reading]) -> Size { readings.count(each => each is :detected(_)) }
+
+// A nondetect that isn't certainly below any other reading tells the test nothing.
+fn count_usable(readings: [Reading]) -> Size {
+  readings.count(each => {
+    each is :detected(_) or readings.any(other => each.is_certainly_below(other))
+  })
+}
+
+// The p-value that these readings would get if every ordered or tied pair were a rise. Ties count
+// because equal measurements are evidence that nothing changed, which uncertain pairs are not.
+fn chance_of_steady_rise(levels: [Level]) -> Chance {
+  untied = levels.flat_map(level => {
+    List.filled_by(level.tied, at => Level { tied: 1, below: level.below + at })
+  })
+
+  chance.of_score(chance.ordered_pairs(untied), untied)
+}
+
+// Whatever the detection limits were, a trend needs a real change in that direction. So a well
+// whose true concentration never changes has neither trend.
+pub proof fn a_trend_needs_a_real_change(readings: [Reading], truths: [F64], alpha: Alpha) {
+  require truths.size == readings.size
+  require every at in 0..readings.size { readings[at].allows(truths[at]) }
+
+  claim if assess(readings, alpha) returns trend {
+    match trend.verdict {
+      :increasing => any later in 0..truths.size { truths[..later].any(was => was < truths[later]) }
+      :decreasing => any later in 0..truths.size { truths[..later].any(was => was > truths[later]) }
+      :no_trend | :insufficient(_) => true
+    }
+  }
+}

@@ -1,0 +1,76 @@
+import random
+import ./helpers { series }
+
+fn verdict(results: Str, alpha: Alpha = 0.05) -> Verdict { assess(series(results), alpha).verdict }
+
+test "finds rises and falls" {
+  expect verdict("1 2 3 4 5") == :increasing
+  expect verdict("9 7 8 6 5 5 3 <2 <1") == :decreasing
+  expect verdict("<1 ".repeat(20) + "4 9") == :increasing
+}
+
+test "a p-value equal to the significance level is significant" {
+  // Two of the ten ways to place the higher results are this lopsided.
+  expect verdict("1 1 1 2 2", 0.2) == :increasing
+  expect verdict("1 1 1 2 2", 0.199) == :insufficient(:too_few_for_no_trend)
+}
+
+test "a test takes four usable dates, two of them with a detected result" {
+  expect verdict(each("", "1", "1 2 3", "1 2 3 <9 <9"), 0.9) == :insufficient(:too_few_to_test)
+  expect verdict("<1 ".repeat(99) + "7") == :insufficient(:too_few_to_test)
+  expect verdict("<1 <1 2 3", 0.2) == :increasing
+}
+
+test "a well with only nondetects is neither trending nor stable" {
+  expect verdict(each("<9 <8 <7 <6 <5 <4 <3 <2 <1", "<1 <1 <1 <1 <1 <1 <1 <1 <1"))
+    == :insufficient(:too_few_to_test)
+}
+
+test "finding no trend takes eight usable dates" {
+  expect verdict(each("3 1 4 1 5 2 3", "3 1 4 1 5 2 3 <6")) == :insufficient(:too_few_for_no_trend)
+  expect verdict(each("3 1 4 1 5 2 3 <5", "5 5 5 5 5 5 5 5")) == :no_trend
+}
+
+test "finding no trend takes a known order or a tie in half of the pairs" {
+  measured = "3 1 4 1 5 9 2 6 5 3 5 8 9 2 3 "  // These make 105 of the 210 pairs in 21 dates.
+  expect verdict(measured + "<50 ".repeat(6)) == :no_trend
+  expect verdict(measured + "<50 ".repeat(7)) == :insufficient(:mostly_uncertain)
+}
+
+test "finding no trend takes a test that could have found one" {
+  // No order of eight readings has a p-value below 2 / 40,320.
+  expect verdict("1 2 3 4 5 6 7 8", 0.00005) == :increasing
+  expect verdict("1 2 3 4 5 6 7 8", 0.00004) == :insufficient(:alpha_out_of_reach)
+}
+
+type Laboratory = unchanged | improves_once | improves_steadily | worsens | improves_briefly
+
+// The true concentrations are spread evenly from 1 to 100.
+fn Laboratory.detection_limit(self, progress: F64) -> F64 {
+  match self {
+    :unchanged => 30.0
+    :improves_once => if progress < 0.5 { 70.0 } else { 1.0 }
+    :improves_steadily => 90.0 - 89.0 * progress
+    :worsens => 1.0 + 89.0 * progress
+    :improves_briefly => if 0.2 < progress < 0.5 { 1.0 } else { 60.0 }
+  }
+}
+
+test "noisy wells with no trend raise few false alarms, however the detection limit changes" {
+  laboratory = each(Laboratory.all)
+  dates = each(12, 40)
+  var rng = random.new(2027), alarms = 0
+  for _ in 0..2000 {
+    var readings = List<Reading>()
+    for date in 0..dates {
+      truth = F64(1 + rng.below(100))
+      limit = laboratory.detection_limit(F64(date) / F64(dates))
+      readings.push(if truth < limit { :below(limit) } else { :detected(truth) })
+    }
+
+    if assess(readings, 0.05).verdict is :increasing | :decreasing { alarms += 1 }
+  }
+
+  // One well in twenty is 100, and the standard error of that count is 10.
+  expect alarms <= 130
+}
