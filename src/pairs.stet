@@ -21,6 +21,11 @@ pub fn compare_all(readings: [Reading]) -> Pairs {
     any at in 0..readings.size { falls_to(readings, at) > 0 }
   }
 
+  // A concentration that never changes scores nothing, whatever the detection limits were.
+  claim every truth: F64 {
+    if readings.all(each => each.allows(truth)) { result.rises == 0 and result.falls == 0 }
+  }
+
   var pairs = Pairs {}
   for at, later in readings {
     invariant pairs.rises == range_list(0, at).sum(done => rises_to(readings, done))
