@@ -1,0 +1,100 @@
+// Reads a CSV file of samples, and gathers them by well and contaminant.
+import csv
+import time
+import unicode
+import ./reading
+import ./review { Sample }
+
+// All the samples of one contaminant in one well.
+pub data Series { well: Text, contaminant: Text, samples: List<Sample> }
+
+pub data Invalid { line: Size, problem: Text }
+
+table Column {
+  well
+  contaminant
+  date
+  result
+}
+
+// Wells come in the order of their first rows, and so do each well's contaminants.
+pub fn parse(text: Str) -> List<Series> {
+  rows = read_rows(text) catch csv.ParseError(e) {
+    fail Invalid { line: e.line, problem: "{e.kind.message()}" }
+  }
+
+  if rows.is_empty() {
+    fail Invalid { line: 1, problem: "there are no samples below the header" }
+  }
+
+  var all = List<Series>()
+  for well, of_well in rows.group_by(row => row.well) {
+    for contaminant, matching in of_well.group_by(row => row.contaminant) {
+      all.push(Series { well, contaminant, samples: matching.map(row => row.sample) })
+    }
+  }
+
+  all
+}
+
+data Row { well: Text, contaminant: Text, sample: Sample }
+
+fn read_rows(text: Str) -> List<Row> {
+  var reader = csv.named_reader(text, ',')
+  reader.rename_columns(name => unicode.name_key(name))
+  check_header(reader)
+
+  var rows = List<Row>(), wells = Spellings {}, contaminants = Spellings {}
+  while reader.next() {
+    if reader.row.all(each => each.is_blank()) { continue }  // Spreadsheets leave rows of commas.
+
+    well = wells.first(cell(reader, :well))
+    contaminant = contaminants.first(cell(reader, :contaminant))
+    rows.push(Row { well, contaminant, sample: read_sample(reader) })
+  }
+
+  rows
+}
+
+fn check_header(reader: csv.Reader) {
+  for column in Column.all {
+    if not reader.names.has(column.name) {
+      fail invalid(reader, "the header has no \"{column.name}\" column")
+    }
+  }
+
+  // Such a column might flag nondetects, which would then be read as detected results.
+  for name in reader.names {
+    if Column.from_name(name) is none { fail invalid(reader, "unknown column \"{name}\"") }
+  }
+}
+
+fn read_sample(reader: csv.Reader) -> Sample {
+  date = cell(reader, :date)
+  outcome = cell(reader, :result)
+  Sample {
+    date: time.Date.parse(date) else fail invalid(reader, "\"{date}\" isn't a date, as YYYY-MM-DD"),
+    reading: reading.parse(outcome) else fail invalid(
+      reader,
+      "\"{outcome}\" isn't a result: write a number above 0, or for a nondetect, "
+        + "< and its detection limit, as in <0.5",
+    ),
+  }
+}
+
+fn cell(reader: csv.Reader, column: Column) -> Text {
+  text = unicode.trim(reader.get(column.name) else panic("the header has been checked"))
+  if text.is_empty() { fail invalid(reader, "the {column.name} is empty") }
+  text
+}
+
+fn invalid(reader: csv.Reader, take problem: Text) -> Invalid {
+  Invalid { line: reader.line, problem }
+}
+
+// Names that differ only in case are one name, which is shown as it was first written.
+type Spellings { by_key: Map<Text, Text> = Map() }
+
+fn Spellings.first(edit self, name: Str) -> Text {
+  @by_key.get_or_insert(unicode.name_key(name), name)
+}

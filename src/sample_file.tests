@@ -1,0 +1,41 @@
+const header = "well,contaminant,date,result\n"
+
+fn outline(text: Str) -> List<Text> {
+  parse(text).map(series => "{series.well} {series.contaminant} {series.samples.size}")
+}
+
+test "reads a file as a spreadsheet saves it" {
+  text = "\u{feff}Result, Date ,Well,Contaminant\r\n < 0.5 ,2020-02-29,MW-1,\"1,1-DCE\"\r\n,,,\r\n"
+  date = time.Date.of(2020, 2, 29) else panic("2020 is a leap year")
+  samples: List<Sample> = [Sample { date, reading: :below(0.5) }]
+  expect parse(text) == [Series { well: "MW-1", contaminant: "1,1-DCE", samples }]
+}
+
+test "gathers samples by well and contaminant, whatever their case" {
+  rows = ["B,Lead", "A,zinc", "b,ZINC", "B ,lead", "a,lead"].map(row => "{row},2020-01-01,1\n")
+  expect outline(header + rows.join("")) == ["B Lead 2", "B zinc 1", "A zinc 1", "A Lead 1"]
+}
+
+fn refusal(text: Str) -> Text {
+  _ = parse(text) catch e { return "{e.line}: {e.problem}" }
+  "accepted"
+}
+
+test "refuses a header that it doesn't understand, or one with no samples" {
+  expect refusal("") == `1: the header has no "well" column`
+  expect refusal("well,contaminant,result\n") == `1: the header has no "date" column`
+  expect refusal("well,contaminant,date,result,flag\n").starts_with(`1: unknown column "flag"`)
+  expect refusal("well,contaminant,date,result,Result\n").starts_with("1: ")
+  expect refusal(header) == "1: there are no samples below the header"
+}
+
+test "refuses a bad row, and gives its line" {
+  start = header + "A,lead,2020-01-01,1\n\n"
+  expect refusal(start + " ,lead,2020-01-02,1") == "4: the well is empty"
+  expect refusal(start + "A,lead,2020-01-02,") == "4: the result is empty"
+  expect refusal(start + "A,lead,2021-02-29,1") == `4: "2021-02-29" isn't a date, as YYYY-MM-DD`
+  expect refusal(start + "A,lead,2020-01-02,ND").starts_with(`4: "ND" isn't a result`)
+  expect refusal(start + "A,lead,2020-01-02,0").starts_with(`4: "0" isn't a result`)
+  expect refusal(start + each("A,lead,2020-01-02", "A,lead,2020-01-02,1,5", "A,\"lead"))
+    .starts_with("4: ")
+}
