@@ -18,8 +18,8 @@ table Column {
 }
 
 // Wells come in the order of their first rows, and so do each well's contaminants.
-pub fn parse(text: Str) -> List<Series> {
-  rows = read_rows(text) catch csv.ParseError(e) {
+pub fn parse(bytes: [u8]) -> List<Series> {
+  rows = read_rows(decode(bytes)) catch csv.ParseError(e) {
     fail Invalid { line: e.line, problem: "{e.kind.message()}" }
   }
 
@@ -35,6 +35,13 @@ pub fn parse(text: Str) -> List<Series> {
   }
 
   all
+}
+
+fn decode(bytes: [u8]) -> Str {
+  if bytes.utf8() is some(text) { return text }
+  at = bytes.split('\n').list().find_where(line => line.utf8() is none)
+    else panic("valid lines make valid text")
+  fail Invalid { line: at + 1, problem: "the text isn't UTF-8: save the file as CSV UTF-8" }
 }
 
 data Row { well: Text, contaminant: Text, sample: Sample }

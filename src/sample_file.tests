@@ -39,3 +39,7 @@ test "refuses a bad row, and gives its line" {
   expect refusal(start + each("A,lead,2020-01-02", "A,lead,2020-01-02,1,5", "A,\"lead"))
     .starts_with("4: ")
 }
+
+test "refuses text that isn't UTF-8" {
+  expect parse(concat([header, "A,l", [0xe9], "ad,2020-01-01,1\n"])) fails Invalid { line: 2, .. }
+}
