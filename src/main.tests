@@ -22,6 +22,21 @@ const expected = """
   MW-1  lead            15        6           2     1             1  INCREASING
   MW-2  benzene          5        1           1     0             0  insufficient data
 
+  MW-1, lead (limit 15)
+    OVER THE LIMIT:
+      2025-01-01  21
+    Inconclusive, as the detection limit is above the allowed limit:
+      2020-01-01  <20
+    Trend: INCREASING
+      Dates: 6 from 2020-01-01 to 2025-01-01, 6 usable, 4 detected
+      Pairs: 11 rising, 0 falling, 0 tied, 4 uncertain
+      Score: 11, variance 20.33, p = 0.0139 (exact)
+
+  MW-2, benzene (limit 5)
+    Every result is within the limit.
+    Trend: insufficient data, as the test needs 4 usable dates, 2 detected
+      Dates: 1 from 2020-01-01 to 2020-01-01, 0 usable, 0 detected
+
   """
 
 fn with_tool(scene: fn()) {

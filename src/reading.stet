@@ -2,7 +2,7 @@
 
 // Concentrations are only ever compared, so no rounding builds up. Numbers of up to 15 significant
 // digits compare exactly as they were written.
-pub type Concentration = F64 where it > 0.0
+pub type Concentration = F64 where it > 0.0 and it.is_finite()
 
 pub type Reading =
   | detected(Concentration)
@@ -21,6 +21,13 @@ pub spec fn Reading.allows(self, truth: F64) -> Bool {
 pub fn parse(text: Str) -> Reading? {
   number = try Concentration.of(try text.trim_prefix("<").trim().to_float())
   if text.starts_with("<") { :below(number) } else { :detected(number) }
+}
+
+pub fn Reading.text(self) -> Text {
+  match self {
+    :detected(value) => "{value}"
+    :below(detection_limit) => "<{detection_limit}"
+  }
 }
 
 pub fn Reading.is_certainly_below(self, other: Reading) -> Bool {

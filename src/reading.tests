@@ -29,3 +29,7 @@ test "a nondetect is below a result at or above its detection limit" {
 test "nothing is certainly below a nondetect" {
   expect not is_below(each("1", "<1", "<5", "9"), "<5")
 }
+
+test "a reading is printed without losing anything" (reading: Reading) {
+  expect parse(reading.text()) == reading
+}

@@ -1,10 +1,11 @@
 // Reviews every series, and lays out the report.
+import printf
 import unicode
 import ./limits { Limits }
-import ./review { Review }
+import ./review { Review, Sample }
 import ./sample_file { Series }
 import ./standing { Limit }
-import ./trend { Alpha, Verdict }
+import ./trend { Alpha, Shortage, Verdict }
 
 pub data MissingLimits { contaminants: List<Text> }
 
@@ -22,7 +23,13 @@ pub fn write(all: [Series], allowed: Limits, alpha: Alpha) -> Text {
 
   if not missing.is_empty() { fail MissingLimits { contaminants: missing } }
 
-  "Mann-Kendall trend test, two-sided, at significance level {alpha}\n\n" + summary(entries)
+  var text = "Mann-Kendall trend test, two-sided, at significance level {alpha}\n\n"
+  text.add(summary(entries))
+  for entry in entries {
+    text.add("\n" + heading(entry) + limit_details(entry.review) + trend_details(entry, alpha))
+  }
+
+  text
 }
 
 fn summary(entries: [Entry]) -> Text {
@@ -45,6 +52,61 @@ fn summary(entries: [Entry]) -> Text {
   }
 
   unicode.format_table(rows, [:left, :left, :right, :right, :right, :right, :right])
+}
+
+fn heading(entry: Entry) -> Text {
+  series = entry.series
+  printf.replace_control_chars("{series.well}, {series.contaminant} (limit {entry.limit})") + "\n"
+}
+
+fn limit_details(reviewed: Review) -> Text {
+  if reviewed.over.is_empty() and reviewed.inconclusive.is_empty() {
+    return "  Every result is within the limit.\n"
+  }
+
+  list("OVER THE LIMIT", reviewed.over)
+    + list("Inconclusive, as the detection limit is above the allowed limit", reviewed.inconclusive)
+}
+
+fn list(title: Str, samples: [Sample]) -> Text {
+  if samples.is_empty() { return "" }
+  "  {title}:\n" + samples.map(sample => "    {sample.date}  {sample.reading.text()}\n").join("")
+}
+
+fn trend_details(entry: Entry, alpha: Alpha) -> Text {
+  found = entry.review.trend
+  pairs = found.pairs
+  dates = entry.series.samples.map(sample => sample.date)
+  (some(first), some(last)) = (dates.min(), dates.max()) else panic("a series has a sample")
+
+  var text = "  Trend: {label(found.verdict)}"
+  if found.verdict is :insufficient(shortage) { text.add(", as {explain(shortage)}") }
+  text.add("\n    Dates: {found.dates} from {first} to {last}, ")
+  text.add("{found.usable} usable, {found.detected} detected\n")
+  if found.verdict is :insufficient(:too_few_to_test) { return text }
+
+  text.add("    Pairs: {pairs.rises} rising, {pairs.falls} falling, ")
+  text.add("{pairs.ties} tied, {pairs.uncertain} uncertain\n")
+  text.add("    Score: {pairs.score()}, variance {found.variance.to_fixed(2)}, ")
+  text.add("{p_text(found.chance.p, alpha)} ({found.chance.method.label})\n")
+  text
+}
+
+// Gives four places, unless rounding would show zero or cross the significance level.
+fn p_text(p: F64, alpha: Alpha) -> Text {
+  if p < 0.0001 and p <= alpha { return "p < 0.0001" }
+  rounded = p.round_to(4)
+  is_faithful = rounded > 0.0 and (rounded <= alpha) == (p <= alpha)
+  if is_faithful { "p = {rounded.to_fixed(4)}" } else { "p = {p}" }
+}
+
+fn explain(shortage: Shortage) -> Text {
+  match shortage {
+    :too_few_to_test => "the test needs {trend.min_usable_to_test} usable dates, {trend.min_detected_to_test} detected"
+    :too_few_for_no_trend => "finding no trend needs {trend.min_usable_for_no_trend} usable dates"
+    :mostly_uncertain => "nondetects hide the order of most pairs"
+    :alpha_out_of_reach => "even a steady rise would not be significant at this level"
+  }
 }
 
 table label(verdict: Verdict) -> Str {

@@ -24,6 +24,7 @@ pub data Trend {
   usable: Size,
   detected: Size,
   pairs: Pairs,
+  variance: F64,
   chance: Chance,
   verdict: Verdict,
 }
@@ -63,7 +64,15 @@ pub fn assess(readings: [Reading], alpha: Alpha) -> Trend {
     :no_trend
   }
 
-  Trend { dates: readings.size, usable, detected, pairs: compared, chance: likelihood, verdict }
+  Trend {
+    dates: readings.size,
+    usable,
+    detected,
+    pairs: compared,
+    variance: chance.variance(levels),
+    chance: likelihood,
+    verdict,
+  }
 }
 
 fn count_detected(readings: [Reading]) -> Size { readings.count(each => each is :detected(_)) }

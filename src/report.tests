@@ -1,0 +1,33 @@
+// Reports on one well that was sampled once a year, and has these results.
+fn report_on(results: Str, alpha: Alpha = 0.05, well: Str = "A") -> Text {
+  var file = "well,contaminant,date,result\n"
+  for year, outcome in results.words().list() {
+    file.add("\"{well}\",lead,{2000 + year}-01-01,{outcome}\n")
+  }
+
+  write(sample_file.parse(file), limits.parse(["lead=15"]), alpha)
+}
+
+test "words each verdict, and says why the data is insufficient" {
+  expect report_on("5 4 3 2 1").contains("Trend: decreasing\n")
+  expect report_on("3 1 4 1 5 9 2 6").contains("Trend: no trend found\n")
+  expect report_on("3 1 4 1").contains("insufficient data, as finding no trend needs 8 usable")
+  expect report_on("3 1 4 1 5 9 2 6 <10 <10 <10 <10").contains("data, as nondetects hide the order")
+  expect report_on("3 1 4 1 5 9 2 6", 1e-6).contains("insufficient data, as even a steady rise")
+}
+
+test "a well with an inconclusive result isn't called within its limit" {
+  expect not report_on("1 <16").contains("within")
+}
+
+test "a rounded p-value stays on its side of the significance level" {
+  expect p_text(0.04996, 0.05) == "p = 0.0500"
+  expect p_text(0.05004, 0.05) == "p = 0.05004"
+  expect p_text(each(0.0, 0.00002), 0.05) == "p < 0.0001"
+  expect p_text(0.00002, 0.00001) == "p = 0.00002"
+}
+
+test "a name can't add a line to the report, or control the terminal" {
+  text = report_on("1", well: "A\nB\u{1b}[2J")
+  expect not text.contains("\nB") and not text.contains("\u{1b}")
+}
