@@ -14,16 +14,18 @@ data Options {
   file: cli.FileOrDash,  // the samples, or - for standard input
   alpha: trend.Alpha,    // the significance level, such as 0.05
   limits: List<Text>,    // a contaminant's allowed limit, in the unit of its results
+  ignored: List<Text>,   // an extra column that doesn't change what a result means
 }
 
 Options is cli.Cli {
   file as "FILE", alpha as "-a --alpha LEVEL", limits as "-l --limit NAME=VALUE"
+  ignored as "--ignore-column NAME"
 }
 
 fn make_report(options: Options) -> Text {
   allowed = limits.parse(options.limits)
   bytes = io.reader_or_stdin(options.file.path()).read_all()
-  report.write(sample_file.parse(bytes), allowed, options.alpha)
+  report.write(sample_file.parse(bytes, options.ignored), allowed, options.alpha)
 }
 
 // Prints the message on standard error, with any control characters escaped, and returns the code.

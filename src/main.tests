@@ -61,6 +61,16 @@ test "a mistake in the file stops the run, with no report" with scenarios {
   })
 }
 
+test "an extra column is refused until it's named as one to ignore" with scenarios {
+  input = samples.lines().map(line => "{line},Lab\n").join("")
+  with_tool(() => {
+    run = run_command("- {options} --ignore-column notes", input: input)
+    expect run.exit_code == 1 and run.stderr.contains(`pass --ignore-column "lab"`)
+    expect run_command("- {options} --ignore-column LAB", input: input)
+      == CommandResult { stdout: expected }
+  })
+}
+
 test "needs a file, a significance level and one limit for each contaminant" with scenarios {
   with_tool(() => {
     expect run_command("x {options}") == refused(2, `"x": no such file or folder`)

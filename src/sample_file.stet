@@ -18,8 +18,8 @@ table Column {
 }
 
 // Wells come in the order of their first rows, and so do each well's contaminants.
-pub fn parse(bytes: [u8]) -> List<Series> {
-  rows = read_rows(decode(bytes)) catch csv.ParseError(e) {
+pub fn parse(bytes: [u8], ignored_columns: [Text] = []) -> List<Series> {
+  rows = read_rows(decode(bytes), ignored_columns) catch csv.ParseError(e) {
     fail Invalid { line: e.line, problem: "{e.kind.message()}" }
   }
 
@@ -46,10 +46,10 @@ fn decode(bytes: [u8]) -> Str {
 
 data Row { well: Text, contaminant: Text, sample: Sample }
 
-fn read_rows(text: Str) -> List<Row> {
+fn read_rows(text: Str, ignored_columns: [Text]) -> List<Row> {
   var reader = csv.named_reader(text, ',')
   reader.rename_columns(name => unicode.name_key(name))
-  check_header(reader)
+  check_header(reader, ignored_columns)
 
   var rows = List<Row>(), wells = Spellings {}, contaminants = Spellings {}
   while reader.next() {
@@ -63,16 +63,23 @@ fn read_rows(text: Str) -> List<Row> {
   rows
 }
 
-fn check_header(reader: csv.Reader) {
+fn check_header(reader: csv.Reader, ignored_columns: [Text]) {
   for column in Column.all {
     if not reader.names.has(column.name) {
       fail invalid(reader, "the header has no \"{column.name}\" column")
     }
   }
 
-  // Such a column might flag nondetects, which would then be read as detected results.
+  // An unknown column might flag nondetects, which would then be read as detected results.
   for name in reader.names {
-    if Column.from_name(name) is none { fail invalid(reader, "unknown column \"{name}\"") }
+    is_ignored = ignored_columns.any(ignored => unicode.name_key(ignored) == name)
+    if Column.from_name(name) is none and not is_ignored {
+      fail invalid(
+        reader,
+        "unknown column \"{name}\": if it doesn't flag nondetects or otherwise change what a "
+          + "result means, pass --ignore-column \"{name}\"",
+      )
+    }
   }
 }
 
