@@ -8,8 +8,8 @@ import ./sample_file
 import ./trend
 
 // Tests groundwater samples for exceeded limits and rising contamination.
-// FILE is CSV with the columns well, contaminant, date (YYYY-MM-DD) and result (4.2, or <0.5 for a
-// nondetect).
+// FILE is CSV with the columns well, contaminant, date (YYYY-MM-DD), result (4.2, or <0.5 for a
+// nondetect) and, optionally, unit.
 data Options {
   file: cli.FileOrDash,  // the samples, or - for standard input
   alpha: trend.Alpha,    // the significance level, such as 0.05

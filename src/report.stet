@@ -42,7 +42,7 @@ fn summary(entries: [Entry]) -> Text {
     rows.push([
       entry.series.well,
       entry.series.contaminant,
-      "{entry.limit}",
+      limit_text(entry),
       "{samples.size}",
       "{samples.count(sample => sample.reading is :below(_))}",
       "{entry.review.over.size}",
@@ -56,7 +56,12 @@ fn summary(entries: [Entry]) -> Text {
 
 fn heading(entry: Entry) -> Text {
   series = entry.series
-  printf.replace_control_chars("{series.well}, {series.contaminant} (limit {entry.limit})") + "\n"
+  title = "{series.well}, {series.contaminant} (limit {limit_text(entry)})"
+  printf.replace_control_chars(title) + "\n"
+}
+
+fn limit_text(entry: Entry) -> Text {
+  if entry.series.unit is some(unit) { "{entry.limit} {unit}" } else { "{entry.limit}" }
 }
 
 fn limit_details(reviewed: Review) -> Text {

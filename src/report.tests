@@ -31,3 +31,8 @@ test "a name can't add a line to the report, or control the terminal" {
   text = report_on("1", well: "A\nB\u{1b}[2J")
   expect not text.contains("\nB") and not text.contains("\u{1b}")
 }
+
+test "shows a limit in the unit of the results" {
+  all = sample_file.parse("well,contaminant,date,result,unit\nA,lead,2020-01-01,1,ug/L")
+  expect write(all, limits.parse(["lead=15"]), 0.05).count("15 ug/L") == 2
+}

@@ -6,15 +6,16 @@ import ./reading
 import ./review { Sample }
 
 // All the samples of one contaminant in one well.
-pub data Series { well: Text, contaminant: Text, samples: List<Sample> }
+pub data Series { well: Text, contaminant: Text, unit: Text?, samples: List<Sample> }
 
 pub data Invalid { line: Size, problem: Text }
 
-table Column {
-  well
-  contaminant
-  date
-  result
+table Column  | is_required: Bool {
+  well        | true
+  contaminant | true
+  date        | true
+  result      | true
+  unit        | false
 }
 
 // Wells come in the order of their first rows, and so do each well's contaminants.
@@ -30,7 +31,8 @@ pub fn parse(bytes: [u8], ignored_columns: [Text] = []) -> List<Series> {
   var all = List<Series>()
   for well, of_well in rows.group_by(row => row.well) {
     for contaminant, matching in of_well.group_by(row => row.contaminant) {
-      all.push(Series { well, contaminant, samples: matching.map(row => row.sample) })
+      samples = matching.map(row => row.sample)
+      all.push(Series { well, contaminant, unit: matching[0].unit, samples })
     }
   }
 
@@ -44,20 +46,21 @@ fn decode(bytes: [u8]) -> Str {
   fail Invalid { line: at + 1, problem: "the text isn't UTF-8: save the file as CSV UTF-8" }
 }
 
-data Row { well: Text, contaminant: Text, sample: Sample }
+data Row { well: Text, contaminant: Text, unit: Text?, sample: Sample }
 
 fn read_rows(text: Str, ignored_columns: [Text]) -> List<Row> {
   var reader = csv.named_reader(text, ',')
   reader.rename_columns(name => unicode.name_key(name))
   check_header(reader, ignored_columns)
 
-  var rows = List<Row>(), wells = Spellings {}, contaminants = Spellings {}
+  var rows = List<Row>(), wells = Spellings {}, contaminants = Spellings {}, units = Units {}
   while reader.next() {
     if reader.row.all(each => each.is_blank()) { continue }  // Spreadsheets leave rows of commas.
 
     well = wells.first(cell(reader, :well))
     contaminant = contaminants.first(cell(reader, :contaminant))
-    rows.push(Row { well, contaminant, sample: read_sample(reader) })
+    unit = units.of_row(reader, contaminant)
+    rows.push(Row { well, contaminant, unit, sample: read_sample(reader) })
   }
 
   rows
@@ -65,7 +68,7 @@ fn read_rows(text: Str, ignored_columns: [Text]) -> List<Row> {
 
 fn check_header(reader: csv.Reader, ignored_columns: [Text]) {
   for column in Column.all {
-    if not reader.names.has(column.name) {
+    if column.is_required and not reader.names.has(column.name) {
       fail invalid(reader, "the header has no \"{column.name}\" column")
     }
   }
@@ -111,4 +114,19 @@ type Spellings { by_key: Map<Text, Text> = Map() }
 
 fn Spellings.first(edit self, name: Str) -> Text {
   @by_key.get_or_insert(unicode.name_key(name), name)
+}
+
+// A contaminant has one limit, and units aren't converted, so all its rows need the same unit.
+type Units { by_contaminant: Map<Text, Text> = Map() }
+
+fn Units.of_row(edit self, reader: csv.Reader, contaminant: Str) -> Text? {
+  if not reader.names.has(Column.unit.name) { return none }
+
+  unit = cell(reader, :unit)
+  first = @by_contaminant.get_or_insert(contaminant, unit)
+  if unicode.name_key(unit) != unicode.name_key(first) {
+    fail invalid(reader, "{contaminant} is in {unit} here, but in {first} on an earlier line")
+  }
+
+  first
 }

@@ -8,7 +8,7 @@ test "reads a file as a spreadsheet saves it" {
   text = "\u{feff}Result, Date ,Well,Contaminant\r\n < 0.5 ,2020-02-29,MW-1,\"1,1-DCE\"\r\n,,,\r\n"
   date = time.Date.of(2020, 2, 29) else panic("2020 is a leap year")
   samples: List<Sample> = [Sample { date, reading: :below(0.5) }]
-  expect parse(text) == [Series { well: "MW-1", contaminant: "1,1-DCE", samples }]
+  expect parse(text) == [Series { well: "MW-1", contaminant: "1,1-DCE", unit: none, samples }]
 }
 
 test "gathers samples by well and contaminant, whatever their case" {
@@ -42,4 +42,12 @@ test "refuses a bad row, and gives its line" {
 
 test "refuses text that isn't UTF-8" {
   expect parse(concat([header, "A,l", [0xe9], "ad,2020-01-01,1\n"])) fails Invalid { line: 2, .. }
+}
+
+test "refuses a contaminant in two units, even in different wells" {
+  start = "well,contaminant,date,result,unit\nA,lead,2020-01-01,1,ug/L\nA,zinc,2020-01-01,1,mg/L\n"
+  expect refusal(start + "B,lead,2020-01-01,1,UG/L") == "accepted"
+  expect refusal(start + "B,lead,2020-01-01,1,") == "4: the unit is empty"
+  expect refusal(start + "B,Lead,2020-01-01,1,mg/L")
+    == "4: lead is in mg/L here, but in ug/L on an earlier line"
 }
