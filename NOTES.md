@@ -17,3 +17,16 @@
 5. A trend is reported only if so lopsided a score is as unlikely as the significance level asks,
    allowing for ties and nondetects.
 6. No sample is silently left out or misread. Input that can't be understood stops the run.
+
+## Other rules
+- Names of wells, contaminants, units and columns match whatever their case, and spaces around a
+  cell are dropped. A name is shown as it was first written.
+- Wells are reported in the order of their first rows, and so are each well's contaminants. A
+  contaminant that was never sampled in a well has no line for that well.
+- A limit may be 0. A limit for a contaminant that isn't in the file is ignored, and two limits for
+  one contaminant are refused.
+- The first mistake in the file stops the run, with its line number and no report. That includes an
+  empty cell, a date that isn't YYYY-MM-DD and a file with no samples. Wholly blank rows are skipped.
+- Numbers may have an exponent, as in 3e-8, and are compared exactly up to 15 significant digits.
+- A p-value has four places, or more if rounding would show 0 or cross the significance level. A
+  significant one below 0.0001 is shown as "p < 0.0001". With too little data to test, none is shown.
