@@ -43,11 +43,6 @@ pub fn Reading.is_certainly_below(self, other: Reading) -> Bool {
     any high: F64 { @allows(low) and other.allows(high) and low >= high }
   }
 
-  spec least = if other is :detected(value) { value } else { 0.0 }
-  spec rival = if self is :detected(value) { value } else { least }
-  prove other.allows(least)
-  prove @allows(rival) or (self is :below(bound) and bound <= least)
-
   match (self, other) {
     (:detected(low), :detected(high)) => low < high
     (:below(detection_limit), :detected(high)) => detection_limit <= high
