@@ -79,15 +79,16 @@ Proved, for the results as they were read:
   that were tested.
 - The results found to be over the limit, or inconclusive, are exactly those described above. Water
   that's really over the limit never passes as within it.
-- A trend is found exactly when there's the data that the table asks for, and the computed p-value
-  is at or below the significance level.
-- `no trend found` is never the verdict with fewer than 8 usable dates or 2 detected ones, or if the
-  pairs counted as uncertain are more than half.
+- A rise or a fall is found exactly when the score has that sign, 4 usable and 2 detected dates were
+  counted, and the computed p-value is at or below the significance level.
+- `no trend found` is never the verdict if fewer than 8 usable or 2 detected dates were counted, or
+  if more than half of the pairs were counted as uncertain.
 
 Only tested:
 - Reading the file and the options, grouping the rows, putting dates in order with one result for
   each, and printing the report.
-- The counts of tied and uncertain pairs, and whether a steady rise would have been significant.
+- Counting usable and detected dates, and tied and uncertain pairs.
+- Whether a steady rise would have been significant.
 - The p-value and the variance, against a trial of every order and Kendall's table and formula.
 - That noisy wells with no trend raise about as few false alarms as the significance level allows,
   in simulations with falling, rising and briefly lower detection limits.
