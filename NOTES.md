@@ -6,6 +6,10 @@
   rises at 0.05, give 0.1.
 - Can a result be 0? Old files often have 0 in place of a nondetect, and then a better laboratory
   would look like a rise. So 0 is refused, with a message that says what to write.
+- How do several samples from one date count in the trend? The spec doesn't say. A verdict needs
+  each date's lowest and highest results to agree, so that starting to take duplicates isn't a
+  trend. The price is that a rise in only the highest results is "insufficient data", with the rise
+  shown in the details.
 
 ## Rules that must always hold
 1. A change of detection limit is never taken for a trend. Two results count as a rise or a fall
@@ -15,7 +19,7 @@
    as within the limit.
 4. Too little usable data is never presented as a stable well.
 5. A trend is reported only if so lopsided a score is as unlikely as the significance level asks,
-   allowing for ties and nondetects.
+   allowing for ties and nondetects. A change in how many samples a date has isn't a trend.
 6. No sample is silently left out or misread. Input that can't be understood stops the run.
 
 ## Other rules

@@ -50,8 +50,11 @@ above it is inconclusive. Any other result is within the limit, including one th
 below a detected 5 or more. Against a detected 3, or any other nondetect, its order is *uncertain*.
 Equal detected results are *tied*. Tied and uncertain pairs score nothing.
 
-**Samples from one date** are each checked against the limit, but count once in the trend, as what's
-known of the day's highest concentration: 3 and 4 give 4, `<5` and 6 give 6, and `<5` and 3 give `<5`.
+**Samples from one date** are each checked against the limit, but count once in the trend. Taking
+more samples raises a date's highest result and lowers its lowest, so neither can be trusted alone.
+The test is run on each date's highest result and again on its lowest, and a verdict needs both to
+give it. If their figures differ, the details show both. Results rank by their number, with `<5`
+just under 5, so of 3 and `<5` the highest is `<5`.
 
 **The p-value** is the two-sided chance of so lopsided a score if the same results came in a random
 order, which allows for both ties and nondetects. It's exact up to 18 dates, and for longer records
@@ -66,7 +69,7 @@ that dates are independent. It doesn't allow for seasons, or for the number of w
 |-|-|
 | `INCREASING`, `decreasing` | 4 usable dates, 2 of them detected, and p at or below `--alpha` |
 | `no trend found` | 8 usable dates, 2 of them detected, p above `--alpha`, no more than half of the pairs uncertain, and enough data that a steady rise would have been significant |
-| `insufficient data` | Anything else, such as only nondetects. The details give the reason. |
+| `insufficient data` | Anything else, such as only nondetects, or highest and lowest results that disagree. The details give the reason. |
 
 No well is ever called stable: `no trend found` only says that this test found none.
 

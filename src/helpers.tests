@@ -12,3 +12,22 @@ pub type SmallValue = Int where 1 <= it <= 5
 pub fn Small.reading(self) -> Reading {
   if @is_detected { :detected(F64(@value)) } else { :below(F64(@value)) }
 }
+
+pub type Laboratory = unchanged | improves_once | improves_steadily | worsens | improves_briefly
+
+// The true concentrations are spread evenly from 1 to 100.
+fn Laboratory.detection_limit(self, progress: F64) -> F64 {
+  match self {
+    :unchanged => 30.0
+    :improves_once => if progress < 0.5 { 70.0 } else { 1.0 }
+    :improves_steadily => 90.0 - 89.0 * progress
+    :worsens => 1.0 + 89.0 * progress
+    :improves_briefly => if 0.2 < progress < 0.5 { 1.0 } else { 60.0 }
+  }
+}
+
+// Returns what it reports of a sample, at this fraction of the way through the record.
+pub fn Laboratory.measure(self, truth: F64, progress: F64) -> Reading {
+  limit = @detection_limit(progress)
+  if truth < limit { :below(limit) } else { :detected(truth) }
+}

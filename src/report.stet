@@ -5,7 +5,7 @@ import ./limits { Limits }
 import ./review { Review, Sample }
 import ./sample_file { Series }
 import ./standing { Limit }
-import ./trend { Alpha, Shortage, Verdict }
+import ./trend { Alpha, Shortage, Trend, Verdict }
 
 pub data MissingLimits { contaminants: List<Text> }
 
@@ -47,7 +47,7 @@ fn summary(entries: [Entry]) -> Text {
       "{samples.count(sample => sample.reading is :below(_))}",
       "{entry.review.over.size}",
       "{entry.review.inconclusive.size}",
-      label(entry.review.trend.verdict),
+      label(entry.review.verdict),
     ])
   }
 
@@ -79,15 +79,27 @@ fn list(title: Str, samples: [Sample]) -> Text {
 }
 
 fn trend_details(entry: Entry, alpha: Alpha) -> Text {
-  found = entry.review.trend
-  pairs = found.pairs
+  reviewed = entry.review
   dates = entry.series.samples.map(sample => sample.date)
   (some(first), some(last)) = (dates.min(), dates.max()) else panic("a series has a sample")
+  period = "from {first} to {last}"
 
-  var text = "  Trend: {label(found.verdict)}"
-  if found.verdict is :insufficient(shortage) { text.add(", as {explain(shortage)}") }
-  text.add("\n    Dates: {found.dates} from {first} to {last}, ")
-  text.add("{found.usable} usable, {found.detected} detected\n")
+  var text = "  Trend: {label(reviewed.verdict)}"
+  if reviewed.verdict is :insufficient(shortage) { text.add(", as {explain(shortage)}") }
+  text.add("\n")
+  if reviewed.lowest == reviewed.highest { return text + workings(reviewed.highest, period, alpha) }
+
+  for (end, found) in [("highest", reviewed.highest), ("lowest", reviewed.lowest)] {
+    text.add("    Each date's {end} result {finding(found.verdict)}:\n")
+    for line in workings(found, period, alpha).lines() { text.add("  {line}\n") }
+  }
+
+  text
+}
+
+fn workings(found: Trend, period: Str, alpha: Alpha) -> Text {
+  pairs = found.pairs
+  var text = "    Dates: {found.dates} {period}, {found.usable} usable, {found.detected} detected\n"
   if found.verdict is :insufficient(:too_few_to_test) { return text }
 
   text.add("    Pairs: {pairs.rises} rising, {pairs.falls} falling, ")
@@ -111,6 +123,17 @@ fn explain(shortage: Shortage) -> Text {
     :too_few_for_no_trend => "finding no trend needs {trend.min_usable_for_no_trend} usable dates"
     :mostly_uncertain => "nondetects hide the order of most pairs"
     :alpha_out_of_reach => "even a steady rise would not be significant at this level"
+    :ends_disagree => "each date's highest and lowest results give different verdicts"
+  }
+}
+
+// What one of the two tests found. It avoids the labels, so a search for one finds only verdicts.
+fn finding(verdict: Verdict) -> Text {
+  match verdict {
+    :increasing => "shows a rise"
+    :decreasing => "shows a fall"
+    :no_trend => "shows neither a rise nor a fall"
+    :insufficient(shortage) => "tells too little, as {explain(shortage)}"
   }
 }
 

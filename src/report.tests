@@ -1,8 +1,11 @@
-// Reports on one well that was sampled once a year, and has these results.
+// Reports on one well that was sampled once a year, and has these results. A slash joins results
+// from one date.
 fn report_on(results: Str, alpha: Alpha = 0.05, well: Str = "A") -> Text {
   var file = "well,contaminant,date,result\n"
-  for year, outcome in results.words().list() {
-    file.add("\"{well}\",lead,{2000 + year}-01-01,{outcome}\n")
+  for year, outcomes in results.words().list() {
+    for outcome in outcomes.split('/') {
+      file.add("\"{well}\",lead,{2000 + year}-01-01,{outcome}\n")
+    }
   }
 
   write(sample_file.parse(file), limits.parse(["lead=15"]), alpha)
@@ -14,6 +17,27 @@ test "words each verdict, and says why the data is insufficient" {
   expect report_on("3 1 4 1").contains("insufficient data, as finding no trend needs 8 usable")
   expect report_on("3 1 4 1 5 9 2 6 <10 <10 <10 <10").contains("data, as nondetects hide the order")
   expect report_on("3 1 4 1 5 9 2 6", 1e-6).contains("insufficient data, as even a steady rise")
+}
+
+test "shows both tests if each date's highest and lowest results differ" {
+  expect report_on("5 ".repeat(8) + "4.9/5.1 ".repeat(8)).ends_with("""
+    A, lead (limit 15)
+      Every result is within the limit.
+      Trend: insufficient data, as each date's highest and lowest results give different verdicts
+        Each date's highest result shows a rise:
+          Dates: 16 from 2000-01-01 to 2015-01-01, 16 usable, 16 detected
+          Pairs: 64 rising, 0 falling, 56 tied, 0 uncertain
+          Score: 64, variance 362.67, p = 0.0002 (exact)
+        Each date's lowest result shows a fall:
+          Dates: 16 from 2000-01-01 to 2015-01-01, 16 usable, 16 detected
+          Pairs: 0 rising, 64 falling, 56 tied, 0 uncertain
+          Score: -64, variance 362.67, p = 0.0002 (exact)
+
+    """)
+
+  text = report_on("<1/5 ".repeat(8))
+  expect text.contains("highest result shows neither a rise nor a fall:\n")
+  expect text.contains("lowest result tells too little, as the test needs 4 usable dates")
 }
 
 test "a well with an inconclusive result isn't called within its limit" {

@@ -2,14 +2,16 @@
 import time
 import ./reading { Reading }
 import ./standing { Limit }
-import ./trend { Alpha, Trend }
+import ./trend { Alpha, Trend, Verdict }
 
 pub data Sample { date: time.Date, reading: Reading }
 
 pub data Review {
   over: List<Sample>,          // Oldest first.
   inconclusive: List<Sample>,  // Oldest first.
-  trend: Trend,
+  lowest: Trend,               // The test of each date's lowest result.
+  highest: Trend,              // The test of each date's highest result.
+  verdict: Verdict,
 }
 
 // The samples may be in any order.
@@ -27,34 +29,46 @@ pub fn of(samples: [Sample], limit: Limit, alpha: Alpha) -> Review {
   // concentration could have given every result.
   claim every truth: F64 {
     if samples.all(sample => sample.reading.allows(truth)) {
-      result.trend.verdict is not :increasing | :decreasing
+      result.verdict is not :increasing | :decreasing
     }
   }
 
   in_order = samples.sorted_by(sample => (sample.date.day_number(), sample.reading.rank()))
-  daily = last_of_each_date(in_order)
-  prove every kept in daily {
-    any sample in samples { sample.reading == kept }
-  }
+  lows = one_per_date(in_order, :lowest)
+  highs = one_per_date(in_order, :highest)
+  highest = trend.assess(highs, alpha)
+  lowest = if lows == highs { highest } else { trend.assess(lows, alpha) }
 
   Review {
     over: in_order.filter(sample => standing.of(sample.reading, limit) is :over),
     inconclusive: in_order.filter(sample => standing.of(sample.reading, limit) is :inconclusive),
-    trend: trend.assess(daily, alpha),
+    lowest,
+    highest,
+    verdict: agreed(lowest.verdict, highest.verdict),
   }
 }
 
-// Samples from one date have no order in time, and duplicates aren't separate evidence. So the test
-// gets one reading for each date. The last by rank is true of that day's highest concentration.
-fn last_of_each_date(in_order: [Sample]) -> List<Reading> {
+type End = lowest | highest
+
+// Samples from one date have no order in time, and duplicates aren't separate evidence. So a test
+// gets one reading for each date, which is the first or the last by rank.
+fn one_per_date(in_order: [Sample], end: End) -> List<Reading> {
   claim every kept in result {
     any sample in in_order { sample.reading == kept }
   }
 
   var readings = List<Reading>()
   for at, sample in in_order {
-    if in_order.get(at + 1)?.date != sample.date { readings.push(sample.reading) }
+    neighbor = if end is :lowest { at - 1 } else { at + 1 }
+    if in_order.get(neighbor)?.date != sample.date { readings.push(sample.reading) }
   }
 
   readings
+}
+
+// Taking more samples on a date raises its highest result and lowers its lowest, though the water
+// is the same. So either test alone would mistake a change of schedule for a trend.
+fn agreed(lowest: Verdict, highest: Verdict) -> Verdict {
+  are_both_short = lowest is :insufficient(_) and highest is :insufficient(_)
+  if lowest == highest or are_both_short { highest } else { :insufficient(:ends_disagree) }
 }

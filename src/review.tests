@@ -1,4 +1,5 @@
-import ./helpers { Small, series }
+import random
+import ./helpers { Laboratory, Small, series }
 
 fn on_day(day: Int, reading: Reading) -> Sample {
   Sample { date: time.Date.of(2020, 1, day) else panic("a day in January"), reading }
@@ -16,28 +17,115 @@ test "lists every result that's over or inconclusive, oldest first, duplicates t
 }
 
 test "the trend goes by date, and not by the order of the samples" {
-  expect of(on_days([5, 4, 3, 2, 1], "1 2 3 4 5"), 5.0, 0.05).trend.verdict == :decreasing
+  expect of(on_days([5, 4, 3, 2, 1], "1 2 3 4 5"), 5.0, 0.05).verdict == :decreasing
 }
 
 test "many samples from a few dates are still too few" {
   review = of(on_days([1, 1, 1, 1, 2, 2, 2, 2, 3, 3], "1 2 3 4 5 6 7 8 9 10"), 5.0, 0.05)
-  expect review.trend.dates == 3
-  expect review.trend.verdict == :insufficient(:too_few_to_test)
+  expect review.lowest.dates == 3 and review.highest.dates == 3
+  expect review.verdict == :insufficient(:too_few_to_test)
+}
+
+// Gives each of the dates from 1 on the results in one of these groups.
+fn in_groups(groups: [Str]) -> List<Sample> {
+  var samples = List<Sample>()
+  for at, group in groups {
+    samples.append(series(group).map(reading => on_day(at + 1, reading)))
+  }
+
+  samples
+}
+
+test "starting or ceasing to take duplicates isn't a trend" {
+  single = List.filled(8, "5")
+  double = List.filled(8, each("4.9 5.1", "5.1 4.9", "5 5.1", "4.9 5", "<5 5"))
+  review = of(in_groups(each(single + double, double + single)), 10.0, 0.05)
+  expect review.verdict == :insufficient(:ends_disagree)
+}
+
+test "a verdict stands if each date's lowest and highest results both give it" {
+  expect of(in_groups(["1", "2 3.5", "3", "4 9", "5 10", "6 11"]), 5.0, 0.05).verdict == :increasing
+  expect of(in_groups(["6 11", "5 10", "4 9", "3", "2 3.5", "1"]), 5.0, 0.05).verdict == :decreasing
+  expect of(in_groups(List.filled(8, "4.9 5.1")), 5.0, 0.05).verdict == :no_trend
+  expect of(in_groups(["1 2", "1 2", "1 2", "<1 <9"]), 5.0, 0.05).verdict
+    == :insufficient(:too_few_to_test)
+}
+
+test "steady lowest results don't hide rising highest ones behind no trend" {
+  review = of(in_groups(["1 2", "1 3", "1 4", "1 5", "1 6", "1 7", "1 8", "1 9"]), 5.0, 0.05)
+  expect review.verdict == :insufficient(:ends_disagree)
 }
 
 type Day = Int where 1 <= it <= 12
 
-test "the trend is tested on what's known of each day's highest concentration" (
+test "the trend is tested on each day's lowest result, and on its highest" (
   taken: List<(Day, Small)>,
 ) {
-  var highest = List<Reading>()
+  var lowest = List<Reading>(), highest = List<Reading>()
   for day in 1..=12 {
     results = taken.filter(each => each.0 == day).map(each => each.1)
-    value = results.map(small => small.value).max() else continue
-    is_detected = results.has(Small { value, is_detected: true })
-    highest.push(Small { value, is_detected }.reading())
+    values = results.map(small => small.value)
+    (some(low), some(high)) = (values.min(), values.max()) else continue
+    is_low_detected = not results.has(Small { value: low, is_detected: false })
+    is_high_detected = results.has(Small { value: high, is_detected: true })
+    lowest.push(Small { value: low, is_detected: is_low_detected }.reading())
+    highest.push(Small { value: high, is_detected: is_high_detected }.reading())
   }
 
-  samples = taken.map(((day, small)) => on_day(day, small.reading()))
-  expect of(samples, 3.0, 0.3).trend == trend.assess(highest, 0.3)
+  review = of(taken.map(((day, small)) => on_day(day, small.reading())), 3.0, 0.3)
+  expect review.lowest == trend.assess(lowest, 0.3)
+  expect review.highest == trend.assess(highest, 0.3)
+}
+
+type Schedule = always_two | second_added | second_dropped | grows | irregular | busy_middle
+
+fn Schedule.samples_on_date(self, progress: F64, edit rng: random.Rng) -> Int {
+  match self {
+    :always_two => 2
+    :second_added => if progress < 0.5 { 1 } else { 2 }
+    :second_dropped => if progress < 0.5 { 2 } else { 1 }
+    :grows => 1 + (progress * 8.0).to_int_clamped(0, 8)
+    :irregular => 1 + rng.below(4)
+    :busy_middle => if 0.25 < progress < 0.75 { 6 } else { 1 }
+  }
+}
+
+// Counts the verdicts that pass the test among 1,000 wells. Their true concentrations are spread
+// evenly over a range of 100, which moves up by `rise` from the first date to the last.
+fn count_wells(
+  schedule: Schedule,
+  laboratory: Laboratory,
+  dates: Size,
+  rise: F64,
+  is_counted: fn(Verdict) -> Bool,
+) -> Int {
+  var rng = random.new(2027), wells = 0
+  for _ in 0..1000 {
+    var samples = List<Sample>()
+    for day in 0..dates {
+      progress = F64(day) / F64(dates)
+      for _ in 0..schedule.samples_on_date(progress, edit rng) {
+        truth = F64(1 + rng.below(100)) + rise * progress
+        samples.push(on_day(day + 1, laboratory.measure(truth, progress)))
+      }
+    }
+
+    if is_counted(of(samples, 1000.0, 0.05).verdict) { wells += 1 }
+  }
+
+  wells
+}
+
+test "noisy wells with no trend raise few false alarms, however many samples a date has" {
+  alarms = count_wells(each(Schedule.all), each(Laboratory.all), each(12, 30), 0.0, verdict => {
+    verdict is :increasing | :decreasing
+  })
+
+  // One well in twenty is 50, and the standard error of that count is 7.
+  expect alarms <= 70
+}
+
+test "a real rise is still found when dates have several samples" {
+  found = count_wells(each(Schedule.all), :unchanged, 30, 150.0, verdict => verdict is :increasing)
+  expect found >= 950
 }

@@ -18,6 +18,7 @@ pub type Shortage =
   | too_few_for_no_trend
   | mostly_uncertain
   | alpha_out_of_reach  // Even a steady rise in the detected results wouldn't be significant.
+  | ends_disagree       // Each date's lowest result gives one verdict, and its highest another.
 
 pub data Trend {
   dates: Size,

@@ -1,5 +1,5 @@
 import random
-import ./helpers { series }
+import ./helpers { Laboratory, series }
 
 fn verdict(results: Str, alpha: Alpha = 0.05) -> Verdict { assess(series(results), alpha).verdict }
 
@@ -43,19 +43,6 @@ test "finding no trend takes a test that could have found one" {
   expect verdict("1 2 3 4 5 6 7 8", 0.00004) == :insufficient(:alpha_out_of_reach)
 }
 
-type Laboratory = unchanged | improves_once | improves_steadily | worsens | improves_briefly
-
-// The true concentrations are spread evenly from 1 to 100.
-fn Laboratory.detection_limit(self, progress: F64) -> F64 {
-  match self {
-    :unchanged => 30.0
-    :improves_once => if progress < 0.5 { 70.0 } else { 1.0 }
-    :improves_steadily => 90.0 - 89.0 * progress
-    :worsens => 1.0 + 89.0 * progress
-    :improves_briefly => if 0.2 < progress < 0.5 { 1.0 } else { 60.0 }
-  }
-}
-
 test "noisy wells with no trend raise few false alarms, however the detection limit changes" {
   laboratory = each(Laboratory.all)
   dates = each(12, 40)
@@ -63,9 +50,7 @@ test "noisy wells with no trend raise few false alarms, however the detection li
   for _ in 0..2000 {
     var readings = List<Reading>()
     for date in 0..dates {
-      truth = F64(1 + rng.below(100))
-      limit = laboratory.detection_limit(F64(date) / F64(dates))
-      readings.push(if truth < limit { :below(limit) } else { :detected(truth) })
+      readings.push(laboratory.measure(F64(1 + rng.below(100)), F64(date) / F64(dates)))
     }
 
     if assess(readings, 0.05).verdict is :increasing | :decreasing { alarms += 1 }
