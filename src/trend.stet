@@ -32,18 +32,23 @@ pub data Trend {
 
 pub fn assess(readings: [Reading], alpha: Alpha) -> Trend {
   spec counts = result.pairs
-  spec is_testable = count_usable(readings) >= 4 and count_detected(readings) >= 2
-  spec is_significant = is_testable and result.chance.p <= alpha
+  spec usable_dates = readings.count(each => is_usable(each, readings))
+  spec detected_dates = readings.count(each => each is not :below(_))
+  claim result.dates == readings.size
+  claim result.usable == usable_dates and result.detected == detected_dates
   claim counts == pairs.compare_all(readings)
+
+  spec is_significant = usable_dates >= 4 and detected_dates >= 2 and result.chance.p <= alpha
   claim (result.verdict is :increasing) == (is_significant and counts.rises > counts.falls)
   claim (result.verdict is :decreasing) == (is_significant and counts.rises < counts.falls)
 
-  // Too little usable data is never presented as a stable well.
-  claim if result.verdict is :no_trend {
-    count_usable(readings) >= 8
-      and count_detected(readings) >= 2
-      and counts.uncertain <= counts.rises + counts.falls + counts.ties
-  }
+  // Too little usable data is never presented as a stable well, and nor is a significant score.
+  // There are n * (n - 1) / 2 pairs, of which at most half may be uncertain.
+  spec is_enough = usable_dates >= 8
+    and detected_dates >= 2
+    and 4 * pairs.uncertain_pairs(readings) <= readings.size * (readings.size - 1)
+  claim (result.verdict is :no_trend | :insufficient(:alpha_out_of_reach))
+    == (is_enough and not is_significant)
 
   usable = count_usable(readings)
   detected = count_detected(readings)
@@ -76,10 +81,20 @@ pub fn assess(readings: [Reading], alpha: Alpha) -> Trend {
   }
 }
 
+// What README.md calls usable: detected, or a nondetect whose detection limit some result reaches.
+pub spec fn is_usable(reading: Reading, readings: [Reading]) -> Bool {
+  match reading {
+    :detected(_) => true
+    :below(bound) => any other in readings { other is :detected(value) and value >= bound }
+  }
+}
+
 fn count_detected(readings: [Reading]) -> Size { readings.count(each => each is :detected(_)) }
 
 // A nondetect that isn't certainly below any other reading tells the test nothing.
 fn count_usable(readings: [Reading]) -> Size {
+  claim result == readings.count(each => is_usable(each, readings))
+
   readings.count(each => {
     each is :detected(_) or readings.any(other => each.is_certainly_below(other))
   })
