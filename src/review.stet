@@ -1,7 +1,7 @@
 // Checks the samples of one well and contaminant against the limit, and for a trend.
 import time
 import ./reading { Reading }
-import ./standing { Limit }
+import ./standing { Limit, Standing }
 import ./trend { Alpha, Trend, Verdict }
 
 pub data Sample { date: time.Date, reading: Reading }
@@ -16,14 +16,18 @@ pub data Review {
 
 // The samples may be in any order.
 pub fn of(samples: [Sample], limit: Limit, alpha: Alpha) -> Review {
-  claim every sample: Sample {
-    result.over.has(sample) == (samples.has(sample) and standing.of(sample.reading, limit) is :over)
-  }
+  // A sample is listed as many times as it was given, or not at all.
+  claim is_permutation(
+    result.over,
+    samples.filter(sample => sample.reading is :detected(value) and value > limit),
+  )
 
-  claim every sample: Sample {
-    result.inconclusive.has(sample)
-      == (samples.has(sample) and standing.of(sample.reading, limit) is :inconclusive)
-  }
+  claim is_permutation(
+    result.inconclusive,
+    samples.filter(sample => sample.reading is :below(bound) and bound > limit),
+  )
+
+  claim is_oldest_first(result.over) and is_oldest_first(result.inconclusive)
 
   // Changing detection limits alone never produce a trend: there's none if one unchanging
   // concentration could have given every result.
@@ -33,19 +37,40 @@ pub fn of(samples: [Sample], limit: Limit, alpha: Alpha) -> Review {
     }
   }
 
-  in_order = samples.sorted_by(sample => (sample.date.day_number(), sample.reading.rank()))
+  in_order = by_date_and_rank(samples)
   lows = one_per_date(in_order, :lowest)
   highs = one_per_date(in_order, :highest)
   highest = trend.assess(highs, alpha)
   lowest = if lows == highs { highest } else { trend.assess(lows, alpha) }
 
   Review {
-    over: in_order.filter(sample => standing.of(sample.reading, limit) is :over),
-    inconclusive: in_order.filter(sample => standing.of(sample.reading, limit) is :inconclusive),
+    over: with_standing(in_order, limit, :over),
+    inconclusive: with_standing(in_order, limit, :inconclusive),
     lowest,
     highest,
     verdict: agreed(lowest.verdict, highest.verdict),
   }
+}
+
+spec fn is_oldest_first(samples: [Sample]) -> Bool {
+  every later in 0..samples.size {
+    every earlier in 0..later {
+      samples[earlier].date.day_number() <= samples[later].date.day_number()
+    }
+  }
+}
+
+fn by_date_and_rank(samples: [Sample]) -> List<Sample> {
+  claim is_permutation(result, samples)
+  claim is_oldest_first(result)
+
+  samples.sorted_by(sample => (sample.date.day_number(), sample.reading.rank()))
+}
+
+fn with_standing(samples: [Sample], limit: Limit, wanted: Standing) -> List<Sample> {
+  claim if is_oldest_first(samples) { is_oldest_first(result) }
+
+  samples.filter(sample => standing.of(sample.reading, limit) == wanted)
 }
 
 type End = lowest | highest
