@@ -11,10 +11,7 @@ pub data Pairs {
 pub fn Pairs.score(self) -> Int { @rises - @falls }
 
 pub fn compare_all(readings: [Reading]) -> Pairs {
-  claim result.rises == range_list(0, readings.size).sum(at => rises_to(readings, at))
-  claim result.falls == range_list(0, readings.size).sum(at => falls_to(readings, at))
-  claim result.ties == range_list(0, readings.size).sum(at => ties_to(readings, at))
-  claim result.uncertain == uncertain_pairs(readings)
+  claim result.are_those_of(readings)
 
   // Each pair is counted once.
   claim 2 * (result.rises + result.falls + result.ties + result.uncertain)
@@ -57,12 +54,19 @@ pub fn compare_all(readings: [Reading]) -> Pairs {
   pairs
 }
 
-spec fn rises_to(readings: [Reading], at: Int) -> Int {
+pub spec fn Pairs.are_those_of(self, readings: [Reading]) -> Bool {
+  @rises == range_list(0, readings.size).sum(at => rises_to(readings, at))
+    and @falls == range_list(0, readings.size).sum(at => falls_to(readings, at))
+    and @ties == range_list(0, readings.size).sum(at => ties_to(readings, at))
+    and @uncertain == uncertain_pairs(readings)
+}
+
+pub spec fn rises_to(readings: [Reading], at: Int) -> Int {
   later = readings.get(at) else return 0
   readings[..at].count(earlier => earlier.is_certainly_below(later))
 }
 
-spec fn falls_to(readings: [Reading], at: Int) -> Int {
+pub spec fn falls_to(readings: [Reading], at: Int) -> Int {
   later = readings.get(at) else return 0
   readings[..at].count(earlier => later.is_certainly_below(earlier))
 }

@@ -1,10 +1,15 @@
 // Checks the samples of one well and contaminant against the limit, and for a trend.
+part proofs/review
+
 import time
+import ./pairs
 import ./reading { Reading }
 import ./standing { Limit, Standing }
 import ./trend { Alpha, Trend, Verdict }
 
 pub data Sample { date: time.Date, reading: Reading }
+
+fn Sample.day(self) -> Int { @date.day_number() }
 
 pub data Review {
   over: List<Sample>,          // Oldest first.
@@ -37,11 +42,35 @@ pub fn of(samples: [Sample], limit: Limit, alpha: Alpha) -> Review {
     }
   }
 
+  // Too little usable data is never presented as a stable well, however many samples share a date.
+  claim match result.verdict {
+    :no_trend => usable_dates(samples) >= 8 and detected_dates(samples) >= 2
+    :increasing | :decreasing => usable_dates(samples) >= 4 and detected_dates(samples) >= 2
+    :insufficient(_) => true
+  }
+
+  // A rise or a fall needs two samples, from different dates, that are certainly in that order.
+  claim if result.verdict is :increasing { has_certain_rise(samples) }
+  claim if result.verdict is :decreasing { has_certain_fall(samples) }
+
+  // A well gets a verdict exactly when its lowest and its highest results both give it.
+  spec sorted = by_date_and_rank(samples)
+  claim identical(result.lowest, trend.assess(readings_of(one_per_date(sorted, :lowest)), alpha))
+  claim identical(result.highest, trend.assess(readings_of(one_per_date(sorted, :highest)), alpha))
+  claim every verdict: Verdict {
+    verdict is :insufficient(_)
+      or (result.verdict == verdict)
+        == (result.lowest.verdict == verdict and result.highest.verdict == verdict)
+  }
+
   in_order = by_date_and_rank(samples)
   lows = one_per_date(in_order, :lowest)
   highs = one_per_date(in_order, :highest)
-  highest = trend.assess(highs, alpha)
-  lowest = if lows == highs { highest } else { trend.assess(lows, alpha) }
+  highest = trend.assess(readings_of(highs), alpha)
+  lowest = if lows == highs { highest } else { trend.assess(readings_of(lows), alpha) }
+  prove if lows == highs { identical(readings_of(lows), readings_of(highs)) }
+  proof counted_dates_are_real(highs, samples)
+  proof counted_changes_are_real(highs, samples)
 
   Review {
     over: with_standing(in_order, limit, :over),
@@ -52,19 +81,11 @@ pub fn of(samples: [Sample], limit: Limit, alpha: Alpha) -> Review {
   }
 }
 
-spec fn is_oldest_first(samples: [Sample]) -> Bool {
-  every later in 0..samples.size {
-    every earlier in 0..later {
-      samples[earlier].date.day_number() <= samples[later].date.day_number()
-    }
-  }
-}
-
 fn by_date_and_rank(samples: [Sample]) -> List<Sample> {
   claim is_permutation(result, samples)
-  claim is_oldest_first(result)
+  claim is_oldest_first(result) and is_each_date_ranked(result)
 
-  samples.sorted_by(sample => (sample.date.day_number(), sample.reading.rank()))
+  samples.sorted_by(sample => (sample.day(), sample.reading.rank()))
 }
 
 fn with_standing(samples: [Sample], limit: Limit, wanted: Standing) -> List<Sample> {
@@ -77,23 +98,109 @@ type End = lowest | highest
 
 // Samples from one date have no order in time, and duplicates aren't separate evidence. So a test
 // gets one reading for each date, which is the first or the last by rank.
-fn one_per_date(in_order: [Sample], end: End) -> List<Reading> {
-  claim every kept in result {
-    any sample in in_order { sample.reading == kept }
+fn one_per_date(in_order: [Sample], end: End) -> List<Sample> {
+  proved require is_oldest_first(in_order), is_each_date_ranked(in_order)
+  claim has_rising_dates(result)
+  claim every kept in result { in_order.has(kept) }
+
+  // No date is left out, and none of its samples is nearer to that end than the one that's kept.
+  claim every sample in in_order {
+    any kept in result { stands_for(kept, sample, end) }
   }
 
-  var readings = List<Reading>()
+  var picked = List<Sample>()
   for at, sample in in_order {
+    invariant has_rising_dates(picked)
+    invariant every kept in picked { in_order[..at].has(kept) }
+    invariant if end is :highest {
+      every kept in picked {
+        every later in at..in_order.size { kept.day() < in_order[later].day() }
+      }
+    }
+
+    invariant every done in 0..at {
+      (end is :highest and at < in_order.size and in_order[done].day() == in_order[at].day())
+        or any kept in picked { stands_for(kept, in_order[done], end) }
+    }
+
     neighbor = if end is :lowest { at - 1 } else { at + 1 }
-    if in_order.get(neighbor)?.date != sample.date { readings.push(sample.reading) }
+    if in_order.get(neighbor)?.day() != sample.day() { picked.push(sample) }
   }
 
-  readings
+  picked
 }
+
+fn readings_of(samples: [Sample]) -> List<Reading> { samples.map(sample => sample.reading) }
 
 // Taking more samples on a date raises its highest result and lowers its lowest, though the water
 // is the same. So either test alone would mistake a change of schedule for a trend.
 fn agreed(lowest: Verdict, highest: Verdict) -> Verdict {
   are_both_short = lowest is :insufficient(_) and highest is :insufficient(_)
   if lowest == highest or are_both_short { highest } else { :insufficient(:ends_disagree) }
+}
+
+// The terms that the claims use.
+
+spec fn is_oldest_first(samples: [Sample]) -> Bool {
+  every later in 0..samples.size {
+    every earlier in 0..later { samples[earlier].day() <= samples[later].day() }
+  }
+}
+
+spec fn has_rising_dates(samples: [Sample]) -> Bool {
+  every later in 0..samples.size {
+    every earlier in 0..later { samples[earlier].day() < samples[later].day() }
+  }
+}
+
+spec fn is_each_date_ranked(samples: [Sample]) -> Bool {
+  every later in 0..samples.size {
+    every earlier in 0..later {
+      samples[earlier].day() != samples[later].day()
+        or is_no_higher(samples[earlier].reading, samples[later].reading)
+    }
+  }
+}
+
+// Results rank by their number, with <5 just under 5.
+spec fn is_no_higher(a: Reading, b: Reading) -> Bool {
+  match (a, b) {
+    (:detected(first), :below(second)) => first < second
+    (:detected(first), :detected(second)) => first <= second
+    (:below(first), :detected(second) | :below(second)) => first <= second
+  }
+}
+
+spec fn stands_for(kept: Sample, sample: Sample, end: End) -> Bool {
+  kept.day() == sample.day() and match end {
+    :lowest => is_no_higher(kept.reading, sample.reading)
+    :highest => is_no_higher(sample.reading, kept.reading)
+  }
+}
+
+spec fn count_dates(samples: [Sample]) -> Int { Set.of(samples.map(sample => sample.day())).size }
+
+spec fn usable_dates(samples: [Sample]) -> Int {
+  readings = samples.map(sample => sample.reading)
+  count_dates(samples.filter(sample => trend.is_usable(sample.reading, readings)))
+}
+
+spec fn detected_dates(samples: [Sample]) -> Int {
+  count_dates(samples.filter(sample => sample.reading is :detected(_)))
+}
+
+spec fn has_certain_rise(samples: [Sample]) -> Bool {
+  any earlier in samples {
+    any later in samples {
+      earlier.day() < later.day() and earlier.reading.is_certainly_below(later.reading)
+    }
+  }
+}
+
+spec fn has_certain_fall(samples: [Sample]) -> Bool {
+  any earlier in samples {
+    any later in samples {
+      earlier.day() < later.day() and later.reading.is_certainly_below(earlier.reading)
+    }
+  }
 }

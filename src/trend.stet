@@ -36,7 +36,14 @@ pub fn assess(readings: [Reading], alpha: Alpha) -> Trend {
   spec detected_dates = readings.count(each => each is not :below(_))
   claim result.dates == readings.size
   claim result.usable == usable_dates and result.detected == detected_dates
-  claim counts == pairs.compare_all(readings)
+  claim counts.are_those_of(readings)
+  claim if counts.rises > 0 {
+    any at in 0..readings.size { pairs.rises_to(readings, at) > 0 }
+  }
+
+  claim if counts.falls > 0 {
+    any at in 0..readings.size { pairs.falls_to(readings, at) > 0 }
+  }
 
   spec is_significant = usable_dates >= 4 and detected_dates >= 2 and result.chance.p <= alpha
   claim (result.verdict is :increasing) == (is_significant and counts.rises > counts.falls)
@@ -122,5 +129,11 @@ pub proof fn a_trend_needs_a_real_change(readings: [Reading], truths: [F64], alp
       :decreasing => any later in 0..truths.size { truths[..later].any(was => was > truths[later]) }
       :no_trend | :insufficient(_) => true
     }
+  }
+
+  // Each pair that's counted is a real change. Saying so keeps the proof quick.
+  prove every at in 0..readings.size {
+    (pairs.rises_to(readings, at) == 0 or truths[..at].any(was => was < truths[at]))
+      and (pairs.falls_to(readings, at) == 0 or truths[..at].any(was => was > truths[at]))
   }
 }

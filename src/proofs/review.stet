@@ -1,0 +1,47 @@
+// Lemmas that carry what's proved of one result for each date over to all of a well's samples.
+part of review
+
+proof fn different_dates_are_all_counted(picked: [Sample], samples: [Sample]) {
+  require has_rising_dates(picked), every kept in picked { samples.has(kept) }
+  claim picked.size <= count_dates(samples)
+
+  days = Set.of(samples.map(sample => sample.day()))
+  pigeonhole(picked, kept => kept.day(), days.keys())
+}
+
+proof fn counted_dates_are_real(picked: [Sample], samples: [Sample]) {
+  require has_rising_dates(picked), every kept in picked { samples.has(kept) }
+
+  spec tested = picked.map(kept => kept.reading)
+  claim tested.count(each => trend.is_usable(each, tested)) <= usable_dates(samples)
+  claim tested.count(each => each is not :below(_)) <= detected_dates(samples)
+
+  readings = samples.map(sample => sample.reading)
+  prove every each in tested { readings.has(each) }
+  prove every kept in picked {
+    if trend.is_usable(kept.reading, tested) { trend.is_usable(kept.reading, readings) }
+  }
+
+  different_dates_are_all_counted(
+    picked.filter(kept => trend.is_usable(kept.reading, tested)),
+    samples.filter(sample => trend.is_usable(sample.reading, readings)),
+  )
+
+  different_dates_are_all_counted(
+    picked.filter(kept => kept.reading is not :below(_)),
+    samples.filter(sample => sample.reading is :detected(_)),
+  )
+}
+
+proof fn counted_changes_are_real(picked: [Sample], samples: [Sample]) {
+  require has_rising_dates(picked), every kept in picked { samples.has(kept) }
+
+  spec tested = picked.map(kept => kept.reading)
+  claim every at in 0..tested.size {
+    if pairs.rises_to(tested, at) > 0 { has_certain_rise(samples) }
+  }
+
+  claim every at in 0..tested.size {
+    if pairs.falls_to(tested, at) > 0 { has_certain_fall(samples) }
+  }
+}
