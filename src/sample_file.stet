@@ -28,15 +28,92 @@ pub fn parse(bytes: [u8], ignored_columns: [Text] = []) -> List<Series> {
     fail Invalid { line: 1, problem: "there are no samples below the header" }
   }
 
+  gather(rows)
+}
+
+fn gather(rows: [Row]) -> List<Series> {
+  // Each row is in the one series of its well and contaminant, and a series has nothing else.
+  claim every row in rows {
+    any series in result { series.is_for(row) }
+  }
+
+  claim every series in result { series.has_its_rows(rows) }
+  claim are_all_different(result)
+
   var all = List<Series>()
-  for well, of_well in rows.group_by(row => row.well) {
-    for contaminant, matching in of_well.group_by(row => row.contaminant) {
-      samples = matching.map(row => row.sample)
-      all.push(Series { well, contaminant, unit: matching[0].unit, samples })
+  wells = rows.group_by(row => row.well)
+  for well, of_well in wells {
+    invariant every row in rows {
+      _rest.has(row.well) or any series in all { series.is_for(row) }
     }
+
+    invariant every series in all { series.has_its_rows(rows) and not _rest.has(series.well) }
+    invariant are_all_different(all)
+
+    found = gather_well(well, of_well)
+    prove every series in found { series.has_its_rows(rows) } by {
+      narrowing_keeps_rows(series, rows)
+    }
+
+    all.append(found)
   }
 
   all
+}
+
+fn gather_well(well: Text, rows: [Row]) -> List<Series> {
+  proved require every row in rows { row.well == well }
+  claim every row in rows {
+    any series in result { series.is_for(row) }
+  }
+
+  claim every series in result { series.well == well and series.has_its_rows(rows) }
+  claim are_all_different(result)
+
+  var all = List<Series>()
+  contaminants = rows.group_by(row => row.contaminant)
+  for contaminant, matching in contaminants {
+    invariant every row in rows {
+      _rest.has(row.contaminant) or any series in all { series.is_for(row) }
+    }
+
+    invariant every series in all {
+      series.well == well and series.has_its_rows(rows) and not _rest.has(series.contaminant)
+    }
+
+    invariant are_all_different(all)
+
+    samples = matching.map(row => row.sample)
+    series = Series { well, contaminant, unit: matching[0].unit, samples }
+    proof filter_same(rows, row => row.contaminant == contaminant, row => series.is_for(row))
+    prove identical(matching, rows.filter(row => series.is_for(row)))
+    all.push(series)
+  }
+
+  all
+}
+
+spec fn Series.is_for(self, row: Row) -> Bool {
+  @well == row.well and @contaminant == row.contaminant
+}
+
+spec fn Series.has_its_rows(self, rows: [Row]) -> Bool {
+  @samples.size > 0 and identical(@samples, rows.filter(row => @is_for(row)).map(row => row.sample))
+}
+
+spec fn are_all_different(all: [Series]) -> Bool {
+  every later in 0..all.size {
+    every earlier in 0..later {
+      all[earlier].well != all[later].well or all[earlier].contaminant != all[later].contaminant
+    }
+  }
+}
+
+proof fn narrowing_keeps_rows(series: Series, rows: [Row]) {
+  claim identical(
+    rows.filter(row => row.well == series.well).filter(row => series.is_for(row)),
+    rows.filter(row => series.is_for(row)),
+  )
 }
 
 fn decode(bytes: [u8]) -> Str {
