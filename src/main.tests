@@ -1,6 +1,8 @@
 // These tests run the real main on a simulated machine.
+import random
 import tasks
 import server/scenarios { CommandResult, run_command, start_command }
+import ./model
 
 const samples = """
   well,contaminant,date,result
@@ -51,6 +53,52 @@ test "reports on a file or on standard input" with scenarios {
   with_tool(() => {
     expect run_command("in {options}") == CommandResult { stdout: expected }
     expect run_command("- {options}", input: samples) == CommandResult { stdout: expected }
+  })
+}
+
+// Checks every word of the report on a made-up file, and returns it.
+fn check_against_model(seed: u64) -> Text {
+  var rng = random.new(seed)
+  rows = model.make_rows(edit rng)
+  (summary, details) = model.report(rows)
+  run = run_command("- {model.options}", input: model.file(rows, edit rng))
+  expect run.exit_code == 0 and run.stderr == ""
+
+  lines = run.stdout.lines()
+  expect lines[..2] == expected.lines()[..2]
+  expect cells(lines[2]) == cells(expected.lines()[2])
+  expect lines[3..3 + summary.size].map(cells) == summary
+  expect lines[3 + summary.size..].join("\n") + "\n" == details
+  run.stdout
+}
+
+fn cells(line: Str) -> List<Text> {
+  line.split_text("  ").filter(cell => not cell.is_blank()).map(cell => "{cell.trim()}")
+}
+
+test "the report on a generated file is the model's" (seed: u64) with scenarios {
+  with_tool(() => { _ = check_against_model(seed) })
+}
+
+test "the generated files reach each verdict and each part of the report" with scenarios {
+  with_tool(() => {
+    printed = List.filled_by(30, seed => check_against_model(u64(seed))).join("")
+    parts: List<Str> = [
+      "Trend: INCREASING",
+      "Trend: decreasing",
+      "Trend: no trend found",
+      "as the test needs",
+      "as finding no trend",
+      "as nondetects hide",
+      "give different verdicts",
+      "within the limit",
+      "OVER THE LIMIT",
+      "Inconclusive, as",
+      "(exact)",
+      "(normal approximation)",
+    ]
+
+    expect parts.filter(part => not printed.contains(part)) == []
   })
 }
 
