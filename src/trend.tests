@@ -1,5 +1,5 @@
 import random
-import ./helpers { Laboratory, series }
+import ./helpers { Laboratory, Small, series }
 
 fn verdict(results: Str, alpha: Alpha = 0.05) -> Verdict { assess(series(results), alpha).verdict }
 
@@ -41,6 +41,18 @@ test "finding no trend takes a test that could have found one" {
   // No order of eight readings has a p-value below 2 / 40,320.
   expect verdict("1 2 3 4 5 6 7 8", 0.00005) == :increasing
   expect verdict("1 2 3 4 5 6 7 8", 0.00004) == :insufficient(:alpha_out_of_reach)
+}
+
+test "the chance of a steady rise is that of the results in order, with ties nudged apart" (
+  results: List<Small>,
+) {
+  readings = results.map(small => small.reading())
+  var rise = readings.sorted_by(each => each.rank())
+  for at, edit each in rise {
+    if each is :detected(value) { each = :detected(value + F64(at) / F64(readings.size)) }
+  }
+
+  expect chance_of_steady_rise(chance.levels(readings)) == assess(rise, 0.05).chance
 }
 
 test "noisy wells with no trend raise few false alarms, however the detection limit changes" {
