@@ -125,37 +125,57 @@ fn decode(bytes: [u8]) -> Str {
 
 data Row { well: Text, contaminant: Text, unit: Text?, sample: Sample }
 
+// csv.named_reader would refuse a blank row that isn't as wide as the header.
+type Sheet { reader: csv.Reader, names: List<Text> = [] }
+
+// Moves to the next row that isn't blank. Spreadsheets leave rows of commas.
+fn Sheet.next(edit self) -> Bool {
+  while @reader.next() {
+    if not @reader.row.all(each => each.is_blank()) { return true }
+  }
+
+  false
+}
+
 fn read_rows(text: Str, ignored_columns: [Text]) -> List<Row> {
-  var reader = csv.named_reader(text, ',')
-  reader.rename_columns(name => unicode.name_key(name))
-  check_header(reader, ignored_columns)
+  var sheet = Sheet { reader: csv.reader(text, ',') }
+  if sheet.next() {
+    sheet.names = sheet.reader.row.map(name => unicode.name_key(name))
+  }
+
+  check_header(sheet, ignored_columns)
 
   var rows = List<Row>(), wells = Spellings {}, contaminants = Spellings {}, units = Units {}
-  while reader.next() {
-    if reader.row.all(each => each.is_blank()) { continue }  // Spreadsheets leave rows of commas.
+  while sheet.next() {
+    if sheet.reader.row.size != sheet.names.size {
+      fail invalid(sheet, "a row has a different number of cells than the header")
+    }
 
-    well = wells.first(cell(reader, :well))
-    contaminant = contaminants.first(cell(reader, :contaminant))
-    unit = units.of_row(reader, contaminant)
-    rows.push(Row { well, contaminant, unit, sample: read_sample(reader) })
+    well = wells.first(cell(sheet, :well))
+    contaminant = contaminants.first(cell(sheet, :contaminant))
+    unit = units.of_row(sheet, contaminant)
+    rows.push(Row { well, contaminant, unit, sample: read_sample(sheet) })
   }
 
   rows
 }
 
-fn check_header(reader: csv.Reader, ignored_columns: [Text]) {
+fn check_header(sheet: Sheet, ignored_columns: [Text]) {
+  named = sheet.names.filter(name => not name.is_empty())
+  if Set.of(named).size < named.size { fail invalid(sheet, "two columns have the same name") }
+
   for column in Column.all {
-    if column.is_required and not reader.names.has(column.name) {
-      fail invalid(reader, "the header has no \"{column.name}\" column")
+    if column.is_required and not sheet.names.has(column.name) {
+      fail invalid(sheet, "the header has no \"{column.name}\" column")
     }
   }
 
   // An unknown column might flag nondetects, which would then be read as detected results.
-  for name in reader.names {
+  for name in sheet.names {
     is_ignored = ignored_columns.any(ignored => unicode.name_key(ignored) == name)
     if Column.from_name(name) is none and not is_ignored {
       fail invalid(
-        reader,
+        sheet,
         "unknown column \"{name}\": if it doesn't flag nondetects or otherwise change what a "
           + "result means, pass --ignore-column \"{name}\"",
       )
@@ -163,27 +183,28 @@ fn check_header(reader: csv.Reader, ignored_columns: [Text]) {
   }
 }
 
-fn read_sample(reader: csv.Reader) -> Sample {
-  date = cell(reader, :date)
-  outcome = cell(reader, :result)
+fn read_sample(sheet: Sheet) -> Sample {
+  date = cell(sheet, :date)
+  outcome = cell(sheet, :result)
   Sample {
-    date: time.Date.parse(date) else fail invalid(reader, "\"{date}\" isn't a date, as YYYY-MM-DD"),
+    date: time.Date.parse(date) else fail invalid(sheet, "\"{date}\" isn't a date, as YYYY-MM-DD"),
     reading: reading.parse(outcome) else fail invalid(
-      reader,
+      sheet,
       "\"{outcome}\" isn't a result: write a number above 0, or for a nondetect, "
         + "< and its detection limit, as in <0.5",
     ),
   }
 }
 
-fn cell(reader: csv.Reader, column: Column) -> Text {
-  text = unicode.trim(reader.get(column.name) else panic("the header has been checked"))
-  if text.is_empty() { fail invalid(reader, "the {column.name} is empty") }
+fn cell(sheet: Sheet, column: Column) -> Text {
+  at = sheet.names.find_where(name => name == column.name) else panic("the header has been checked")
+  text = unicode.trim(sheet.reader.row[at])
+  if text.is_empty() { fail invalid(sheet, "the {column.name} is empty") }
   text
 }
 
-fn invalid(reader: csv.Reader, take problem: Text) -> Invalid {
-  Invalid { line: reader.line, problem }
+fn invalid(sheet: Sheet, take problem: Text) -> Invalid {
+  Invalid { line: sheet.reader.line, problem }
 }
 
 // Names that differ only in case are one name, which is shown as it was first written.
@@ -196,13 +217,13 @@ fn Spellings.first(edit self, name: Str) -> Text {
 // A contaminant has one limit, and units aren't converted, so all its rows need the same unit.
 type Units { by_contaminant: Map<Text, Text> = Map() }
 
-fn Units.of_row(edit self, reader: csv.Reader, contaminant: Str) -> Text? {
-  if not reader.names.has(Column.unit.name) { return none }
+fn Units.of_row(edit self, sheet: Sheet, contaminant: Str) -> Text? {
+  if not sheet.names.has(Column.unit.name) { return none }
 
-  unit = cell(reader, :unit)
+  unit = cell(sheet, :unit)
   first = @by_contaminant.get_or_insert(contaminant, unit)
   if unicode.name_key(unit) != unicode.name_key(first) {
-    fail invalid(reader, "{contaminant} is in {unit} here, but in {first} on an earlier line")
+    fail invalid(sheet, "{contaminant} is in {unit} here, but in {first} on an earlier line")
   }
 
   first

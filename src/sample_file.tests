@@ -16,6 +16,17 @@ test "gathers samples by well and contaminant, whatever their case" {
   expect outline(header + rows.join("")) == ["B Lead 2", "B zinc 1", "A zinc 1", "A Lead 1"]
 }
 
+test "skips a blank row of any width, wherever it is" {
+  blank = each("", "  ", ",", ",,,", " , ,,,,") + "\n"
+  row = "A,lead,2020-01-01,1\n"
+  expect outline(blank + header + blank + row + blank + row + blank) == ["A lead 2"]
+}
+
+test "a row with only one cell filled in isn't blank" {
+  expect refusal(header + each("A", "A,,,", ",lead,,", ",,2020-01-01,", ",,,99", ",,,,99"))
+    .starts_with("2: ")
+}
+
 fn refusal(text: Str) -> Text {
   _ = parse(text) catch e { return "{e.line}: {e.problem}" }
   "accepted"
@@ -25,7 +36,7 @@ test "refuses a header that it doesn't understand, or one with no samples" {
   expect refusal("") == `1: the header has no "well" column`
   expect refusal("well,contaminant,result\n") == `1: the header has no "date" column`
   expect refusal("well,contaminant,date,result,flag\n").starts_with(`1: unknown column "flag"`)
-  expect refusal("well,contaminant,date,result,Result\n").starts_with("1: ")
+  expect refusal("well,contaminant,date,result,Result\n") == "1: two columns have the same name"
   expect refusal(header) == "1: there are no samples below the header"
 }
 
