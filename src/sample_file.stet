@@ -20,10 +20,8 @@ table Column  | is_required: Bool {
 
 // Wells come in the order of their first rows, and so do each well's contaminants.
 pub fn parse(bytes: [u8], ignored_columns: [Text] = []) -> List<Series> {
-  rows = read_rows(decode(bytes), ignored_columns) catch csv.ParseError(e) {
-    fail Invalid { line: e.line, problem: "{e.kind.message()}" }
-  }
-
+  text = bytes.utf8() else fail first_mistake_in_bad_text(bytes, ignored_columns)
+  rows = read_rows(text, ignored_columns) catch csv.ParseError(e) { fail not_csv(e) }
   if rows.is_empty() {
     fail Invalid { line: 1, problem: "there are no samples below the header" }
   }
@@ -116,12 +114,25 @@ proof fn narrowing_keeps_rows(series: Series, rows: [Row]) {
   )
 }
 
-fn decode(bytes: [u8]) -> Str {
-  if bytes.utf8() is some(text) { return text }
+// That's the first line that isn't UTF-8, unless there's another mistake above it.
+fn first_mistake_in_bad_text(bytes: [u8], ignored_columns: [Text]) -> Invalid {
   at = bytes.split('\n').list().find_where(line => line.utf8() is none)
     else panic("valid lines make valid text")
-  fail Invalid { line: at + 1, problem: "the text isn't UTF-8: save the file as CSV UTF-8" }
+  not_utf8 = Invalid { line: at + 1, problem: "the text isn't UTF-8: save the file as CSV UTF-8" }
+
+  _ = read_rows(bytes.utf8_lossy(), ignored_columns) catch failure {
+    other = match failure {
+      csv.ParseError(e) => not_csv(e)
+      Invalid(e) => e
+    }
+
+    if other.line < not_utf8.line { return other }
+  }
+
+  not_utf8
 }
+
+fn not_csv(e: csv.ParseError) -> Invalid { Invalid { line: e.line, problem: "{e.kind.message()}" } }
 
 data Row { well: Text, contaminant: Text, unit: Text?, sample: Sample }
 

@@ -27,7 +27,7 @@ test "a row with only one cell filled in isn't blank" {
     .starts_with("2: ")
 }
 
-fn refusal(text: Str) -> Text {
+fn refusal(text: [u8]) -> Text {
   _ = parse(text) catch e { return "{e.line}: {e.problem}" }
   "accepted"
 }
@@ -53,6 +53,21 @@ test "refuses a bad row, and gives its line" {
 
 test "refuses text that isn't UTF-8" {
   expect parse(concat([header, "A,l", [0xe9], "ad,2020-01-01,1\n"])) fails Invalid { line: 2, .. }
+}
+
+test "the first mistake is the one reported, whichever two a file has" {
+  mistakes: List<List<u8>> = [
+    concat(["A,l", [0xe9], "ad,2020-01-01,1\n"]),
+    concat(["A,lead,2020-01-01,1", [0xb5], "\n"]),
+    concat(["A,lead,2020-01-01,ND\n"]),
+    concat(["A,lead,2020-01-01\n"]),
+    concat(["A,\"lead\"x,2020-01-01,1\n"]),
+  ]
+
+  at = each(0..mistakes.size)
+  alone = refusal(concat([header, mistakes[at]]))
+  expect alone.starts_with("2: ") and alone.contains("UTF-8") == (at < 2)
+  expect refusal(concat([header, mistakes[at], mistakes[each(0..mistakes.size)]])) == alone
 }
 
 test "refuses a contaminant in two units, even in different wells" {
