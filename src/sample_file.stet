@@ -29,28 +29,28 @@ pub fn parse(bytes: [u8], ignored_columns: [Text] = []) -> List<Series> {
   gather(rows)
 }
 
-fn gather(rows: [Row]) -> List<Series> {
+fn gather(take rows: List<Row>) -> List<Series> {
   // Each row is in the one series of its well and contaminant, and a series has nothing else.
-  claim every row in rows {
+  claim every row in old rows {
     any series in result { series.is_for(row) }
   }
 
-  claim every series in result { series.has_its_rows(rows) }
+  claim every series in result { series.has_its_rows(old rows) }
   claim are_all_different(result)
 
   var all = List<Series>()
-  wells = rows.group_by(row => row.well)
+  wells = by_well(rows)
   for well, of_well in wells {
-    invariant every row in rows {
+    invariant every row in old rows {
       _rest.has(row.well) or any series in all { series.is_for(row) }
     }
 
-    invariant every series in all { series.has_its_rows(rows) and not _rest.has(series.well) }
+    invariant every series in all { series.has_its_rows(old rows) and not _rest.has(series.well) }
     invariant are_all_different(all)
 
     found = gather_well(well, of_well)
-    prove every series in found { series.has_its_rows(rows) } by {
-      narrowing_keeps_rows(series, rows)
+    prove every series in found { series.has_its_rows(old rows) } by {
+      narrowing_keeps_rows(series, old rows)
     }
 
     all.append(found)
@@ -58,6 +58,9 @@ fn gather(rows: [Row]) -> List<Series> {
 
   all
 }
+
+// Takes the rows so that they're freed before the series are built, which lowers the peak memory.
+fn by_well(take rows: List<Row>) -> Map<Text, List<Row>> { rows.group_by(row => row.well) }
 
 fn gather_well(well: Text, rows: [Row]) -> List<Series> {
   proved require every row in rows { row.well == well }
