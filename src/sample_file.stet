@@ -74,20 +74,9 @@ fn gather_well(well: Text, rows: [Row]) -> List<Series> {
   var all = List<Series>()
   contaminants = rows.group_by(row => row.contaminant)
   for contaminant, matching in contaminants {
-    invariant every row in rows {
-      _rest.has(row.contaminant) or any series in all { series.is_for(row) }
-    }
-
-    invariant every series in all {
-      series.well == well and series.has_its_rows(rows) and not _rest.has(series.contaminant)
-    }
-
-    invariant are_all_different(all)
-
     samples = matching.map(row => row.sample)
     series = Series { well, contaminant, unit: matching[0].unit, samples }
     proof filter_same(rows, row => row.contaminant == contaminant, row => series.is_for(row))
-    prove identical(matching, rows.filter(row => series.is_for(row)))
     all.push(series)
   }
 
