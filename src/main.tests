@@ -102,6 +102,18 @@ test "the generated files reach each verdict and each part of the report" with s
   })
 }
 
+test "the verdict goes by the significance level that was given" with scenarios {
+  // This rise has p = 2 / 24.
+  rows = List.filled_by(4, at => "A,lead,202{at}-01-01,{at + 1}\n")
+  input = "well,contaminant,date,result\n" + rows.join("")
+  with_tool(() => {
+    for (alpha, verdict) in [("0.09", "INCREASING"), ("0.08", "insufficient data")] {
+      run = run_command("- --alpha {alpha} --limit lead=15", input: input)
+      expect run.stdout.contains("level {alpha}\n") and run.stdout.contains("Trend: {verdict}")
+    }
+  })
+}
+
 test "a mistake in the file stops the run, with no report" with scenarios {
   with_tool(() => {
     expect run_command("- {options}", input: samples + "\nMW-2,benzene,2021-01-01,")

@@ -41,6 +41,7 @@ test "finding no trend takes a test that could have found one" {
   // No order of eight readings has a p-value below 2 / 40,320.
   expect verdict("1 2 3 4 5 6 7 8", 0.00005) == :increasing
   expect verdict("1 2 3 4 5 6 7 8", 0.00004) == :insufficient(:alpha_out_of_reach)
+  expect verdict("3 1 4 8 5 7 2 6", 2.0 / 40320.0) == :no_trend
 }
 
 test "the chance of a steady rise is that of the results in order, with ties nudged apart" (
