@@ -54,7 +54,8 @@ Equal detected results are *tied*. Tied and uncertain pairs score nothing.
 more samples raises a date's highest result and lowers its lowest, so neither can be trusted alone.
 The test is run on each date's highest result and again on its lowest, and a verdict needs both to
 give it. If their figures differ, the details show both. Results rank by their number, with `<5`
-just under 5, so of 3 and `<5` the highest is `<5`.
+just under 5, so of 3 and `<5` the highest is `<5`. This is cautious: if the number of samples on a
+date changes a lot, a weak real trend may show in just one test, and be `insufficient data`.
 
 **The p-value** is the two-sided chance of so lopsided a score if the same results came in a random
 order, which allows for both ties and nondetects. It's exact up to 18 dates, and for longer records
@@ -74,27 +75,44 @@ that dates are independent. It doesn't allow for seasons, or for the number of w
 No well is ever called stable: `no trend found` only says that this test found none.
 
 ## What's proved and what's tested
-Proved, for the results as they were read:
+The proofs begin with the rows as they were read, and end with what was found for each well and
+contaminant, before it's printed. They cover the runs that finish, and don't rule out a crash.
+
+Proved:
+- Each row is gathered once, under its own well and contaminant, and nothing else is.
+- The over and inconclusive lists have exactly the results described above, oldest first, each as
+  many times as it was given. Water that's really over the limit never passes as within it.
+- Each of the two trend tests gets one result for each date, oldest first: the date's highest for
+  one test, and its lowest for the other. A rise, a fall or `no trend found` is the verdict exactly
+  when both tests give it.
 - One result counts as below another exactly when all the concentrations that fit them are in that
-  order, and the score counts just those pairs.
+  order. The counts of rising, falling, tied and uncertain pairs, and of usable and detected dates,
+  are those that Method defines.
 - If one unchanging concentration could have given all of a well's results, no trend is reported,
-  whatever the detection limits were. A rise or a fall needs a real one between two of the results
-  that were tested.
-- The results found to be over the limit, or inconclusive, are exactly those described above. Water
-  that's really over the limit never passes as within it.
-- A rise or a fall is found exactly when the score has that sign, 4 usable and 2 detected dates were
-  counted, and the computed p-value is at or below the significance level.
-- `no trend found` is never the verdict if fewer than 8 usable or 2 detected dates were counted, or
-  if more than half of the pairs were counted as uncertain.
+  whatever the detection limits were. A rise or a fall needs two samples from different dates that
+  are certainly in that order.
+- A test finds a rise or a fall exactly when it has more pairs in that direction, 4 usable and 2
+  detected dates, and a computed p-value at or below the significance level.
+- A test finds no trend only with 8 usable and 2 detected dates, at most half of the pairs
+  uncertain, and a computed p-value that isn't significant. With all that, it finds no trend unless
+  it reports that even a steady rise wouldn't be significant.
+- A well's verdict needs that many different usable and detected dates among its samples, however
+  many samples share a date.
 
 Only tested:
-- Reading the file and the options, grouping the rows, putting dates in order with one result for
-  each, and printing the report.
-- Counting usable and detected dates, and tied and uncertain pairs.
+- Reading the file and the options, matching names whatever their case, finding each contaminant's
+  limit, the order of the wells, and printing. The whole report is compared with a plain model's, on
+  generated files. Refusals and exit codes have examples.
+- The p-value and the variance. They're compared with a trial of every order up to 7 dates. The
+  p-value of every possible score is compared with the true chance for up to 30 different values, up
+  to 24 dates of four kinds of result, and a few records of up to 101 dates. There, the normal
+  approximation is within 0.01 of it. Its values with ties and nondetects are also compared with
+  ones that were worked out separately.
 - Whether a steady rise would have been significant.
-- The p-value and the variance, against a trial of every order and Kendall's table and formula.
-- That noisy wells with no trend raise about as few false alarms as the significance level allows,
-  in simulations with falling, rising and briefly lower detection limits.
+- That noisy wells with no trend raise no more false alarms than about the significance level
+  allows, in simulations where the detection limit and the number of samples on a date both change,
+  and that a steep real rise is still found when dates have several samples.
 
 A million rows from 10,000 wells take about a second and 360 MB. Time grows with the square of one
-well's dates, and a century of daily samples takes about 12 seconds.
+well's dates. A century of daily samples takes 6 to 12 seconds, and twice that if some date has two
+different results, since the test then runs twice.
