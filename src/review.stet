@@ -9,8 +9,6 @@ import ./trend { Alpha, Trend, Verdict }
 
 pub data Sample { date: time.Date, reading: Reading }
 
-fn Sample.day(self) -> Int { @date.day_number() }
-
 pub data Review {
   over: List<Sample>,          // Oldest first.
   inconclusive: List<Sample>,  // Oldest first.
@@ -85,7 +83,7 @@ fn by_date_and_rank(samples: [Sample]) -> List<Sample> {
   claim is_permutation(result, samples)
   claim is_oldest_first(result) and is_each_date_ranked(result)
 
-  samples.sorted_by(sample => (sample.day(), sample.reading.rank()))
+  samples.sorted_by(sample => (sample.date.day_number(), sample.reading.rank()))
 }
 
 fn with_standing(samples: [Sample], limit: Limit, wanted: Standing) -> List<Sample> {
@@ -124,13 +122,19 @@ fn one_per_date(in_order: [Sample], end: End) -> List<Sample> {
     }
 
     neighbor = if end is :lowest { at - 1 } else { at + 1 }
-    if in_order.get(neighbor)?.day() != sample.day() { picked.push(sample) }
+    day = sample.date.day_number()
+    if in_order.get(neighbor)?.date.day_number() != day { picked.push(sample) }
   }
 
   picked
 }
 
-fn readings_of(samples: [Sample]) -> List<Reading> { samples.map(sample => sample.reading) }
+fn readings_of(samples: [Sample]) -> List<Reading> {
+  claim result.size == samples.size
+  claim every at, sample in samples { result[at] == sample.reading }
+
+  samples.map(sample => sample.reading)
+}
 
 // Taking more samples on a date raises its highest result and lowers its lowest, though the water
 // is the same. So either test alone would mistake a change of schedule for a trend.
@@ -140,6 +144,8 @@ fn agreed(lowest: Verdict, highest: Verdict) -> Verdict {
 }
 
 // The terms that the claims use.
+
+spec fn Sample.day(self) -> Int { @date.day_number() }
 
 spec fn is_oldest_first(samples: [Sample]) -> Bool {
   every later in 0..samples.size {
