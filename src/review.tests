@@ -43,6 +43,15 @@ test "starting or ceasing to take duplicates isn't a trend" {
   expect review.verdict == :insufficient(:ends_disagree)
 }
 
+test "a raised detection limit on one of a date's samples isn't a trend" {
+  // The sample of 1 is still there on the later dates, where it's reported as <5.
+  sensitive = List.filled(8, "1 3")
+  diluted = List.filled(8, "<5 3 9")
+  review = of(in_groups(each(sensitive + diluted, diluted + sensitive)), 10.0, 0.05)
+  expect review.verdict == :insufficient(:ends_disagree)
+  expect review.lowest.pairs.rises == 0 and review.lowest.pairs.falls == 0
+}
+
 test "a verdict stands if each date's lowest and highest results both give it" {
   expect of(in_groups(["1", "2 3.5", "3", "4 9", "5 10", "6 11"]), 5.0, 0.05).verdict == :increasing
   expect of(in_groups(["6 11", "5 10", "4 9", "3", "2 3.5", "1"]), 5.0, 0.05).verdict == :decreasing
