@@ -40,6 +40,15 @@ pub fn of(samples: [Sample], limit: Limit, alpha: Alpha) -> Review {
     }
   }
 
+  // Nor is there one if every date's lowest concentration could have been the same, or its highest.
+  claim every truth: F64 {
+    every end: End {
+      if samples.all(sample => could_be_end(truth, end, sample.day(), samples)) {
+        result.verdict is not :increasing | :decreasing
+      }
+    }
+  }
+
   // Too little usable data is never presented as a stable well, however many samples share a date.
   claim match result.verdict {
     :no_trend => usable_dates(samples) >= 8 and detected_dates(samples) >= 2
@@ -104,6 +113,14 @@ fn one_per_date(in_order: [Sample], end: End) -> List<Sample> {
   // No date is left out, and none of its samples is nearer to that end than the one that's kept.
   claim every sample in in_order {
     any kept in result { stands_for(kept, sample, end) }
+  }
+
+  // The result that's kept fits whatever its date's lowest or highest concentration really was. So
+  // a rise or a fall between two of them is a real one.
+  claim every kept in result {
+    every truth: F64 {
+      if could_be_end(truth, end, kept.day(), in_order) { kept.reading.allows(truth) }
+    }
   }
 
   var picked = List<Sample>()
@@ -182,6 +199,20 @@ spec fn stands_for(kept: Sample, sample: Sample, end: End) -> Bool {
     :lowest => is_no_higher(kept.reading, sample.reading)
     :highest => is_no_higher(sample.reading, kept.reading)
   }
+}
+
+// Whether this could be the lowest, or the highest, of the true concentrations on that day: one
+// sample could have had it, and no sample has to be beyond it.
+spec fn could_be_end(truth: F64, end: End, day: Int, samples: [Sample]) -> Bool {
+  (any sample in samples { sample.day() == day and sample.reading.allows(truth) })
+    and every sample in samples {
+      sample.day() != day or match (end, sample.reading) {
+        (:lowest, :detected(value)) => truth <= value
+        (:lowest, :below(bound)) => truth < bound
+        (:highest, :detected(value)) => value <= truth
+        (:highest, :below(_)) => true
+      }
+    }
 }
 
 spec fn count_dates(samples: [Sample]) -> Int { Set.of(samples.map(sample => sample.day())).size }

@@ -134,6 +134,39 @@ test "noisy wells with no trend raise few false alarms, however many samples a d
   expect alarms <= 70
 }
 
+// Each is a well's history, in periods of equal length. A period lists the detection limit of each
+// sample that's taken on one of its dates.
+const mixed_limits: List<List<List<Int>>> = [
+  [[1, 1], [1, 90]],
+  [[1, 1], [1, 90, 90, 90]],
+  [[1, 1], [1, 70, 70, 70, 70]],
+  [[1, 20], [20, 90, 90, 90]],
+  [[90, 90], [1, 10, 10, 90, 90], [1, 1, 1, 10, 10]],
+]
+
+test "noisy wells with no trend raise few false alarms when a date's detection limits differ" {
+  history = mixed_limits[each(0..mixed_limits.size)]
+  periods = if each(false, true) { history.reversed() } else { history }
+  dates = 240
+  var rng = random.new(2027), alarms = 0
+  for _ in 0..200 {
+    var samples = List<Sample>()
+    for at in 0..dates {
+      date = time.Date.of(2000 + at / 12, 1 + at % 12, 1) else panic("the first of a month")
+      for limit in periods[at * periods.size / dates] {
+        truth = 1 + rng.below(100)
+        reading: Reading = if truth < limit { :below(F64(limit)) } else { :detected(F64(truth)) }
+        samples.push(Sample { date, reading })
+      }
+    }
+
+    if of(samples, 1000.0, 0.05).verdict is :increasing | :decreasing { alarms += 1 }
+  }
+
+  // One well in twenty is 10, and the standard error of that count is 3.
+  expect alarms <= 19
+}
+
 test "a real rise is still found when dates have several samples" {
   found = count_wells(each(Schedule.all), :unchanged, 30, 150.0, verdict => verdict is :increasing)
   expect found >= 950
