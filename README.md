@@ -54,8 +54,9 @@ Equal detected results are *tied*. Tied and uncertain pairs score nothing.
 more samples raises a date's highest result and lowers its lowest, so neither can be trusted alone.
 The test is run on each date's highest result and again on its lowest, and a verdict needs both to
 give it. If their figures differ, the details show both. Results rank by their number, with `<5`
-just under 5, so of 3 and `<5` the highest is `<5`. This is cautious: if the number of samples on a
-date changes a lot, a weak real trend may show in just one test, and be `insufficient data`.
+just under 5, so of 3 and `<5` the highest is `<5`. But `<5` might also be below 3, so if a date has
+any nondetects, the highest of them counts as its lowest result. This is cautious: if the number of
+samples on a date changes a lot, a real trend may show in just one test, and be `insufficient data`.
 
 **The p-value** is the two-sided chance of so lopsided a score if the same results came in a random
 order, which allows for both ties and nondetects. It's exact up to 18 dates, and for longer records
@@ -83,14 +84,16 @@ Proved:
 - The over and inconclusive lists have exactly the results described above, oldest first, each as
   many times as it was given. Water that's really over the limit never passes as within it.
 - Each of the two trend tests gets one result for each date, oldest first: the date's highest for
-  one test, and its lowest for the other. A rise, a fall or `no trend found` is the verdict exactly
+  one test, and its lowest for the other. Whatever the nondetects hide, that result fits the date's
+  true highest or lowest concentration. A rise, a fall or `no trend found` is the verdict exactly
   when both tests give it.
 - One result counts as below another exactly when all the concentrations that fit them are in that
   order. The counts of rising, falling, tied and uncertain pairs, and of usable and detected dates,
   are those that Method defines.
 - If one unchanging concentration could have given all of a well's results, no trend is reported,
-  whatever the detection limits were. A rise or a fall needs two samples from different dates that
-  are certainly in that order.
+  whatever the detection limits were. Nor is one if every date's lowest concentration could have
+  been the same, or every date's highest. A rise or a fall needs two samples from different dates
+  that are certainly in that order.
 - A test finds a rise or a fall exactly when it has more pairs in that direction, 4 usable and 2
   detected dates, and a computed p-value at or below the significance level.
 - A test finds no trend only with 8 usable and 2 detected dates, at most half of the pairs
@@ -111,7 +114,8 @@ Only tested:
 - Whether a steady rise would have been significant.
 - That noisy wells with no trend raise no more false alarms than about the significance level
   allows, in simulations where the detection limit and the number of samples on a date both change,
-  and that a steep real rise is still found when dates have several samples.
+  and where one date's samples have different detection limits.
+- That a steep real rise is still found when dates have several samples.
 
 A million rows from 10,000 wells take about a second and 360 MB. Time grows with the square of one
 well's dates. A century of daily samples takes 6 to 12 seconds, and twice that if some date has two

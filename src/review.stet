@@ -41,12 +41,8 @@ pub fn of(samples: [Sample], limit: Limit, alpha: Alpha) -> Review {
   }
 
   // Nor is there one if every date's lowest concentration could have been the same, or its highest.
-  claim every truth: F64 {
-    every end: End {
-      if samples.all(sample => could_be_end(truth, end, sample.day(), samples)) {
-        result.verdict is not :increasing | :decreasing
-      }
-    }
+  claim if could_be_steady(:lowest, samples) or could_be_steady(:highest, samples) {
+    result.verdict is not :increasing | :decreasing
   }
 
   // Too little usable data is never presented as a stable well, however many samples share a date.
@@ -78,6 +74,8 @@ pub fn of(samples: [Sample], limit: Limit, alpha: Alpha) -> Review {
   prove if lows == highs { identical(readings_of(lows), readings_of(highs)) }
   proof counted_dates_are_real(highs, samples)
   proof counted_changes_are_real(highs, samples)
+  proof a_steady_end_has_no_changes(lows, :lowest, in_order, samples)
+  proof a_steady_end_has_no_changes(highs, :highest, in_order, samples)
 
   Review {
     over: with_standing(in_order, limit, :over),
@@ -105,42 +103,37 @@ type End = lowest | highest
 
 // Samples from one date have no order in time, and duplicates aren't separate evidence. So a test
 // gets one reading for each date, which is the first or the last by rank.
+//
+// But a nondetect could be below any other result, so a date that has one has no known lowest. It
+// gets its highest nondetect. A lower one would fit too, but then a low concentration would show
+// on that date more readily than a higher one, which on a long record looks like a trend.
 fn one_per_date(in_order: [Sample], end: End) -> List<Sample> {
   proved require is_oldest_first(in_order), is_each_date_ranked(in_order)
   claim has_rising_dates(result)
   claim every kept in result { in_order.has(kept) }
 
-  // No date is left out, and none of its samples is nearer to that end than the one that's kept.
+  // No date is left out, and none of its samples is a better choice than the one that's kept.
   claim every sample in in_order {
     any kept in result { stands_for(kept, sample, end) }
   }
 
   // The result that's kept fits whatever its date's lowest or highest concentration really was. So
   // a rise or a fall between two of them is a real one.
-  claim every kept in result {
-    every truth: F64 {
-      if could_be_end(truth, end, kept.day(), in_order) { kept.reading.allows(truth) }
-    }
-  }
+  claim every kept in result { fits_end(kept, end, in_order) }
 
   var picked = List<Sample>()
   for at, sample in in_order {
     invariant has_rising_dates(picked)
     invariant every kept in picked { in_order[..at].has(kept) }
-    invariant if end is :highest {
-      every kept in picked {
-        every later in at..in_order.size { kept.day() < in_order[later].day() }
-      }
-    }
-
     invariant every done in 0..at {
-      (end is :highest and at < in_order.size and in_order[done].day() == in_order[at].day())
-        or any kept in picked { stands_for(kept, in_order[done], end) }
+      any kept in picked { stands_for(kept, in_order[done], end) }
     }
 
-    neighbor = if end is :lowest { at - 1 } else { at + 1 }
-    day = sample.date.day_number()
-    if in_order.get(neighbor)?.date.day_number() != day { picked.push(sample) }
+    if picked.last()?.date.day_number() != sample.date.day_number() {
+      picked.push(sample)
+    } else if end is :highest or sample.reading is :below(_) {
+      picked[picked.size - 1] = sample
+    }
   }
 
   picked
@@ -196,7 +189,12 @@ spec fn is_no_higher(a: Reading, b: Reading) -> Bool {
 
 spec fn stands_for(kept: Sample, sample: Sample, end: End) -> Bool {
   kept.day() == sample.day() and match end {
-    :lowest => is_no_higher(kept.reading, sample.reading)
+    :lowest => match (kept.reading, sample.reading) {
+      (:detected(value), :detected(other)) => value <= other
+      (:detected(_), :below(_)) => false
+      (:below(_), :detected(_)) => true
+      (:below(bound), :below(other)) => bound >= other
+    }
     :highest => is_no_higher(sample.reading, kept.reading)
   }
 }
@@ -213,6 +211,20 @@ spec fn could_be_end(truth: F64, end: End, day: Int, samples: [Sample]) -> Bool 
         (:highest, :below(_)) => true
       }
     }
+}
+
+spec fn could_be_steady(end: End, samples: [Sample]) -> Bool {
+  opaque
+  any truth: F64 {
+    every sample in samples { could_be_end(truth, end, sample.day(), samples) }
+  }
+}
+
+spec fn fits_end(kept: Sample, end: End, samples: [Sample]) -> Bool {
+  opaque
+  every truth: F64 {
+    if could_be_end(truth, end, kept.day(), samples) { kept.reading.allows(truth) }
+  }
 }
 
 spec fn count_dates(samples: [Sample]) -> Int { Set.of(samples.map(sample => sample.day())).size }

@@ -75,9 +75,9 @@ test "the trend is tested on each day's lowest result, and on its highest" (
     results = taken.filter(each => each.0 == day).map(each => each.1)
     values = results.map(small => small.value)
     (some(low), some(high)) = (values.min(), values.max()) else continue
-    is_low_detected = not results.has(Small { value: low, is_detected: false })
+    nondetect = results.filter(small => not small.is_detected).max_by(small => small.value)
     is_high_detected = results.has(Small { value: high, is_detected: true })
-    lowest.push(Small { value: low, is_detected: is_low_detected }.reading())
+    lowest.push(nondetect.map(small => small.reading()) else :detected(F64(low)))
     highest.push(Small { value: high, is_detected: is_high_detected }.reading())
   }
 

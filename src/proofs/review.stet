@@ -45,3 +45,24 @@ proof fn counted_changes_are_real(picked: [Sample], samples: [Sample]) {
     if pairs.falls_to(tested, at) > 0 { has_certain_fall(samples) }
   }
 }
+
+proof fn a_steady_end_has_no_changes(
+  picked: [Sample],
+  end: End,
+  in_order: [Sample],
+  samples: [Sample],
+) {
+  require is_permutation(in_order, samples)
+  require every kept in picked { in_order.has(kept) and fits_end(kept, end, in_order) }
+
+  spec tested = picked.map(kept => kept.reading)
+  claim if could_be_steady(end, samples) {
+    every at in 0..tested.size {
+      pairs.rises_to(tested, at) == 0 and pairs.falls_to(tested, at) == 0
+    }
+  }
+
+  prove if could_be_steady(end, samples) {
+    any truth: F64 { tested.all(each => each.allows(truth)) }
+  }
+}
