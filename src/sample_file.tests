@@ -51,6 +51,12 @@ test "refuses a bad row, and gives its line" {
     .starts_with("4: ")
 }
 
+test "two ditto marks don't swallow the sample between them" {
+  text = "well,contaminant,date,result,note\nA,lead,2019-01-01,1,dry\n"
+    + "A,lead,2020-01-01,1,\"\nA,lead,2021-01-01,99,\"\n"
+  expect parse(text, ["note"]) fails Invalid { line: 3, .. }
+}
+
 test "refuses text that isn't UTF-8" {
   expect parse(concat([header, "A,l", [0xe9], "ad,2020-01-01,1\n"])) fails Invalid { line: 2, .. }
 }
