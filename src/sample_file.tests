@@ -57,6 +57,30 @@ test "two ditto marks don't swallow the sample between them" {
   expect parse(text, ["note"]) fails Invalid { line: 3, .. }
 }
 
+test "wherever two stray quotes fall, a file is refused or has a sample for each line" {
+  lines: List<List<Text>> = [
+    ["well", "contaminant", "date", "result", "unit", "note"],
+    ["A", "Pb", "2019-01-01", "1", "u", ""],
+    ["A", "Pb", " 2020-01-01 ", "99", "u", "dry"],
+    ["B", "Zn", "2021-01-01", "<1", "u", ""],
+  ]
+
+  first_column = each(0..6)
+  line_end = each("\n", "\r\n")
+  text = lines
+    .map(cells => (cells[first_column..] + cells[..first_column]).join(",") + line_end)
+    .join("")
+  expect parse(text, ["note"]).sum(series => series.samples.size) == 3
+
+  for close in 0..=text.size {
+    for open in 0..=close {
+      damaged = text[..open] + "\"" + text[open..close] + "\"" + text[close..]
+      all = parse(damaged, ["note"]) catch _ { continue }
+      expect all.sum(series => series.samples.size) == 3
+    }
+  }
+}
+
 test "refuses text that isn't UTF-8" {
   expect parse(concat([header, "A,l", [0xe9], "ad,2020-01-01,1\n"])) fails Invalid { line: 2, .. }
 }
