@@ -31,6 +31,8 @@
   one contaminant are refused.
 - The first mistake in the file stops the run, with its line number and no report. That includes an
   empty cell, a date that isn't YYYY-MM-DD and a file with no samples. Wholly blank rows are skipped.
+- A quoted cell may have several lines. But one that also has a row's worth of commas, with a date
+  between them, is refused, since two stray quotes have probably swallowed a sample.
 - Numbers may have an exponent, as in 3e-8, and are compared exactly up to 15 significant digits.
 - A p-value has four places, or more if rounding would show 0 or cross the significance level. A
   significant one below 0.0001 is shown as "p < 0.0001". With too little data to test, none is shown.

@@ -150,6 +150,10 @@ fn read_rows(text: Str, ignored_columns: [Text]) -> List<Row> {
 
   var rows = List<Row>(), wells = Spellings {}, contaminants = Spellings {}, units = Units {}
   while sheet.next() {
+    if sheet.reader.row.any(each => holds_a_row(each, sheet.names.size)) {
+      fail invalid(sheet, "a quoted cell runs on into another sample's line: look for a stray \"")
+    }
+
     if sheet.reader.row.size != sheet.names.size {
       fail invalid(sheet, "a row has a different number of cells than the header")
     }
@@ -161,6 +165,18 @@ fn read_rows(text: Str, ignored_columns: [Text]) -> List<Row> {
   }
 
   rows
+}
+
+const cell_ends = ascii_set(",\n")
+
+// Two stray quotes in one column, such as ditto marks, make one cell of all that's between them.
+// That's valid CSV and as wide as the header, but the cell has swallowed at least a whole row's
+// commas, line break and date. A note that merely has several lines doesn't look like that.
+fn holds_a_row(text: Str, columns: Size) -> Bool {
+  if not text.has('\n') { return false }
+
+  pieces = text.split_in(cell_ends)
+  pieces.size > columns and pieces.any(piece => time.Date.parse(unicode.trim(piece)) is not none)
 }
 
 fn check_header(sheet: Sheet, ignored_columns: [Text]) {

@@ -81,6 +81,17 @@ test "wherever two stray quotes fall, a file is refused or has a sample for each
   }
 }
 
+test "a note may have several lines, commas and dates, unless it looks like a row" {
+  note = each(
+    "Resampled on\n2020-03-01",
+    "Cold, wet, windy.\nPump failed, so bailed, purged, and sampled on 2020-01-01",
+    "Copied from A,lead,2020-01-01,1,dry",
+  )
+
+  text = "well,contaminant,date,result,note\nA,lead,2020-01-01,1,\"{note}\"\n"
+  expect parse(text, ["note"]).size == 1
+}
+
 test "refuses text that isn't UTF-8" {
   expect parse(concat([header, "A,l", [0xe9], "ad,2020-01-01,1\n"])) fails Invalid { line: 2, .. }
 }
