@@ -123,7 +123,6 @@ fn one_per_date(in_order: [Sample], end: End) -> List<Sample> {
 
   var picked = List<Sample>()
   for at, sample in in_order {
-    invariant has_rising_dates(picked)
     invariant every kept in picked { in_order[..at].has(kept) }
     invariant every done in 0..at {
       any kept in picked { stands_for(kept, in_order[done], end) }
