@@ -9,7 +9,17 @@
 - How do several samples from one date count in the trend? The spec doesn't say. A verdict needs
   each date's lowest and highest results to agree, so that starting to take duplicates isn't a
   trend. The price is that a rise in only the highest results is "insufficient data", with the rise
-  shown in the details.
+  shown in the details. And a date with 3 and <50 counts as <50 in both tests, so its 3 is unused.
+- Is that cautious enough for long records? Rule 5 can still fail if the samples per date go down
+  and then up, or the reverse, while nondetects hide part of the record from one test. Say that the
+  first half has 6 samples a date, 90% of them nondetects, and then a quarter has 1 and a quarter 3.
+  At 0.05, wells with no trend show one 3% of the time with 40 dates, 11% with 120 and 35% with 240.
+  Comparing only dates that have equally many samples would end that, but miss more real rises.
+- Should "no trend found" need recent data? Eight measured years and then three of <50 get it,
+  though nothing is known of those three. They're listed as inconclusive if 50 is over the limit.
+- Should case ever count in a name? Co (cobalt) and CO are one contaminant here, and mBq/L and MBq/L
+  are one unit. But names that differ in an invisible character, or in the kind of space inside
+  them, are different wells, whose records are tested apart.
 
 ## Rules that must always hold
 1. A change of detection limit is never taken for a trend. Two results count as a rise or a fall

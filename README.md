@@ -63,7 +63,9 @@ order, which allows for both ties and nondetects. It's exact up to 18 dates, and
 that are mostly ties or nondetects. Otherwise it's the normal approximation, with a continuity
 correction. With no nondetects, the variance is the textbook's tie-corrected one. The test assumes
 that dates are independent. It doesn't allow for seasons, or for the number of wells tested: at
-0.05, up to about one in twenty with no real trend will show one.
+0.05, about one in twenty with no real trend will show one. More will if each result tends to follow
+the one before, as with frequent sampling. So can long records with many nondetects, if the number of
+samples on a date goes both up and down (see NOTES.md).
 
 **Verdicts.** A date is *usable* if its result is detected, or is certainly below one that is.
 
