@@ -40,6 +40,21 @@ test "shows both tests if each date's highest and lowest results differ" {
   expect text.contains("lowest result tells too little, as the test needs 4 usable dates")
 }
 
+test "a rise that couldn't be significant in each date's highest results withholds the verdict" {
+  expect report_on("1 1 1 1 1 1 1/4 1/4").ends_with("""
+      Trend: insufficient data, as each date's highest and lowest results give different verdicts
+        Each date's highest result tells too little, as even a steady rise would not be significant at this level:
+          Dates: 8 from 2000-01-01 to 2007-01-01, 8 usable, 8 detected
+          Pairs: 12 rising, 0 falling, 16 tied, 0 uncertain
+          Score: 12, variance 36.00, p = 0.0714 (exact)
+        Each date's lowest result shows neither a rise nor a fall:
+          Dates: 8 from 2000-01-01 to 2007-01-01, 8 usable, 8 detected
+          Pairs: 0 rising, 0 falling, 28 tied, 0 uncertain
+          Score: 0, variance 0.00, p = 1.0000 (exact)
+
+    """)
+}
+
 test "a well with an inconclusive result isn't called within its limit" {
   expect not report_on("1 <16").contains("within")
 }

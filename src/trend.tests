@@ -44,6 +44,19 @@ test "finding no trend takes a test that could have found one" {
   expect verdict("3 1 4 8 5 7 2 6", 2.0 / 40320.0) == :no_trend
 }
 
+test "results that lean upward aren't called trendless if no order of them could show a trend" {
+  expect verdict("<1 <1 <1 <1 <1 5 5 5", 0.01) == :insufficient(:alpha_out_of_reach)
+  expect verdict(each("1 1 1 1 1 1 4 4", "1 1 1 1 1 4 1 4")) == :insufficient(:alpha_out_of_reach)
+
+  // With the three 4s last, p would be 2 / 56.
+  expect verdict("1 1 1 1 4 1 4 4", each(0.05, 2.0 / 56.0)) == :no_trend
+  expect verdict("1 1 1 1 4 1 4 4", 0.035) == :insufficient(:alpha_out_of_reach)
+}
+
+test "results that don't lean upward can have no trend, however many are tied" {
+  expect verdict(each("1 1 1 4 4 1 1 1", "4 4 1 1 1 1 1 1", "2 2 2 2 2 2 2 2")) == :no_trend
+}
+
 test "the chance of a steady rise is that of the results in order, with ties nudged apart" (
   results: List<Small>,
 ) {
