@@ -57,6 +57,11 @@ pub fn assess(readings: [Reading], alpha: Alpha) -> Trend {
   claim (result.verdict is :no_trend | :insufficient(:alpha_out_of_reach))
     == (is_enough and not is_significant)
 
+  // Nor are results that lean upward, unless they'd be significant with each fall turned to a rise.
+  claim if result.verdict is :no_trend and counts.rises > counts.falls {
+    chance.of_score(counts.rises + counts.falls, chance.levels(readings)).p <= alpha
+  }
+
   usable = count_usable(readings)
   detected = count_detected(readings)
   compared = pairs.compare_all(readings)

@@ -57,6 +57,30 @@ test "results that don't lean upward can have no trend, however many are tied" {
   expect verdict(each("1 1 1 4 4 1 1 1", "4 4 1 1 1 1 1 1", "2 2 2 2 2 2 2 2")) == :no_trend
 }
 
+// Returns every record of eight dates that has only these results.
+fn all_records(kinds: [Reading]) -> List<List<Reading>> {
+  var records: List<List<Reading>> = [[]]
+  for _ in 0..8 {
+    records = records.flat_map(record => kinds.map(kind => record + [kind]))
+  }
+
+  records
+}
+
+test "an upward lean is out of reach exactly when no order of the same results is a rise" {
+  kinds = series(each("1 2 3", "<1 1 2", "1 <2 2"))
+  alpha: Alpha = each(0.1, 0.05, 0.01)
+  by_results = all_records(kinds).group_by(record => record.map(each => each.text()).sorted())
+  for _, orders in by_results {
+    trends = orders.map(order => assess(order, alpha))
+    could_rise = trends.any(found => found.verdict is :increasing)
+    for found in trends.filter(found => found.pairs.score() > 0) {
+      if found.verdict is :no_trend { expect could_rise }
+      if found.verdict is :insufficient(:alpha_out_of_reach) { expect not could_rise }
+    }
+  }
+}
+
 test "the chance of a steady rise is that of the results in order, with ties nudged apart" (
   results: List<Small>,
 ) {
