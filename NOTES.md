@@ -31,6 +31,8 @@
 5. A trend is reported only if so lopsided a score is as unlikely as the significance level asks,
    allowing for ties and nondetects. A change in how many samples a date has isn't a trend.
 6. No sample is silently left out or misread. Input that can't be understood stops the run.
+7. A well whose results lean upward is never "no trend found" when no order of them could have shown
+   a trend. That goes for each date's highest results and for its lowest, each by itself.
 
 ## Other rules
 - Names of wells, contaminants, units and columns match whatever their case, and spaces around a

@@ -75,6 +75,10 @@ samples on a date goes both up and down (see NOTES.md).
 | `no trend found` | 8 usable dates, 2 of them detected, p above `--alpha`, no more than half of the pairs uncertain, and enough data that a steady rise would have been significant |
 | `insufficient data` | Anything else, such as only nondetects, or highest and lowest results that disagree. The details give the reason. |
 
+That steady rise has any equal results nudged apart, so eight equal results are `no trend found`.
+But if the score is above 0, some order of the same results must also be significant with their ties
+left tied. So six of 1 and then 4, 4 are `insufficient data` at 0.05.
+
 No well is ever called stable: `no trend found` only says that this test found none.
 
 ## What's proved and what's tested
@@ -101,6 +105,8 @@ Proved:
 - A test finds no trend only with 8 usable and 2 detected dates, at most half of the pairs
   uncertain, and a computed p-value that isn't significant. With all that, it finds no trend unless
   it reports that even a steady rise wouldn't be significant.
+- With more rises than falls, a test finds no trend only if the computed p-value would be
+  significant were each fall a rise.
 - A well's verdict needs that many different usable and detected dates among its samples, however
   many samples share a date.
 
@@ -113,7 +119,9 @@ Only tested:
   to 24 dates of four kinds of result, and a few records of up to 101 dates. There, the normal
   approximation is within 0.01 of it. Its values with ties and nondetects are also compared with
   ones that were worked out separately.
-- Whether a steady rise would have been significant.
+- Whether a steady rise would have been significant, and that results which lean upward get that
+  reason just when no order of them is a rise. That's tried on every order of eight results of up to
+  three kinds.
 - That noisy wells with no trend raise no more false alarms than about the significance level
   allows, in simulations where the detection limit and the number of samples on a date both change,
   and where one date's samples have different detection limits.

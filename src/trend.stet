@@ -78,6 +78,8 @@ pub fn assess(readings: [Reading], alpha: Alpha) -> Trend {
     :insufficient(:mostly_uncertain)
   } else if chance_of_steady_rise(levels).p > alpha {
     :insufficient(:alpha_out_of_reach)
+  } else if compared.score() > 0 and not could_be_significant(compared, levels, alpha) {
+    :insufficient(:alpha_out_of_reach)
   } else {
     :no_trend
   }
@@ -120,6 +122,12 @@ fn chance_of_steady_rise(levels: [Level]) -> Chance {
   })
 
   chance.of_score(chance.ordered_pairs(untied), untied)
+}
+
+// Whether any order of these readings is significant, with their ties left tied. None has a lower
+// p-value than the rising order, where each pair whose order is certain is a rise.
+fn could_be_significant(compared: Pairs, levels: [Level], alpha: Alpha) -> Bool {
+  chance.of_score(compared.rises + compared.falls, levels).p <= alpha
 }
 
 // Whatever the detection limits were, a trend needs a real change in that direction. So a well
