@@ -55,6 +55,40 @@ test "a rise that couldn't be significant in each date's highest results withhol
     """)
 }
 
+const measured = "2 1 3 2.5 1.5 2.2 1.1 2.4 "
+
+test "finding no trend takes a usable date among the last three" {
+  expect report_on(measured + "<50 <50 <50").ends_with("""
+      Trend: insufficient data, as none of the last 3 dates is usable
+        Dates: 11 from 2000-01-01 to 2010-01-01, 8 usable, 8 detected
+        Pairs: 14 rising, 14 falling, 0 tied, 27 uncertain
+        Score: 0, variance 65.33, p = 1.0000 (exact)
+
+    """)
+
+  recent = each("<50 <50", "<3 <50 <50", "<50 2 <50", "<50 <50 <1", "<50/<60 <50/<60")
+  expect report_on(measured + recent).contains("Trend: no trend found\n")
+}
+
+test "each date's highest results and its lowest need recent data, each by themselves" {
+  // The 4 makes its date usable in the test of the highest results only.
+  text = report_on(measured + "<3.5/4 <50 <50")
+  expect text.contains("Trend: insufficient data, as each date's highest and lowest results give")
+  expect text.contains("highest result shows neither a rise nor a fall:\n")
+  expect text.contains("lowest result tells too little, as none of the last 3 dates is usable:\n")
+}
+
+test "old data still shows a rise or a fall, and any other shortage is given first" {
+  unusable = " <50 <50 <50"
+  expect report_on("1 2 3 4 5 6 7 8" + unusable).contains("Trend: INCREASING\n")
+  expect report_on("8 7 6 5 4 3 2 1" + unusable).contains("Trend: decreasing\n")
+  expect report_on("3 1 4" + unusable).contains("data, as the test needs")
+  expect report_on("3 1 4 1" + unusable).contains("data, as finding no trend needs")
+  expect report_on(measured + "<50" + unusable).contains("data, as nondetects hide")
+  expect report_on(measured + unusable, 1e-6).contains("data, as even a steady rise")
+  expect report_on("1 1 1 1 1 1 4 4" + unusable).contains("data, as even a steady rise")
+}
+
 test "a well with an inconclusive result isn't called within its limit" {
   expect not report_on("1 <16").contains("within")
 }
