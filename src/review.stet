@@ -52,6 +52,9 @@ pub fn of(samples: [Sample], limit: Limit, alpha: Alpha) -> Review {
     :insufficient(_) => true
   }
 
+  // Nor is a well with nothing usable on its last three dates.
+  claim if result.verdict is :no_trend { has_recent_usable_sample(samples) }
+
   // A rise or a fall needs two samples, from different dates, that are certainly in that order.
   claim if result.verdict is :increasing { has_certain_rise(samples) }
   claim if result.verdict is :decreasing { has_certain_fall(samples) }
@@ -235,6 +238,21 @@ spec fn usable_dates(samples: [Sample]) -> Int {
 
 spec fn detected_dates(samples: [Sample]) -> Int {
   count_dates(samples.filter(sample => sample.reading is :detected(_)))
+}
+
+spec fn has_recent_usable_sample(samples: [Sample]) -> Bool {
+  readings = samples.map(sample => sample.reading)
+  any sample in samples {
+    trend.is_usable(sample.reading, readings) and not has_three_dates_after(sample.day(), samples)
+  }
+}
+
+spec fn has_three_dates_after(day: Int, samples: [Sample]) -> Bool {
+  any first in samples {
+    any second in samples {
+      any third in samples { day < first.day() < second.day() < third.day() }
+    }
+  }
 }
 
 spec fn has_certain_rise(samples: [Sample]) -> Bool {

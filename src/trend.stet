@@ -62,6 +62,13 @@ pub fn assess(readings: [Reading], alpha: Alpha) -> Trend {
     chance.of_score(counts.rises + counts.falls, chance.levels(readings)).p <= alpha
   }
 
+  // Nor is a well with nothing usable on its last three dates.
+  spec is_current = any at in 0..readings.size {
+    at >= readings.size - 3 and is_usable(readings[at], readings)
+  }
+
+  claim if result.verdict is :no_trend { is_current }
+
   usable = count_usable(readings)
   detected = count_detected(readings)
   compared = pairs.compare_all(readings)
