@@ -15,8 +15,6 @@
   first half has 6 samples a date, 90% of them nondetects, and then a quarter has 1 and a quarter 3.
   At 0.05, wells with no trend show one 3% of the time with 40 dates, 11% with 120 and 35% with 240.
   Comparing only dates that have equally many samples would end that, but miss more real rises.
-- Should "no trend found" need recent data? Eight measured years and then three of <50 get it,
-  though nothing is known of those three. They're listed as inconclusive if 50 is over the limit.
 - Should case ever count in a name? Co (cobalt) and CO are one contaminant here, and mBq/L and MBq/L
   are one unit. But names that differ in an invisible character, or in the kind of space inside
   them, are different wells, whose records are tested apart.
@@ -33,8 +31,11 @@
 6. No sample is silently left out or misread. Input that can't be understood stops the run.
 7. A well whose results lean upward is never "no trend found" when no order of them could have shown
    a trend. That goes for each date's highest results and for its lowest, each by itself.
+8. A well with nothing usable on its last three dates is never "no trend found".
 
 ## Other rules
+- A test gives "none of the last 3 dates is usable" as its reason only if it has no other. If both
+  tests have too little data, the well's reason is that of the highest results.
 - Names of wells, contaminants, units and columns match whatever their case, and spaces around a
   cell are dropped. A name is shown as it was first written.
 - Wells are reported in the order of their first rows, and so are each well's contaminants. A

@@ -72,7 +72,7 @@ samples on a date goes both up and down (see NOTES.md).
 | Verdict | Needs |
 |-|-|
 | `INCREASING`, `decreasing` | 4 usable dates, 2 of them detected, and p at or below `--alpha` |
-| `no trend found` | 8 usable dates, 2 of them detected, p above `--alpha`, no more than half of the pairs uncertain, and enough data that a steady rise would have been significant |
+| `no trend found` | 8 usable dates, 2 of them detected, p above `--alpha`, no more than half of the pairs uncertain, enough data that a steady rise would have been significant, and a usable date among the last 3 |
 | `insufficient data` | Anything else, such as only nondetects, or highest and lowest results that disagree. The details give the reason. |
 
 That steady rise has any equal results nudged apart, so eight equal results are `no trend found`.
@@ -102,13 +102,13 @@ Proved:
   that are certainly in that order.
 - A test finds a rise or a fall exactly when it has more pairs in that direction, 4 usable and 2
   detected dates, and a computed p-value at or below the significance level.
-- A test finds no trend only with 8 usable and 2 detected dates, at most half of the pairs
-  uncertain, and a computed p-value that isn't significant. With all that, it finds no trend unless
-  it reports that even a steady rise wouldn't be significant.
+- A test finds no trend only with 8 usable and 2 detected dates, a usable date among the last 3, at
+  most half of the pairs uncertain, and a computed p-value that isn't significant. With all that, it
+  finds no trend unless it reports that even a steady rise wouldn't be significant.
 - With more rises than falls, a test finds no trend only if the computed p-value would be
   significant were each fall a rise.
 - A well's verdict needs that many different usable and detected dates among its samples, however
-  many samples share a date.
+  many samples share a date. `no trend found` needs a usable sample on one of its last 3 dates.
 
 Only tested:
 - Reading the file and the options, matching names whatever their case, finding each contaminant's

@@ -175,6 +175,7 @@ fn reason(verdict: Verdict) -> Str {
     :too_few_for_no_trend => ", as finding no trend needs 8 usable dates"
     :mostly_uncertain => ", as nondetects hide the order of most pairs"
     :alpha_out_of_reach => ", as even a steady rise would not be significant at this level"
+    :nothing_recent => ", as none of the last 3 dates is usable"
     :ends_disagree => ", as each date's highest and lowest results give different verdicts"
   }
 }

@@ -123,6 +123,7 @@ fn explain(shortage: Shortage) -> Text {
     :too_few_for_no_trend => "finding no trend needs {trend.min_usable_for_no_trend} usable dates"
     :mostly_uncertain => "nondetects hide the order of most pairs"
     :alpha_out_of_reach => "even a steady rise would not be significant at this level"
+    :nothing_recent => "none of the last {trend.recent_dates} dates is usable"
     :ends_disagree => "each date's highest and lowest results give different verdicts"
   }
 }

@@ -76,6 +76,7 @@ pub fn of(samples: [Sample], limit: Limit, alpha: Alpha) -> Review {
   lowest = if lows == highs { highest } else { trend.assess(readings_of(lows), alpha) }
   prove if lows == highs { identical(readings_of(lows), readings_of(highs)) }
   proof counted_dates_are_real(highs, samples)
+  proof recent_dates_are_real(highs, samples)
   proof counted_changes_are_real(highs, samples)
   proof a_steady_end_has_no_changes(lows, :lowest, in_order, samples)
   proof a_steady_end_has_no_changes(highs, :highest, in_order, samples)
@@ -241,6 +242,7 @@ spec fn detected_dates(samples: [Sample]) -> Int {
 }
 
 spec fn has_recent_usable_sample(samples: [Sample]) -> Bool {
+  opaque
   readings = samples.map(sample => sample.reading)
   any sample in samples {
     trend.is_usable(sample.reading, readings) and not has_three_dates_after(sample.day(), samples)

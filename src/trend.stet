@@ -11,6 +11,9 @@ pub const min_detected_to_test = 2
 // Finding nothing reassures people, so it takes more data than finding a trend does.
 pub const min_usable_for_no_trend = 8
 
+// It also takes a usable date among this many of the latest.
+pub const recent_dates = 3
+
 pub type Verdict = increasing | decreasing | no_trend | insufficient(Shortage)
 
 pub type Shortage =
@@ -18,6 +21,7 @@ pub type Shortage =
   | too_few_for_no_trend
   | mostly_uncertain
   | alpha_out_of_reach  // Even a steady rise in the detected results wouldn't be significant.
+  | nothing_recent      // None of the latest dates is usable.
   | ends_disagree       // Each date's lowest result gives one verdict, and its highest another.
 
 pub data Trend {
@@ -54,7 +58,7 @@ pub fn assess(readings: [Reading], alpha: Alpha) -> Trend {
   spec is_enough = usable_dates >= 8
     and detected_dates >= 2
     and 4 * pairs.uncertain_pairs(readings) <= readings.size * (readings.size - 1)
-  claim (result.verdict is :no_trend | :insufficient(:alpha_out_of_reach))
+  claim (result.verdict is :no_trend | :insufficient(:alpha_out_of_reach | :nothing_recent))
     == (is_enough and not is_significant)
 
   // Nor are results that lean upward, unless they'd be significant with each fall turned to a rise.
@@ -68,8 +72,9 @@ pub fn assess(readings: [Reading], alpha: Alpha) -> Trend {
   }
 
   claim if result.verdict is :no_trend { is_current }
+  claim if result.verdict is :insufficient(:nothing_recent) { not is_current }
 
-  usable = count_usable(readings)
+  usable = count_usable(readings, readings)
   detected = count_detected(readings)
   compared = pairs.compare_all(readings)
   levels = chance.levels(readings)
@@ -87,6 +92,8 @@ pub fn assess(readings: [Reading], alpha: Alpha) -> Trend {
     :insufficient(:alpha_out_of_reach)
   } else if compared.score() > 0 and not could_be_significant(compared, levels, alpha) {
     :insufficient(:alpha_out_of_reach)
+  } else if count_usable(readings.last_items(recent_dates), readings) == 0 {
+    :insufficient(:nothing_recent)
   } else {
     :no_trend
   }
@@ -113,10 +120,10 @@ pub spec fn is_usable(reading: Reading, readings: [Reading]) -> Bool {
 fn count_detected(readings: [Reading]) -> Size { readings.count(each => each is :detected(_)) }
 
 // A nondetect that isn't certainly below any other reading tells the test nothing.
-fn count_usable(readings: [Reading]) -> Size {
-  claim result == readings.count(each => is_usable(each, readings))
+fn count_usable(counted: [Reading], readings: [Reading]) -> Size {
+  claim result == counted.count(each => is_usable(each, readings))
 
-  readings.count(each => {
+  counted.count(each => {
     each is :detected(_) or readings.any(other => each.is_certainly_below(other))
   })
 }

@@ -33,7 +33,9 @@ test "finding no trend takes eight usable dates" {
 
 test "finding no trend takes a known order or a tie in half of the pairs" {
   measured = "3 1 4 1 5 9 2 6 5 3 5 8 9 2 3 "  // These make 105 of the 210 pairs in 21 dates.
-  expect verdict(measured + "<50 ".repeat(6)) == :no_trend
+  expect verdict("<50 ".repeat(6) + measured) == :no_trend
+  expect verdict("<50 ".repeat(7) + measured) == :insufficient(:mostly_uncertain)
+  expect verdict(measured + "<50 ".repeat(6)) == :insufficient(:nothing_recent)
   expect verdict(measured + "<50 ".repeat(7)) == :insufficient(:mostly_uncertain)
 }
 

@@ -33,6 +33,30 @@ proof fn counted_dates_are_real(picked: [Sample], samples: [Sample]) {
   )
 }
 
+proof fn recent_dates_are_real(picked: [Sample], samples: [Sample]) {
+  require has_rising_dates(picked), every kept in picked { samples.has(kept) }
+  require every sample in samples {
+    any kept in picked { kept.day() == sample.day() }
+  }
+
+  spec tested = picked.map(kept => kept.reading)
+  claim every at in 0..tested.size {
+    if at >= tested.size - 3 and trend.is_usable(tested[at], tested) {
+      has_recent_usable_sample(samples)
+    }
+  }
+
+  readings = samples.map(sample => sample.reading)
+  prove every each in tested { readings.has(each) }
+  prove every at in 0..picked.size {
+    if trend.is_usable(tested[at], tested) { trend.is_usable(picked[at].reading, readings) }
+  }
+
+  prove every at in 0..picked.size {
+    if at >= picked.size - 3 { not has_three_dates_after(picked[at].day(), samples) }
+  }
+}
+
 proof fn counted_changes_are_real(picked: [Sample], samples: [Sample]) {
   require has_rising_dates(picked), every kept in picked { samples.has(kept) }
 
