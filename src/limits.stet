@@ -34,6 +34,13 @@ expect parse(["1,1-DCE = 7", "lead=0"]).get("1,1-dce") == 7.0
 expect parse(["lead=0"]).get("zinc") is none
 expect parse(["lead=1", "Lead=2"]) fails Invalid { argument: "Lead=2", .. }
 
+expect parse(["vinyl chloride=2", "vinyl\u{a0}chloride=20"]) fails Invalid {
+  problem: "that contaminant already has a limit",
+  ..,
+}
+
+expect parse([each("\u{ad}=1", "\u{200e}\u{a0}=1", "\u{200c}=1")]) fails Invalid { .. }
+
 test "refuses a malformed limit" {
   expect parse([each("lead", "=1", "lead=", "lead=-1", "lead=<1", "lead=nan")]) fails Invalid { .. }
 }

@@ -114,6 +114,48 @@ test "the verdict goes by the significance level that was given" with scenarios 
   })
 }
 
+test "names that look the same are one well and one contaminant, in an option too" with scenarios {
+  rows = [
+    "MW 1,vinyl chloride,2015-04-15,1",
+    "MW\u{a0}1,vinyl\u{a0}chloride,2016-04-15,2",
+    "MW 1\u{200b},Vinyl  Chloride,2017-04-15,3",
+    "mw  1,vinyl chlo\u{ad}ride,2018-04-15,4",
+    "\u{feff}MW 1,vinyl chloride,2019-04-15,5",
+    "MW\t1,vinyl\u{a0}chloride,2020-04-15,6",
+    "M\u{ad}W \u{2060} 1,Vinyl  Chloride,2021-04-15,7",
+    "\u{200e}MW\u{202f}1\u{200f},vinyl chlo\u{ad}ride,2022-04-15,8",
+    "MW1,vinyl chloride,2022-04-15,1",
+  ]
+
+  input = "well,contaminant,date,result\n" + rows.join("\n")
+  with_tool(() => {
+    run = run_command("- --alpha 0.05 --limit vinyl\u{a0}chloride=7", input: input)
+    expect run == CommandResult {
+      stdout: """
+        Mann-Kendall trend test, two-sided, at significance level 0.05
+
+        Well  Contaminant     Limit  Samples  Nondetects  Over  Inconclusive  Trend
+        MW 1  vinyl chloride      7        8           0     1             0  INCREASING
+        MW1   vinyl chloride      7        1           0     0             0  insufficient data
+
+        MW 1, vinyl chloride (limit 7)
+          OVER THE LIMIT:
+            2022-04-15  8
+          Trend: INCREASING
+            Dates: 8 from 2015-04-15 to 2022-04-15, 8 usable, 8 detected
+            Pairs: 28 rising, 0 falling, 0 tied, 0 uncertain
+            Score: 28, variance 65.33, p < 0.0001 (exact)
+
+        MW1, vinyl chloride (limit 7)
+          Every result is within the limit.
+          Trend: insufficient data, as the test needs 4 usable dates, 2 detected
+            Dates: 1 from 2022-04-15 to 2022-04-15, 1 usable, 1 detected
+
+        """,
+    }
+  })
+}
+
 test "a mistake in the file stops the run, with no report" with scenarios {
   with_tool(() => {
     expect run_command("- {options}", input: samples + "\nMW-2,benzene,2021-01-01,")

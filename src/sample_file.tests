@@ -17,7 +17,7 @@ test "gathers samples by well and contaminant, whatever their case" {
 }
 
 test "skips a blank row of any width, wherever it is" {
-  blank = each("", "  ", ",", ",,,", " , ,,,,") + "\n"
+  blank = each("", "  ", "\u{200c},\u{200d}", ",", ",,,", " , ,,,,") + "\n"
   row = "A,lead,2020-01-01,1\n"
   expect outline(blank + header + blank + row + blank + row + blank) == ["A lead 2"]
 }
@@ -49,6 +49,19 @@ test "refuses a bad row, and gives its line" {
   expect refusal(start + "A,lead,2020-01-02,0").starts_with(`4: "0" isn't a result`)
   expect refusal(start + each("A,lead,2020-01-02", "A,lead,2020-01-02,1,5", "A,\"lead"))
     .starts_with("4: ")
+}
+
+test "a name with nothing visible is empty" {
+  name = each("\u{200b}", "\u{ad}", "\u{200e} \u{feff}\u{a0}\u{2060}\u{200f}")
+  start = "well,contaminant,date,result,unit\n"
+  expect refusal(start + "{name},lead,2020-01-01,1,ug/L") == "2: the well is empty"
+  expect refusal(start + "A,{name},2020-01-01,1,ug/L") == "2: the contaminant is empty"
+  expect refusal(start + "A,lead,2020-01-01,1,{name}") == "2: the unit is empty"
+
+  // As with empty ones, a row of such names is skipped, and two columns may have them.
+  blank = "{name},{name},,\n"
+  expect outline(blank + header + blank + "A,lead,2020-01-01,1") == ["A lead 1"]
+  expect parse("{name},{name},{header},,A,lead,2020-01-01,1", [""]).size == 1
 }
 
 test "two ditto marks don't swallow the sample between them" {
