@@ -61,7 +61,7 @@ fn check_against_model(seed: u64) -> Text {
   var rng = random.new(seed)
   rows = model.make_rows(edit rng)
   (summary, details) = model.report(rows)
-  run = run_command("- {model.options}", input: model.file(rows, edit rng))
+  run = run_command("- {model.options(edit rng)}", input: model.file(rows, edit rng))
   expect run.exit_code == 0 and run.stderr == ""
 
   lines = run.stdout.lines()

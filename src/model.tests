@@ -1,17 +1,56 @@
 // Makes up a file of samples, and works out its report in the plainest way. Only the trend's
 // figures come from the program, as their own modules check those.
 import random
+import shlex
 import time
 import ./review { Sample }
 import ./trend { Trend, Verdict }
 
 const wells: List<Text> = ["MW-1", "MW-10", "Öst, \"deep\""]
-const contaminants: List<Text> = ["Lead", "1,1-DCE", "Zinc"]
-const units: List<Text> = ["ug/L", "ng/L", "mg/L"]
+const contaminants: List<Text> = ["Lead", "1,1-DCE", "Total zinc"]
+const units: List<Text> = ["ug/L", "ng/L", "mg/L as Zn"]
 const limits = [6, 3, 0]
+const columns: List<Text> = ["Well", "contaminant", " DATE ", "result", "unit", "field note"]
 
-pub const options =
-  "--alpha 0.05 --limit zinc=0 --limit LEAD=6 --limit 1,1-dce=3 --ignore-column note"
+const invisibles = "\u{ad}\u{200b}\u{200e}\u{200f}\u{2060}\u{feff}"
+const spaces = " \t\n\u{b}\u{85}\u{a0}\u{1680}\u{2003}\u{2007}\u{2028}\u{202f}\u{205f}\u{3000}"
+
+// Returns up to `most` of these characters.
+fn some_of(characters: Str, most: Int, edit rng: random.Rng) -> Text {
+  var text = ""
+  for _ in 0..rng.below(most + 1) { text.push_char(one_of(characters, edit rng)) }
+  text
+}
+
+fn one_of(characters: Str, edit rng: random.Rng) -> Char {
+  rng.choice(characters.char_list()) else panic("there are characters to choose from")
+}
+
+// Writes the same name another way, by its case, its spacing and invisible characters.
+fn respell(name: Str, edit rng: random.Rng) -> Text {
+  cased = if rng.below(2) == 0 { name.upper_ascii() } else { name.lower_ascii() }
+  var text = some_of(spaces + invisibles, 2, edit rng)
+  for character in cased.chars {
+    if character == ' ' {
+      text.push_char(one_of(spaces, edit rng))
+      text.add(some_of(spaces + invisibles, 3, edit rng))
+    } else {
+      text.push_char(character)
+      if rng.below(4) == 0 { text.add(some_of(invisibles, 2, edit rng)) }
+    }
+  }
+
+  text + some_of(spaces + invisibles, 2, edit rng)
+}
+
+pub fn options(edit rng: random.Rng) -> Text {
+  var words: List<Text> = ["--alpha", "0.05", "--ignore-column", respell("field note", edit rng)]
+  for at, contaminant in reverse contaminants {
+    words.append(["--limit", "{respell(contaminant, edit rng)}={limits[at]}"])
+  }
+
+  shlex.join(words)
+}
 
 // The well and the contaminant are indexes into the lists above.
 pub data Row { well: Size, contaminant: Size, year: Int, value: Int, is_detected: Bool }
@@ -54,12 +93,17 @@ fn Row.sample(self) -> Sample {
 
 // Writes the columns in any order, with blank rows, and with names respelled after their first use.
 pub fn file(rows: [Row], edit rng: random.Rng) -> Text {
-  var lines: List<List<Text>> = [["Well", "contaminant", " DATE ", "result", "unit", "note"]]
+  var header = List<Text>()
+  for name in columns {
+    header.push(if rng.below(2) == 0 { name } else { respell(name, edit rng) })
+  }
+
+  var lines: List<List<Text>> = [header]
   var seen = Set<Text>()
   for row in rows {
     var names = List<Text>()
     for name in [wells[row.well], contaminants[row.contaminant], units[row.contaminant]] {
-      names.push(if seen.add(name) or rng.below(2) == 0 { name } else { " {name.upper_ascii()} " })
+      names.push(if seen.add(name) or rng.below(2) == 0 { name } else { respell(name, edit rng) })
     }
 
     lines.push([names[0], names[1], row.date(), row.outcome(), names[2], "<99\nsee log"])
