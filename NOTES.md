@@ -16,8 +16,7 @@
   At 0.05, wells with no trend show one 3% of the time with 40 dates, 11% with 120 and 35% with 240.
   Comparing only dates that have equally many samples would end that, but miss more real rises.
 - Should case ever count in a name? Co (cobalt) and CO are one contaminant here, and mBq/L and MBq/L
-  are one unit. But names that differ in an invisible character, or in the kind of space inside
-  them, are different wells, whose records are tested apart.
+  are one unit.
 
 ## Rules that must always hold
 1. A change of detection limit is never taken for a trend. Two results count as a rise or a fall
@@ -32,12 +31,14 @@
 7. A well whose results lean upward is never "no trend found" when no order of them could have shown
    a trend. That goes for each date's highest results and for its lowest, each by itself.
 8. A well with nothing usable on its last three dates is never "no trend found".
+9. Names that differ only in case, or in the spacing and invisible characters that README.md lists,
+   are one name everywhere.
 
 ## Other rules
 - A test gives "none of the last 3 dates is usable" as its reason only if it has no other. If both
   tests have too little data, the well's reason is that of the highest results.
-- Names of wells, contaminants, units and columns match whatever their case, and spaces around a
-  cell are dropped. A name is shown as it was first written.
+- Spaces around a cell are dropped. A name with only spaces and ignored characters is empty, and a
+  row with nothing else is blank. Such characters aren't ignored inside a date or a result.
 - Wells are reported in the order of their first rows, and so are each well's contaminants. A
   contaminant that was never sampled in a well has no line for that well.
 - A limit may be 0. A limit for a contaminant that isn't in the file is ignored, and two limits for

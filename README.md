@@ -39,6 +39,10 @@ A UTF-8 CSV file, or `-` for standard input. Its rows and columns can be in any 
 - A result is a number above 0, or for a nondetect, `<` and its detection limit.
 - Every contaminant needs a `--limit`, in the unit of its results. The `unit` column is optional.
   Units aren't converted, so a contaminant that has two is refused.
+- Names of wells, contaminants, units and columns match whatever their case, in the file and in
+  options. The invisible characters U+00AD, U+200B, U+200E, U+200F, U+2060 and U+FEFF are ignored.
+  Then any run of white space, such as tabs and no-break spaces, counts as one space, or as none at
+  the ends. `MW1` and `MW 1` are different wells. A name is shown as it was first written.
 - Any other column is refused unless you pass `--ignore-column NAME`, because it might flag
   nondetects, which would then be read as detected.
 
@@ -111,9 +115,9 @@ Proved:
   many samples share a date. `no trend found` needs a usable sample on one of its last 3 dates.
 
 Only tested:
-- Reading the file and the options, matching names whatever their case, finding each contaminant's
-  limit, the order of the wells, and printing. The whole report is compared with a plain model's, on
-  generated files. Refusals and exit codes have examples.
+- Reading the file and the options, matching names, finding each contaminant's limit, the order of
+  the wells, and printing. The whole report is compared with a plain model's, on generated files and
+  options whose names are respelled in all the ways above. Refusals and exit codes have examples.
 - The p-value and the variance. They're compared with a trial of every order up to 7 dates. The
   p-value of every possible score is compared with the true chance for up to 30 different values, up
   to 24 dates of four kinds of result, and a few records of up to 101 dates. There, the normal

@@ -1,5 +1,5 @@
 // The allowed limit of each contaminant, as given on the command line.
-import unicode
+import ./names
 import ./standing { Limit }
 
 pub type Limits { by_key: Map<Text, Limit> }
@@ -24,11 +24,11 @@ pub fn parse(arguments: [Text]) -> Limits {
 
 fn parse_one(argument: Str) -> (Text, Limit)? {
   (name, some(value)) = argument.cut_last('=') else return none
-  if name.is_blank() { return none }
-  (unicode.name_key(name), try Limit.of(try value.trim().to_float()))
+  if name.is_blank() or names.is_empty(name) { return none }
+  (names.key(name), try Limit.of(try value.trim().to_float()))
 }
 
-pub fn Limits.get(self, contaminant: Str) -> Limit? { @by_key.get(unicode.name_key(contaminant)) }
+pub fn Limits.get(self, contaminant: Str) -> Limit? { @by_key.get(names.key(contaminant)) }
 
 expect parse(["1,1-DCE = 7", "lead=0"]).get("1,1-dce") == 7.0
 expect parse(["lead=0"]).get("zinc") is none

@@ -2,6 +2,7 @@
 import csv
 import time
 import unicode
+import ./names
 import ./reading
 import ./review { Sample }
 
@@ -10,12 +11,12 @@ pub data Series { well: Text, contaminant: Text, unit: Text?, samples: List<Samp
 
 pub data Invalid { line: Size, problem: Text }
 
-table Column  | is_required: Bool {
-  well        | true
-  contaminant | true
-  date        | true
-  result      | true
-  unit        | false
+table Column  | is_required: Bool | holds_names: Bool {
+  well        | true              | true
+  contaminant | true              | true
+  date        | true              | false
+  result      | true              | false
+  unit        | false             | true
 }
 
 // Wells come in the order of their first rows, and so do each well's contaminants.
@@ -134,7 +135,7 @@ type Sheet { reader: csv.Reader, names: List<Text> = [] }
 // Moves to the next row that isn't blank. Spreadsheets leave rows of commas.
 fn Sheet.next(edit self) -> Bool {
   while @reader.next() {
-    if not @reader.row.all(each => each.is_blank()) { return true }
+    if not @reader.row.all(each => each.is_blank() or names.is_empty(each)) { return true }
   }
 
   false
@@ -142,9 +143,7 @@ fn Sheet.next(edit self) -> Bool {
 
 fn read_rows(text: Str, ignored_columns: [Text]) -> List<Row> {
   var sheet = Sheet { reader: csv.reader(text, ',') }
-  if sheet.next() {
-    sheet.names = sheet.reader.row.map(name => unicode.name_key(name))
-  }
+  if sheet.next() { sheet.names = sheet.reader.row.map(name => names.key(name)) }
 
   check_header(sheet, ignored_columns)
 
@@ -191,7 +190,7 @@ fn check_header(sheet: Sheet, ignored_columns: [Text]) {
 
   // An unknown column might flag nondetects, which would then be read as detected results.
   for name in sheet.names {
-    is_ignored = ignored_columns.any(ignored => unicode.name_key(ignored) == name)
+    is_ignored = ignored_columns.any(ignored => names.key(ignored) == name)
     if Column.from_name(name) is none and not is_ignored {
       fail invalid(
         sheet,
@@ -218,7 +217,8 @@ fn read_sample(sheet: Sheet) -> Sample {
 fn cell(sheet: Sheet, column: Column) -> Text {
   at = sheet.names.find_where(name => name == column.name) else panic("the header has been checked")
   text = unicode.trim(sheet.reader.row[at])
-  if text.is_empty() { fail invalid(sheet, "the {column.name} is empty") }
+  is_empty = if column.holds_names { names.is_empty(text) } else { text.is_empty() }
+  if is_empty { fail invalid(sheet, "the {column.name} is empty") }
   text
 }
 
@@ -226,12 +226,10 @@ fn invalid(sheet: Sheet, take problem: Text) -> Invalid {
   Invalid { line: sheet.reader.line, problem }
 }
 
-// Names that differ only in case are one name, which is shown as it was first written.
+// Names that have one key are one name, which is shown as it was first written.
 type Spellings { by_key: Map<Text, Text> = Map() }
 
-fn Spellings.first(edit self, name: Str) -> Text {
-  @by_key.get_or_insert(unicode.name_key(name), name)
-}
+fn Spellings.first(edit self, name: Str) -> Text { @by_key.get_or_insert(names.key(name), name) }
 
 // A contaminant has one limit, and units aren't converted, so all its rows need the same unit.
 type Units { by_contaminant: Map<Text, Text> = Map() }
@@ -241,7 +239,7 @@ fn Units.of_row(edit self, sheet: Sheet, contaminant: Str) -> Text? {
 
   unit = cell(sheet, :unit)
   first = @by_contaminant.get_or_insert(contaminant, unit)
-  if unicode.name_key(unit) != unicode.name_key(first) {
+  if unit != first and names.key(unit) != names.key(first) {
     fail invalid(sheet, "{contaminant} is in {unit} here, but in {first} on an earlier line")
   }
 
