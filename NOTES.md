@@ -1,22 +1,7 @@
 # Notes
 
 ## Open questions about the spec
-- Is the test one-sided or two-sided? The spec looks for rising contamination, but asks how likely
-  "so lopsided a score" is. It's two-sided here, so falls are reported too. For a one-sided test of
-  rises at 0.05, give 0.1.
-- Can a result be 0? Old files often have 0 in place of a nondetect, and then a better laboratory
-  would look like a rise. So 0 is refused, with a message that says what to write.
-- How do several samples from one date count in the trend? The spec doesn't say. A verdict needs
-  each date's lowest and highest results to agree, so that starting to take duplicates isn't a
-  trend. The price is that a rise in only the highest results is "insufficient data", with the rise
-  shown in the details. And a date with 3 and <50 counts as <50 in both tests, so its 3 is unused.
-- Is that cautious enough for long records? Rule 5 can still fail if the samples per date go down
-  and then up, or the reverse, while nondetects hide part of the record from one test. Say that the
-  first half has 6 samples a date, 90% of them nondetects, and then a quarter has 1 and a quarter 3.
-  At 0.05, wells with no trend show one 3% of the time with 40 dates, 11% with 120 and 35% with 240.
-  Comparing only dates that have equally many samples would end that, but miss more real rises.
-- Should case ever count in a name? Co (cobalt) and CO are one contaminant here, and mBq/L and MBq/L
-  are one unit.
+None.
 
 ## Rules that must always hold
 1. A change of detection limit is never taken for a trend. Two results count as a rise or a fall
@@ -25,8 +10,9 @@
 3. A nondetect whose detection limit is above the allowed limit is inconclusive, and never passes
    as within the limit.
 4. Too little usable data is never presented as a stable well.
-5. A trend is reported only if so lopsided a score is as unlikely as the significance level asks,
-   allowing for ties and nondetects. A change in how many samples a date has isn't a trend.
+5. A trend is reported only if each date's highest results and its lowest both show it, each with a
+   p-value at or below the significance level, allowing for ties and nondetects. That guards against
+   taking a change in the samples per date for a trend, but doesn't rule it out (see README.md).
 6. No sample is silently left out or misread. Input that can't be understood stops the run.
 7. A well whose results lean upward is never "no trend found" when no order of them could have shown
    a trend. That goes for each date's highest results and for its lowest, each by itself.
@@ -35,6 +21,12 @@
    are one name everywhere.
 
 ## Other rules
+- The test is two-sided, so falls are reported too. For a one-sided test of rises at 0.05, give 0.1.
+- A result of 0 is refused, with a message that says what to write. Old files often have 0 in place
+  of a nondetect, and then a better laboratory would look like a rise.
+- Case never counts in a name. Co (cobalt) and CO are one contaminant, and mBq/L and MBq/L one unit.
+- A rise in only the highest results is "insufficient data", with the rise shown in the details. A
+  date with 3 and <50 counts as <50 in both tests, so its 3 is unused.
 - A test gives "none of the last 3 dates is usable" as its reason only if it has no other. If both
   tests have too little data, the well's reason is that of the highest results.
 - Spaces around a cell are dropped. A name with only spaces and ignored characters is empty, and a

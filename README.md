@@ -68,8 +68,15 @@ that are mostly ties or nondetects. Otherwise it's the normal approximation, wit
 correction. With no nondetects, the variance is the textbook's tie-corrected one. The test assumes
 that dates are independent. It doesn't allow for seasons, or for the number of wells tested: at
 0.05, about one in twenty with no real trend will show one. More will if each result tends to follow
-the one before, as with frequent sampling. So can long records with many nondetects, if the number of
-samples on a date goes both up and down (see NOTES.md).
+the one before, as with frequent sampling.
+
+**A limit on long records.** False alarms can also exceed the significance level if a record has
+many nondetects, and the number of samples on a date goes both down and up. Say that the first half
+has 6 samples a date, 90% of them nondetects, and then a quarter has 1 and a quarter 3. In trials of
+that history at 0.05, with one date's samples about 15% apart, false alarms stayed under 3% up to
+240 dates. They reached 34% when those samples varied as much as dates do. Even so, dates are
+compared however many samples each has. Wells are often resampled just when they start to rise, and
+comparing only dates with equally many samples would hide them.
 
 **Verdicts.** A date is *usable* if its result is detected, or is certainly below one that is.
 
