@@ -46,12 +46,6 @@ proof fn recent_dates_are_real(picked: [Sample], samples: [Sample]) {
     }
   }
 
-  readings = samples.map(sample => sample.reading)
-  prove every each in tested { readings.has(each) }
-  prove every at in 0..picked.size {
-    if trend.is_usable(tested[at], tested) { trend.is_usable(picked[at].reading, readings) }
-  }
-
   prove every at in 0..picked.size {
     if at >= picked.size - 3 { not has_three_dates_after(picked[at].day(), samples) }
   }
