@@ -1,14 +1,20 @@
 # Notes
 
 ## Open questions about the spec
-None.
+- Is a limit with a unit wrong in a file with no `unit` column, even if its contaminant isn't in the
+  file? For now it's ignored, like any other limit for such a contaminant.
+- Should `<`, `<0` or `<MDL` be a nondetect if the row has a `detection limit`? For now they're
+  refused: what follows `<` has to be a number above 0, since it might be the higher of the two.
+- Rejected dates can make most pairs uncertain. The reason given is still "nondetects hide the order
+  of most pairs", even in a well with no nondetects. Should it have other words there?
 
 ## Rules that must always hold
 1. A change of detection limit is never taken for a trend. Two results count as a rise or a fall
    only if no concentrations that fit them could be in another order.
-2. Every result over its limit is reported, and no other result is called over.
-3. A nondetect whose detection limit is above the allowed limit is inconclusive, and never passes
-   as within the limit.
+2. Every result over its limit is reported, and no other result is called over. A rejected one is
+   reported as rejected.
+3. A nondetect whose detection limit is above the allowed limit is inconclusive, unless it's
+   rejected, and never passes as within the limit.
 4. Too little usable data is never presented as a stable well.
 5. A trend is reported only if each date's highest results and its lowest both show it, each with a
    p-value at or below the significance level, allowing for ties and nondetects. That guards against
@@ -19,26 +25,40 @@ None.
 8. A well with nothing usable on its last three dates is never "no trend found".
 9. Names that differ only in case, or in the spacing and invisible characters that README.md lists,
    are one name everywhere.
+10. The same samples give the same counts and verdicts, whichever way their nondetects and units are
+    written.
+11. A result flagged as a nondetect is never treated as detected.
+12. Every rejected result is listed, and its number never changes a count or a verdict.
 
 ## Other rules
 - The test is two-sided, so falls are reported too. For a one-sided test of rises at 0.05, give 0.1.
-- A result of 0 is refused, with a message that says what to write. Old files often have 0 in place
-  of a nondetect, and then a better laboratory would look like a rise.
+- A result of 0 is refused unless it's flagged as a nondetect, with a message that says what to
+  write. Old files often have 0 in place of a nondetect, and then a better laboratory would look like
+  a rise. A rejected 0 is refused too, and so is a rejected `ND` with no detection limit.
+- A `detection limit` that isn't a number above 0 is refused on any row, even a detected one.
+- The meaning in `--qualifier CODE=MEANING` matches as names do. A code may have `=` in it.
+- A nondetect that's flagged `J` isn't marked as estimated. Equal results from one date are listed in
+  the order of their rows.
+- A rejected row needs a unit like any other, and that counts among its contaminant's units.
+- A limit's unit is checked once the whole file has been read, so a mistake in the file comes first.
+  It's also a wrong option if a result would be too large or too small to hold in that unit.
 - Case never counts in a name. Co (cobalt) and CO are one contaminant, and mBq/L and MBq/L one unit.
 - A rise in only the highest results is "insufficient data", with the rise shown in the details. A
   date with 3 and <50 counts as <50 in both tests, so its 3 is unused.
 - A test gives "none of the last 3 dates is usable" as its reason only if it has no other. If both
   tests have too little data, the well's reason is that of the highest results.
 - Spaces around a cell are dropped. A name with only spaces and ignored characters is empty, and a
-  row with nothing else is blank. Such characters aren't ignored inside a date or a result.
+  row with nothing else is blank. Such characters aren't ignored inside a date or a number.
 - Wells are reported in the order of their first rows, and so are each well's contaminants. A
   contaminant that was never sampled in a well has no line for that well.
 - A limit may be 0. A limit for a contaminant that isn't in the file is ignored, and two limits for
   one contaminant are refused.
 - The first mistake in the file stops the run, with its line number and no report. That includes an
-  empty cell, a date that isn't YYYY-MM-DD and a file with no samples. Wholly blank rows are skipped.
+  empty cell where README.md allows none, a date that isn't YYYY-MM-DD and a file with no samples.
+  Wholly blank rows are skipped.
 - A quoted cell may have several lines. But one that also has a row's worth of commas, with a date
   between them, is refused, since two stray quotes have probably swallowed a sample.
-- Numbers may have an exponent, as in 3e-8, and are compared exactly up to 15 significant digits.
+- Numbers may have an exponent, as in 3e-8, and are converted and compared exactly up to 15
+  significant digits.
 - A p-value has four places, or more if rounding would show 0 or cross the significance level. A
   significant one below 0.0001 is shown as "p < 0.0001". With too little data to test, none is shown.
