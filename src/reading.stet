@@ -19,9 +19,11 @@ pub spec fn Reading.allows(self, truth: F64) -> Bool {
 
 // Reads "12.5", "1.2e-6" or "<0.5". Zero is refused, since it's usually a nondetect in disguise.
 pub fn parse(text: Str) -> Reading? {
-  number = try Concentration.of(try text.trim_prefix("<").trim().to_float())
+  number = try parse_number(text.trim_prefix("<").trim())
   if text.starts_with("<") { :below(number) } else { :detected(number) }
 }
+
+pub fn parse_number(text: Str) -> Concentration? { Concentration.of(try text.to_float()) }
 
 pub fn Reading.text(self) -> Text {
   match self {

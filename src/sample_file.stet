@@ -3,7 +3,8 @@ import csv
 import time
 import unicode
 import ./names
-import ./reading
+import ./reading { Concentration }
+import ./result_cell
 import ./review { Sample }
 
 // All the samples of one contaminant in one well.
@@ -11,12 +12,13 @@ pub data Series { well: Text, contaminant: Text, unit: Text?, samples: List<Samp
 
 pub data Invalid { line: Size, problem: Text }
 
-table Column  | is_required: Bool | holds_names: Bool {
-  well        | true              | true
-  contaminant | true              | true
-  date        | true              | false
-  result      | true              | false
-  unit        | false             | true
+table Column      | heading: Str      | is_required: Bool | holds_names: Bool {
+  well            | "well"            | true              | true
+  contaminant     | "contaminant"     | true              | true
+  date            | "date"            | true              | false
+  result          | "result"          | true              | false
+  unit            | "unit"            | false             | true
+  detection_limit | "detection limit" | false             | false
 }
 
 // Wells come in the order of their first rows, and so do each well's contaminants.
@@ -183,15 +185,15 @@ fn check_header(sheet: Sheet, ignored_columns: [Text]) {
   if Set.of(named).size < named.size { fail invalid(sheet, "two columns have the same name") }
 
   for column in Column.all {
-    if column.is_required and not sheet.names.has(column.name) {
-      fail invalid(sheet, "the header has no \"{column.name}\" column")
+    if column.is_required and not sheet.names.has(column.heading) {
+      fail invalid(sheet, "the header has no \"{column.heading}\" column")
     }
   }
 
   // An unknown column might flag nondetects, which would then be read as detected results.
   for name in sheet.names {
     is_ignored = ignored_columns.any(ignored => names.key(ignored) == name)
-    if Column.from_name(name) is none and not is_ignored {
+    if not is_ignored and Column.all.all(column => column.heading != name) {
       fail invalid(
         sheet,
         "unknown column \"{name}\": if it doesn't flag nondetects or otherwise change what a "
@@ -202,24 +204,43 @@ fn check_header(sheet: Sheet, ignored_columns: [Text]) {
 }
 
 fn read_sample(sheet: Sheet) -> Sample {
-  date = cell(sheet, :date)
-  outcome = cell(sheet, :result)
-  Sample {
-    date: time.Date.parse(date) else fail invalid(sheet, "\"{date}\" isn't a date, as YYYY-MM-DD"),
-    reading: reading.parse(outcome) else fail invalid(
-      sheet,
-      "\"{outcome}\" isn't a result: write a number above 0, or for a nondetect, "
-        + "< and its detection limit, as in <0.5",
-    ),
+  day = cell(sheet, :date)
+  date = time.Date.parse(day) else fail invalid(sheet, "\"{day}\" isn't a date, as YYYY-MM-DD")
+  detection_limit = read_detection_limit(sheet)
+  outcome = optional_cell(sheet, :result) else ""
+  found = result_cell.read(outcome, detection_limit) catch mistake {
+    fail invalid(sheet, explain(mistake, outcome))
+  }
+
+  Sample { date, reading: found }
+}
+
+fn read_detection_limit(sheet: Sheet) -> Concentration? {
+  text = try optional_cell(sheet, :detection_limit)
+  reading.parse_number(text)
+    else fail invalid(sheet, "\"{text}\" isn't a detection limit: write a number above 0")
+}
+
+fn explain(mistake: result_cell.Mistake, outcome: Str) -> Text {
+  match mistake {
+    :empty => "the result is empty"
+    :unreadable => "\"{outcome}\" isn't a result: write a number above 0, or for a nondetect, "
+      + "< and its detection limit, as in <0.5"
+    :no_detection_limit => "\"{outcome}\" isn't a result by itself: a nondetect needs its "
+      + "detection limit, as in <0.5 or in a \"detection limit\" column"
   }
 }
 
-fn cell(sheet: Sheet, column: Column) -> Text {
-  at = sheet.names.find_where(name => name == column.name) else panic("the header has been checked")
+fn cell(sheet: Sheet, column: Column) -> Str {
+  optional_cell(sheet, column) else fail invalid(sheet, "the {column.heading} is empty")
+}
+
+// Returns none if the cell is empty, or if the file has no such column.
+fn optional_cell(sheet: Sheet, column: Column) -> Str? {
+  at = try sheet.names.find_where(name => name == column.heading)
   text = unicode.trim(sheet.reader.row[at])
   is_empty = if column.holds_names { names.is_empty(text) } else { text.is_empty() }
-  if is_empty { fail invalid(sheet, "the {column.name} is empty") }
-  text
+  if is_empty { none } else { text }
 }
 
 fn invalid(sheet: Sheet, take problem: Text) -> Invalid {
@@ -235,7 +256,7 @@ fn Spellings.first(edit self, name: Str) -> Text { @by_key.get_or_insert(names.k
 type Units { by_contaminant: Map<Text, Text> = Map() }
 
 fn Units.of_row(edit self, sheet: Sheet, contaminant: Str) -> Text? {
-  if not sheet.names.has(Column.unit.name) { return none }
+  if not sheet.names.has(Column.unit.heading) { return none }
 
   unit = cell(sheet, :unit)
   first = @by_contaminant.get_or_insert(contaminant, unit)

@@ -51,6 +51,26 @@ test "refuses a bad row, and gives its line" {
     .starts_with("4: ")
 }
 
+test "reads the detection limit column, even if it's named as one to ignore" {
+  text = "well,contaminant,date,result,Detection  Limit\n"
+    + ["ND,2", "<1, 4 ", "<3,", "5,9"].map(cells => "A,lead,2020-01-01,{cells}\n").join("")
+  all = parse(text, [each("note", "detection limit")])
+  expect all[0].samples.map(sample => sample.reading.text()) == ["<2", "<4", "<3", "5"]
+}
+
+test "refuses a detection limit that isn't a number above 0, on any row" {
+  limit = each("0", "-1", "<1", "ND", "1 ug/L", "1e999", "\u{200b}")
+  start = "well,contaminant,date,result,detection limit\nA,lead,2020-01-01,"
+  expect refusal(start + "{each("ND", "<1", "1")},{limit}")
+    == "2: \"{limit}\" isn't a detection limit: write a number above 0"
+}
+
+test "a column named detection_limit is still an unknown one" {
+  text = "well,contaminant,date,result,detection_limit\nA,lead,2020-01-01,<1,5"
+  expect refusal(text).starts_with(`1: unknown column "detection_limit"`)
+  expect parse(text, ["detection_limit"])[0].samples[0].reading == :below(1.0)
+}
+
 test "a name with nothing visible is empty" {
   name = each("\u{200b}", "\u{ad}", "\u{200e} \u{feff}\u{a0}\u{2060}\u{200f}")
   start = "well,contaminant,date,result,unit\n"

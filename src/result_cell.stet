@@ -1,0 +1,21 @@
+// Works out what a row's result cell means, given the rest of its row.
+import ./reading { Concentration, Reading }
+
+pub type Mistake = empty | unreadable | no_detection_limit
+
+pub fn read(text: Str, detection_limit: Concentration?) -> Reading {
+  if text.equals_no_case_ascii("ND") {
+    return :below(detection_limit else fail Mistake.no_detection_limit)
+  }
+
+  if text.is_empty() { fail Mistake.empty }
+  match reading.parse(text) else fail Mistake.unreadable {
+    :detected(value) => :detected(value)
+    :below(number) => nondetect(number, detection_limit)
+  }
+}
+
+// Some exports put half the detection limit in the result, so only the higher number is certain.
+fn nondetect(number: Concentration, detection_limit: Concentration?) -> Reading {
+  if detection_limit is some(limit) and limit > number { :below(limit) } else { :below(number) }
+}
