@@ -3,29 +3,32 @@ import cli
 import io
 import system
 import ./limits
+import ./qualifiers
 import ./report
 import ./sample_file
 import ./trend
 
 // Tests groundwater samples for exceeded limits and rising contamination.
 // FILE is CSV with the columns well, contaminant, date (YYYY-MM-DD), result (4.2, or <0.5 for a
-// nondetect) and, optionally, unit.
+// nondetect) and, optionally, unit, qualifier and detection limit.
 data Options {
-  file: cli.FileOrDash,  // the samples, or - for standard input
-  alpha: trend.Alpha,    // the significance level, such as 0.05
-  limits: List<Text>,    // a contaminant's allowed limit, in the unit of its results
-  ignored: List<Text>,   // an extra column that doesn't change what a result means
+  file: cli.FileOrDash,    // the samples, or - for standard input
+  alpha: trend.Alpha,      // the significance level, such as 0.05
+  limits: List<Text>,      // a contaminant's allowed limit, in the unit of its results
+  qualifiers: List<Text>,  // read another qualifier code as U, J or none
+  ignored: List<Text>,     // an extra column that doesn't change what a result means
 }
 
 Options is cli.Cli {
   file as "FILE", alpha as "-a --alpha LEVEL", limits as "-l --limit NAME=VALUE"
-  ignored as "--ignore-column NAME"
+  qualifiers as "--qualifier CODE=MEANING", ignored as "--ignore-column NAME"
 }
 
 fn make_report(options: Options) -> Text {
   allowed = limits.parse(options.limits)
+  codes = qualifiers.parse(options.qualifiers)
   bytes = io.reader_or_stdin(options.file.path()).read_all()
-  report.write(sample_file.parse(bytes, options.ignored), allowed, options.alpha)
+  report.write(sample_file.parse(bytes, options.ignored, codes), allowed, options.alpha)
 }
 
 // Prints the message on standard error, with any control characters escaped, and returns the code.
@@ -39,6 +42,7 @@ fn main() -> u8 {
     return match failure {
       sample_file.Invalid(e) => stop(1, "line {e.line}: {e.problem}")
       limits.Invalid(e) => stop(2, "--limit \"{e.argument}\": {e.problem}")
+      qualifiers.Invalid(e) => stop(2, "--qualifier \"{e.argument}\": {e.problem}")
       report.MissingLimits(e) => stop(2, "no --limit was given for {e.contaminants.join("; ")}")
       io.Error(e) => stop(2, "{e}")
     }

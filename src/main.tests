@@ -187,6 +187,83 @@ test "needs a file, a significance level and one limit for each contaminant" wit
   })
 }
 
+test "reads flagged nondetects and estimates, though told to ignore the column" with scenarios {
+  input = """
+    well,contaminant,date,result,Qualifier,Detection Limit
+    MW-1,benzene,2015-04-15,10,U,
+    MW-1,benzene,2016-04-15,5,U,10
+    MW-1,benzene,2017-04-15,5,u,5
+    MW-1,benzene,2018-04-15,ND,,5
+    MW-1,benzene,2019-04-15,,U,2
+    MW-1,benzene,2020-04-15,0,UJ,1
+    MW-1,benzene,2021-04-15,<1,,0.5
+    MW-1,benzene,2022-04-15,nd,J,0.5
+    MW-2,benzene,2015-04-15,0.5,U,1
+    MW-2,benzene,2016-04-15,ND,,1
+    MW-2,benzene,2017-04-15,0.8,J,1
+    MW-2,benzene,2018-04-15,1.6,,1
+    MW-2,benzene,2019-04-15,2.9,,
+    MW-2,benzene,2020-04-15,4.4,,1
+    MW-2,benzene,2021-04-15,6.2,J,10
+    MW-2,benzene,2022-04-15,7.5,,1
+    """
+
+  stdout = """
+    Mann-Kendall trend test, two-sided, at significance level 0.05
+
+    Well  Contaminant  Limit  Samples  Nondetects  Over  Inconclusive  Trend
+    MW-1  benzene          5        8           8     0             2  insufficient data
+    MW-2  benzene          5        8           2     2             0  INCREASING
+
+    MW-1, benzene (limit 5)
+      Inconclusive, as the detection limit is above the allowed limit:
+        2015-04-15  <10
+        2016-04-15  <10
+      Trend: insufficient data, as the test needs 4 usable dates, 2 detected
+        Dates: 8 from 2015-04-15 to 2022-04-15, 0 usable, 0 detected
+
+    MW-2, benzene (limit 5)
+      OVER THE LIMIT:
+        2021-04-15  6.2 (estimated)
+        2022-04-15  7.5
+      Trend: INCREASING
+        Dates: 8 from 2015-04-15 to 2022-04-15, 8 usable, 6 detected
+        Pairs: 25 rising, 0 falling, 0 tied, 3 uncertain
+        Score: 25, variance 61.67, p = 0.0003 (exact)
+
+    """
+
+  arguments = "- --alpha 0.05 --limit benzene=5 --ignore-column qualifier"
+  with_tool(() => {
+    expect run_command(arguments, input: input) == CommandResult { stdout }
+  })
+}
+
+test "an unknown qualifier is refused until an option gives its meaning" with scenarios {
+  input = "well,contaminant,date,result,qualifier\n"
+    + "MW-1,benzene,2015-04-15,2,\nMW-1,benzene,2016-04-15,3,B\n"
+  with_tool(() => {
+    expect run_command("- {options}", input: input) == refused(
+      1,
+      `line 3: unknown qualifier "B": pass --qualifier "B=MEANING" to read it as U, J or none`,
+    )
+    expect run_command("- -a 0.05 -l benzene=2 --qualifier b=J", input: input).stdout
+      .contains("OVER THE LIMIT:\n    2016-04-15  3 (estimated)\n")
+    expect run_command("- {options} --qualifier B=J --qualifier J=U", input: input)
+      == refused(2, `--qualifier "J=U": that code is built in`)
+  })
+}
+
+test "a nondetect with no number and no detection limit stops the run" with scenarios {
+  input = "well,contaminant,date,result,qualifier,detection limit\n"
+    + "MW-1,benzene,2015-04-15,2,,1\nMW-1,benzene,2016-04-15,0,U,\n"
+  message = `line 3: "0" isn't a result by itself: a nondetect needs its detection limit, `
+    + `as in <0.5 or in a "detection limit" column`
+  with_tool(() => {
+    expect run_command("- {options}", input: input) == refused(1, message)
+  })
+}
+
 // Changes one byte of a valid input, or truncates the input there.
 test "damaged input doesn't hang or crash the program" (position: u16, new_byte: u8?) {
   var input = copy samples.bytes

@@ -75,7 +75,12 @@ fn limit_details(reviewed: Review) -> Text {
 
 fn list(title: Str, samples: [Sample]) -> Text {
   if samples.is_empty() { return "" }
-  "  {title}:\n" + samples.map(sample => "    {sample.date}  {sample.reading.text()}\n").join("")
+  "  {title}:\n" + samples.map(sample => "    {sample.date}  {result_text(sample)}\n").join("")
+}
+
+fn result_text(sample: Sample) -> Text {
+  is_estimated = sample.qualifier is :estimated and sample.reading is :detected(_)
+  sample.reading.text() + if is_estimated { " (estimated)" } else { "" }
 }
 
 fn trend_details(entry: Entry, alpha: Alpha) -> Text {

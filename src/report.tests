@@ -93,6 +93,13 @@ test "a well with an inconclusive result isn't called within its limit" {
   expect not report_on("1 <16").contains("within")
 }
 
+test "only a result that's over the limit is marked as estimated" {
+  file = "well,contaminant,date,result,qualifier\n"
+    + ["16,J", "<17,J", "18,UJ", "19,"].map(cells => "A,lead,2020-01-01,{cells}\n").join("")
+  text = write(sample_file.parse(file), limits.parse(["lead=15"]), 0.05)
+  expect text.contains("  16 (estimated)\n") and text.count("estimated") == 1
+}
+
 test "a rounded p-value stays on its side of the significance level" {
   expect p_text(0.04996, 0.05) == "p = 0.0500"
   expect p_text(0.05004, 0.05) == "p = 0.05004"

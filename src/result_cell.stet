@@ -1,16 +1,23 @@
 // Works out what a row's result cell means, given the rest of its row.
+import ./qualifiers { Meaning }
 import ./reading { Concentration, Reading }
 
 pub type Mistake = empty | unreadable | no_detection_limit
 
-pub fn read(text: Str, detection_limit: Concentration?) -> Reading {
-  if text.equals_no_case_ascii("ND") {
+pub fn read(text: Str, qualifier: Meaning, detection_limit: Concentration?) -> Reading {
+  is_flagged = qualifier is :nondetect
+  is_placeholder = is_flagged and (text.is_empty() or text.to_float() == 0.0)
+  if is_placeholder or text.equals_no_case_ascii("ND") {
     return :below(detection_limit else fail Mistake.no_detection_limit)
   }
 
   if text.is_empty() { fail Mistake.empty }
   match reading.parse(text) else fail Mistake.unreadable {
-    :detected(value) => :detected(value)
+    :detected(value) => if is_flagged {
+      nondetect(value, detection_limit)
+    } else {
+      :detected(value)
+    }
     :below(number) => nondetect(number, detection_limit)
   }
 }

@@ -3,11 +3,12 @@ part proofs/review
 
 import time
 import ./pairs
+import ./qualifiers { Meaning }
 import ./reading { Reading }
 import ./standing { Limit, Standing }
 import ./trend { Alpha, Trend, Verdict }
 
-pub data Sample { date: time.Date, reading: Reading }
+pub data Sample { date: time.Date, reading: Reading, qualifier: Meaning = :plain }
 
 pub data Review {
   over: List<Sample>,          // Oldest first.

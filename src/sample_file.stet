@@ -3,6 +3,7 @@ import csv
 import time
 import unicode
 import ./names
+import ./qualifiers { Meaning, Qualifiers }
 import ./reading { Concentration }
 import ./result_cell
 import ./review { Sample }
@@ -18,13 +19,18 @@ table Column      | heading: Str      | is_required: Bool | holds_names: Bool {
   date            | "date"            | true              | false
   result          | "result"          | true              | false
   unit            | "unit"            | false             | true
+  qualifier       | "qualifier"       | false             | true
   detection_limit | "detection limit" | false             | false
 }
 
 // Wells come in the order of their first rows, and so do each well's contaminants.
-pub fn parse(bytes: [u8], ignored_columns: [Text] = []) -> List<Series> {
-  text = bytes.utf8() else fail first_mistake_in_bad_text(bytes, ignored_columns)
-  rows = read_rows(text, ignored_columns) catch csv.ParseError(e) { fail not_csv(e) }
+pub fn parse(
+  bytes: [u8],
+  ignored_columns: [Text] = [],
+  codes: Qualifiers = qualifiers.built_in_only,
+) -> List<Series> {
+  text = bytes.utf8() else fail first_mistake_in_bad_text(bytes, ignored_columns, codes)
+  rows = read_rows(text, ignored_columns, codes) catch csv.ParseError(e) { fail not_csv(e) }
   if rows.is_empty() {
     fail Invalid { line: 1, problem: "there are no samples below the header" }
   }
@@ -110,12 +116,12 @@ proof fn narrowing_keeps_rows(series: Series, rows: [Row]) {
 }
 
 // That's the first line that isn't UTF-8, unless there's another mistake above it.
-fn first_mistake_in_bad_text(bytes: [u8], ignored_columns: [Text]) -> Invalid {
+fn first_mistake_in_bad_text(bytes: [u8], ignored_columns: [Text], codes: Qualifiers) -> Invalid {
   at = bytes.split('\n').list().find_where(line => line.utf8() is none)
     else panic("valid lines make valid text")
   not_utf8 = Invalid { line: at + 1, problem: "the text isn't UTF-8: save the file as CSV UTF-8" }
 
-  _ = read_rows(bytes.utf8_lossy(), ignored_columns) catch failure {
+  _ = read_rows(bytes.utf8_lossy(), ignored_columns, codes) catch failure {
     other = match failure {
       csv.ParseError(e) => not_csv(e)
       Invalid(e) => e
@@ -143,7 +149,7 @@ fn Sheet.next(edit self) -> Bool {
   false
 }
 
-fn read_rows(text: Str, ignored_columns: [Text]) -> List<Row> {
+fn read_rows(text: Str, ignored_columns: [Text], codes: Qualifiers) -> List<Row> {
   var sheet = Sheet { reader: csv.reader(text, ',') }
   if sheet.next() { sheet.names = sheet.reader.row.map(name => names.key(name)) }
 
@@ -162,7 +168,7 @@ fn read_rows(text: Str, ignored_columns: [Text]) -> List<Row> {
     well = wells.first(cell(sheet, :well))
     contaminant = contaminants.first(cell(sheet, :contaminant))
     unit = units.of_row(sheet, contaminant)
-    rows.push(Row { well, contaminant, unit, sample: read_sample(sheet) })
+    rows.push(Row { well, contaminant, unit, sample: read_sample(sheet, codes) })
   }
 
   rows
@@ -203,16 +209,26 @@ fn check_header(sheet: Sheet, ignored_columns: [Text]) {
   }
 }
 
-fn read_sample(sheet: Sheet) -> Sample {
+fn read_sample(sheet: Sheet, codes: Qualifiers) -> Sample {
   day = cell(sheet, :date)
   date = time.Date.parse(day) else fail invalid(sheet, "\"{day}\" isn't a date, as YYYY-MM-DD")
+  qualifier = read_qualifier(sheet, codes)
   detection_limit = read_detection_limit(sheet)
   outcome = optional_cell(sheet, :result) else ""
-  found = result_cell.read(outcome, detection_limit) catch mistake {
+  found = result_cell.read(outcome, qualifier, detection_limit) catch mistake {
     fail invalid(sheet, explain(mistake, outcome))
   }
 
-  Sample { date, reading: found }
+  Sample { date, reading: found, qualifier }
+}
+
+fn read_qualifier(sheet: Sheet, codes: Qualifiers) -> Meaning {
+  code = optional_cell(sheet, :qualifier) else return :plain
+  codes.get(code) else fail invalid(
+    sheet,
+    "unknown qualifier \"{code}\": pass --qualifier \"{code}=MEANING\" to read it as "
+      + qualifiers.choices,
+  )
 }
 
 fn read_detection_limit(sheet: Sheet) -> Concentration? {
