@@ -1,8 +1,10 @@
 import ./reading { Reading }
 
-// Reads results that are separated by spaces, as in "<1 2 3".
+// Reads results that are separated by spaces, as in "<1 2 3". A ? is an unknown one.
 pub fn series(text: Str) -> List<Reading> {
-  text.words().map(word => reading.parse(word) else panic("{word} isn't a reading"))
+  text.words().map(word => {
+    if word == "?" { :unknown } else { reading.parse(word) else panic("{word} isn't a reading") }
+  })
 }
 
 // A reading with few possible values, so that generated series have many ties.
@@ -12,6 +14,9 @@ pub type SmallValue = Int where 1 <= it <= 5
 pub fn Small.reading(self) -> Reading {
   if @is_detected { :detected(F64(@value)) } else { :below(F64(@value)) }
 }
+
+// None stands for an unknown reading.
+pub fn or_unknown(small: Small?) -> Reading { small?.reading() else :unknown }
 
 pub type Laboratory = unchanged | improves_once | improves_steadily | worsens | improves_briefly
 

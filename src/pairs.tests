@@ -1,9 +1,10 @@
-import ./helpers { Small, series }
+import ./helpers { Small, or_unknown, series }
 
 test "counts each kind of pair" {
   expect compare_all([]) == Pairs {}
   expect compare_all(series("1 3 2 3")) == Pairs { rises: 4, falls: 1, ties: 1 }
   expect compare_all(series("<5 <1 3 5")) == Pairs { rises: 4, uncertain: 2 }
+  expect compare_all(series("? <1 ? 3")) == Pairs { rises: 1, uncertain: 5 }
 }
 
 test "falling detection limits score nothing" {
@@ -11,11 +12,12 @@ test "falling detection limits score nothing" {
 }
 
 // Every concentration that fits, in steps of a half.
-fn possible_halves(small: Small) -> List<Int> {
+fn possible_halves(outcome: Small?) -> List<Int> {
+  small = outcome else return List.filled_by(12, half => half)
   if small.is_detected { [2 * small.value] } else { List.filled_by(2 * small.value, half => half) }
 }
 
-test "a pair counts only if all the concentrations that fit it agree" (results: List<Small>) {
+test "a pair counts only if all the concentrations that fit it agree" (results: List<Small?>) {
   var expected = Pairs {}
   for at, later in results {
     for earlier in results[..at] {
@@ -33,5 +35,5 @@ test "a pair counts only if all the concentrations that fit it agree" (results: 
     }
   }
 
-  expect compare_all(results.map(small => small.reading())) == expected
+  expect compare_all(results.map(or_unknown)) == expected
 }

@@ -7,6 +7,7 @@ pub type Concentration = F64 where it > 0.0 and it.is_finite()
 pub type Reading =
   | detected(Concentration)
   | below(Concentration)  // A nondetect, with the laboratory's detection limit.
+  | unknown               // Nothing is known, as of a rejected result.
 
 // Whether a sample with this true concentration could have given this reading. The claims use this
 // to say what "certain" means.
@@ -14,6 +15,7 @@ pub spec fn Reading.allows(self, truth: F64) -> Bool {
   match self {
     :detected(value) => truth == value
     :below(detection_limit) => 0.0 <= truth < detection_limit
+    :unknown => true
   }
 }
 
@@ -29,6 +31,7 @@ pub fn Reading.text(self) -> Text {
   match self {
     :detected(value) => "{value}"
     :below(detection_limit) => "<{detection_limit}"
+    :unknown => "no result"
   }
 }
 
@@ -48,14 +51,16 @@ pub fn Reading.is_certainly_below(self, other: Reading) -> Bool {
   match (self, other) {
     (:detected(low), :detected(high)) => low < high
     (:below(detection_limit), :detected(high)) => detection_limit <= high
-    (_, :below(_)) => false
+    (_, :below(_) | :unknown) | (:unknown, _) => false
   }
 }
 
-// A sort key that puts every reading before those that it's certainly below.
+// A sort key that puts every reading before those that it's certainly below. An unknown one
+// comes first.
 pub fn Reading.rank(self) -> (F64, Bool) {
   match self {
     :detected(value) => (value, true)
     :below(detection_limit) => (detection_limit, false)
+    :unknown => (0.0, false)
   }
 }

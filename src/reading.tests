@@ -31,5 +31,9 @@ test "nothing is certainly below a nondetect" {
 }
 
 test "a reading is printed without losing anything" (reading: Reading) {
-  expect parse(reading.text()) == reading
+  if reading is :unknown {
+    expect reading.text() == "no result" and parse(reading.text()) is none
+  } else {
+    expect parse(reading.text()) == reading
+  }
 }

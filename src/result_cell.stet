@@ -12,13 +12,11 @@ pub fn read(text: Str, qualifier: Meaning, detection_limit: Concentration?) -> R
   }
 
   if text.is_empty() { fail Mistake.empty }
-  match reading.parse(text) else fail Mistake.unreadable {
-    :detected(value) => if is_flagged {
-      nondetect(value, detection_limit)
-    } else {
-      :detected(value)
-    }
+  written = reading.parse(text) else fail Mistake.unreadable
+  match written {
+    :detected(number) if is_flagged => nondetect(number, detection_limit)
     :below(number) => nondetect(number, detection_limit)
+    :detected(_) | :unknown => written
   }
 }
 

@@ -112,6 +112,8 @@ type End = lowest | highest
 // But a nondetect could be below any other result, so a date that has one has no known lowest. It
 // gets its highest nondetect. A lower one would fit too, but then a low concentration would show
 // on that date more readily than a higher one, which on a long record looks like a trend.
+//
+// An unknown reading ranks first, and is kept only if its date has nothing else.
 fn one_per_date(in_order: [Sample], end: End) -> List<Sample> {
   proved require is_oldest_first(in_order), is_each_date_ranked(in_order)
   claim has_rising_dates(result)
@@ -135,7 +137,9 @@ fn one_per_date(in_order: [Sample], end: End) -> List<Sample> {
 
     if picked.last()?.date.day_number() != sample.date.day_number() {
       picked.push(sample)
-    } else if end is :highest or sample.reading is :below(_) {
+    } else if end is :highest
+        or sample.reading is :below(_)
+        or picked[picked.size - 1].reading is :unknown {
       picked[picked.size - 1] = sample
     }
   }
@@ -185,6 +189,8 @@ spec fn is_each_date_ranked(samples: [Sample]) -> Bool {
 // Results rank by their number, with <5 just under 5.
 spec fn is_no_higher(a: Reading, b: Reading) -> Bool {
   match (a, b) {
+    (:unknown, _) => true
+    (_, :unknown) => false
     (:detected(first), :below(second)) => first < second
     (:detected(first), :detected(second)) => first <= second
     (:below(first), :detected(second) | :below(second)) => first <= second
@@ -194,6 +200,8 @@ spec fn is_no_higher(a: Reading, b: Reading) -> Bool {
 spec fn stands_for(kept: Sample, sample: Sample, end: End) -> Bool {
   kept.day() == sample.day() and match end {
     :lowest => match (kept.reading, sample.reading) {
+      (_, :unknown) => true
+      (:unknown, _) => false
       (:detected(value), :detected(other)) => value <= other
       (:detected(_), :below(_)) => false
       (:below(_), :detected(_)) => true
@@ -204,17 +212,22 @@ spec fn stands_for(kept: Sample, sample: Sample, end: End) -> Bool {
 }
 
 // Whether this could be the lowest, or the highest, of the true concentrations on that day: one
-// sample could have had it, and no sample has to be beyond it.
+// sample could have had it, and no sample has to be beyond it. Unknown readings are left out,
+// unless the day has nothing else.
 spec fn could_be_end(truth: F64, end: End, day: Int, samples: [Sample]) -> Bool {
-  (any sample in samples { sample.day() == day and sample.reading.allows(truth) })
-    and every sample in samples {
-      sample.day() != day or match (end, sample.reading) {
-        (:lowest, :detected(value)) => truth <= value
-        (:lowest, :below(bound)) => truth < bound
-        (:highest, :detected(value)) => value <= truth
-        (:highest, :below(_)) => true
-      }
+  is_blank = every sample in samples { sample.day() != day or sample.reading is :unknown }
+  is_possible = any sample in samples {
+    sample.day() == day and sample.reading is not :unknown and sample.reading.allows(truth)
+  }
+
+  (is_blank or is_possible) and every sample in samples {
+    sample.day() != day or match (end, sample.reading) {
+      (:lowest, :detected(value)) => truth <= value
+      (:lowest, :below(bound)) => truth < bound
+      (:highest, :detected(value)) => value <= truth
+      (:highest, :below(_)) | (_, :unknown) => true
     }
+  }
 }
 
 spec fn could_be_steady(end: End, samples: [Sample]) -> Bool {

@@ -1,5 +1,5 @@
 import random
-import ./helpers { Laboratory, Small, series }
+import ./helpers { Laboratory, Small, or_unknown, series }
 
 fn on_day(day: Int, reading: Reading) -> Sample {
   Sample { date: time.Date.of(2020, 1, day) else panic("a day in January"), reading }
@@ -68,11 +68,17 @@ test "steady lowest results don't hide rising highest ones behind no trend" {
 type Day = Int where 1 <= it <= 12
 
 test "the trend is tested on each day's lowest result, and on its highest" (
-  taken: List<(Day, Small)>,
+  taken: List<(Day, Small?)>,
 ) {
   var lowest = List<Reading>(), highest = List<Reading>()
   for day in 1..=12 {
-    results = taken.filter(each => each.0 == day).map(each => each.1)
+    outcomes = taken.filter(each => each.0 == day).map(each => each.1)
+    results = outcomes.filter_map(outcome => outcome)
+    if results.is_empty() and not outcomes.is_empty() {
+      lowest.push(:unknown)
+      highest.push(:unknown)
+    }
+
     values = results.map(small => small.value)
     (some(low), some(high)) = (values.min(), values.max()) else continue
     nondetect = results.filter(small => not small.is_detected).max_by(small => small.value)
@@ -81,7 +87,7 @@ test "the trend is tested on each day's lowest result, and on its highest" (
     highest.push(Small { value: high, is_detected: is_high_detected }.reading())
   }
 
-  review = of(taken.map(((day, small)) => on_day(day, small.reading())), 3.0, 0.3)
+  review = of(taken.map(((day, small)) => on_day(day, or_unknown(small))), 3.0, 0.3)
   expect review.lowest == trend.assess(lowest, 0.3)
   expect review.highest == trend.assess(highest, 0.3)
 }

@@ -37,7 +37,7 @@ pub data Trend {
 pub fn assess(readings: [Reading], alpha: Alpha) -> Trend {
   spec counts = result.pairs
   spec usable_dates = readings.count(each => is_usable(each, readings))
-  spec detected_dates = readings.count(each => each is not :below(_))
+  spec detected_dates = readings.count(each => each is :detected(_))
   claim result.dates == readings.size
   claim result.usable == usable_dates and result.detected == detected_dates
   claim counts.are_those_of(readings)
@@ -114,6 +114,7 @@ pub spec fn is_usable(reading: Reading, readings: [Reading]) -> Bool {
   match reading {
     :detected(_) => true
     :below(bound) => any other in readings { other is :detected(value) and value >= bound }
+    :unknown => false
   }
 }
 

@@ -39,6 +39,22 @@ test "finding no trend takes a known order or a tie in half of the pairs" {
   expect verdict(measured + "<50 ".repeat(7)) == :insufficient(:mostly_uncertain)
 }
 
+test "an unknown reading is a date that isn't usable, and whose pairs are all uncertain" (
+  results: List<Small?>,
+) {
+  // That's also true of a nondetect whose detection limit is above every result.
+  hidden = results.map(small => small?.reading() else Reading.below(99.0))
+  expect assess(results.map(helpers.or_unknown), 0.3) == assess(hidden, 0.3)
+}
+
+test "unknown readings can be the last three dates, or hide most pairs" {
+  measured = "3 1 4 1 5 9 2 6 "
+  expect verdict(each(measured + "? ?", "? ? ? " + measured)) == :no_trend
+  expect verdict(measured + "? ? ?") == :insufficient(:nothing_recent)
+  expect verdict("? ? ? ? " + measured) == :insufficient(:mostly_uncertain)
+  expect verdict("? 1 2 3", 0.9) == :insufficient(:too_few_to_test)
+}
+
 test "finding no trend takes a test that could have found one" {
   // No order of eight readings has a p-value below 2 / 40,320.
   expect verdict("1 2 3 4 5 6 7 8", 0.00005) == :increasing

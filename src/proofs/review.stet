@@ -14,7 +14,7 @@ proof fn counted_dates_are_real(picked: [Sample], samples: [Sample]) {
 
   spec tested = picked.map(kept => kept.reading)
   claim tested.count(each => trend.is_usable(each, tested)) <= usable_dates(samples)
-  claim tested.count(each => each is not :below(_)) <= detected_dates(samples)
+  claim tested.count(each => each is :detected(_)) <= detected_dates(samples)
 
   readings = samples.map(sample => sample.reading)
   prove every each in tested { readings.has(each) }
@@ -28,7 +28,7 @@ proof fn counted_dates_are_real(picked: [Sample], samples: [Sample]) {
   )
 
   different_dates_are_all_counted(
-    picked.filter(kept => kept.reading is not :below(_)),
+    picked.filter(kept => kept.reading is :detected(_)),
     samples.filter(sample => sample.reading is :detected(_)),
   )
 }
