@@ -15,7 +15,7 @@ data Options {
   file: cli.FileOrDash,    // the samples, or - for standard input
   alpha: trend.Alpha,      // the significance level, such as 0.05
   limits: List<Text>,      // a contaminant's allowed limit, in the unit of its results
-  qualifiers: List<Text>,  // read another qualifier code as U, J or none
+  qualifiers: List<Text>,  // read another qualifier code as U, J, R or none
   ignored: List<Text>,     // an extra column that doesn't change what a result means
 }
 

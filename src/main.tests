@@ -245,7 +245,7 @@ test "an unknown qualifier is refused until an option gives its meaning" with sc
   with_tool(() => {
     expect run_command("- {options}", input: input) == refused(
       1,
-      `line 3: unknown qualifier "B": pass --qualifier "B=MEANING" to read it as U, J or none`,
+      `line 3: unknown qualifier "B": pass --qualifier "B=MEANING" to read it as U, J, R or none`,
     )
     expect run_command("- -a 0.05 -l benzene=2 --qualifier b=J", input: input).stdout
       .contains("OVER THE LIMIT:\n    2016-04-15  3 (estimated)\n")
@@ -261,6 +261,83 @@ test "a nondetect with no number and no detection limit stops the run" with scen
     + `as in <0.5 or in a "detection limit" column`
   with_tool(() => {
     expect run_command("- {options}", input: input) == refused(1, message)
+  })
+}
+
+test "lists and counts rejected results, and uses none of them" with scenarios {
+  input = """
+    well,contaminant,date,result,qualifier,detection limit
+    MW-1,benzene,2015-04-15,2.1,,
+    MW-1,benzene,2016-04-15,1.8,,
+    MW-1,benzene,2017-04-15,2.4,,
+    MW-1,benzene,2018-04-15,1.9,,
+    MW-1,benzene,2019-04-15,2.2,,
+    MW-1,benzene,2020-04-15,1.7,,
+    MW-1,benzene,2021-04-15,2.3,,
+    MW-1,benzene,2022-04-15,2,,
+    MW-1,benzene,2023-04-15,40,R,
+    MW-1,benzene,2024-04-15,,R,
+    MW-1,benzene,2025-04-15,ND,R,50
+    MW-2,benzene,2015-04-15,1,,
+    MW-2,benzene,2016-04-15,2,,
+    MW-2,benzene,2017-04-15,3,,
+    MW-2,benzene,2018-04-15,4,,
+    MW-2,benzene,2019-04-15,6,,
+    MW-2,benzene,2020-04-15,<10,,
+    MW-2,benzene,2015-04-15,90,R,
+    MW-2,benzene,2019-04-15,<50,r,
+    MW-3,benzene,2015-04-15,3,R,
+    MW-4,benzene,2015-04-15,3,,
+    """
+
+  stdout = """
+    Mann-Kendall trend test, two-sided, at significance level 0.05
+
+    Well  Contaminant  Limit  Samples  Nondetects  Over  Inconclusive  Rejected  Trend
+    MW-1  benzene          5       11           0     0             0         3  insufficient data
+    MW-2  benzene          5        8           1     1             1         2  INCREASING
+    MW-3  benzene          5        1           0     0             0         1  insufficient data
+    MW-4  benzene          5        1           0     0             0         0  insufficient data
+
+    MW-1, benzene (limit 5)
+      Rejected, and not used:
+        2023-04-15  40
+        2024-04-15  no result
+        2025-04-15  <50
+      Trend: insufficient data, as none of the last 3 dates is usable
+        Dates: 11 from 2015-04-15 to 2025-04-15, 8 usable, 8 detected
+        Pairs: 14 rising, 14 falling, 0 tied, 27 uncertain
+        Score: 0, variance 65.33, p = 1.0000 (exact)
+
+    MW-2, benzene (limit 5)
+      OVER THE LIMIT:
+        2019-04-15  6
+      Inconclusive, as the detection limit is above the allowed limit:
+        2020-04-15  <10
+      Rejected, and not used:
+        2015-04-15  90
+        2019-04-15  <50
+      Trend: INCREASING
+        Dates: 6 from 2015-04-15 to 2020-04-15, 5 usable, 5 detected
+        Pairs: 10 rising, 0 falling, 0 tied, 5 uncertain
+        Score: 10, variance 16.67, p = 0.0167 (exact)
+
+    MW-3, benzene (limit 5)
+      Rejected, and not used:
+        2015-04-15  3
+      Trend: insufficient data, as the test needs 4 usable dates, 2 detected
+        Dates: 1 from 2015-04-15 to 2015-04-15, 0 usable, 0 detected
+
+    MW-4, benzene (limit 5)
+      Every result is within the limit.
+      Trend: insufficient data, as the test needs 4 usable dates, 2 detected
+        Dates: 1 from 2015-04-15 to 2015-04-15, 1 usable, 1 detected
+
+    """
+
+  arguments = "- --alpha 0.05 --limit benzene=5"
+  with_tool(() => {
+    expect run_command(arguments, input: input) == CommandResult { stdout }
   })
 }
 

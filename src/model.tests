@@ -87,7 +87,7 @@ fn Row.outcome(self) -> Text {
 fn Row.sample(self) -> Sample {
   Sample {
     date: time.Date.of(@year, 1 + @well, 10 + @contaminant) else panic("a real date"),
-    reading: if @is_detected { :detected(F64(@value)) } else { :below(F64(@value)) },
+    reported: if @is_detected { :detected(F64(@value)) } else { :below(F64(@value)) },
   }
 }
 

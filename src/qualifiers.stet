@@ -1,7 +1,7 @@
 // What the codes in a laboratory's qualifier column mean.
 import ./names
 
-pub type Meaning = plain | nondetect | estimated
+pub type Meaning = plain | nondetect | estimated | rejected
 
 // The meanings that the command line gives to a laboratory's own codes.
 pub type Qualifiers { by_key: Map<Text, Meaning> }
@@ -41,14 +41,16 @@ pub fn Qualifiers.get(self, code: Str) -> Meaning? {
 table built_in(key: Str) -> Meaning? {
   "u" or "uj" => :nondetect
   "j"         => :estimated
+  "r"         => :rejected
   else        => none
 }
 
-pub const choices = "U, J or none"
+pub const choices = "U, J, R or none"
 
 table chosen(key: Str) -> Meaning? {
   "u"    => :nondetect
   "j"    => :estimated
+  "r"    => :rejected
   "none" => :plain
   else   => none
 }

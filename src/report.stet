@@ -33,25 +33,31 @@ pub fn write(all: [Series], allowed: Limits, alpha: Alpha) -> Text {
 }
 
 fn summary(entries: [Entry]) -> Text {
-  var rows: List<List<Text>> = [
-    ["Well", "Contaminant", "Limit", "Samples", "Nondetects", "Over", "Inconclusive", "Trend"],
+  has_rejected = entries.any(entry => not entry.review.rejected.is_empty())
+  var titles: List<Text> = [
+    "Well", "Contaminant", "Limit", "Samples", "Nondetects", "Over", "Inconclusive",
   ]
+  if has_rejected { titles.push("Rejected") }
 
+  var rows: List<List<Text>> = [titles + ["Trend"]]
   for entry in entries {
     samples = entry.series.samples
-    rows.push([
+    var cells: List<Text> = [
       entry.series.well,
       entry.series.contaminant,
       limit_text(entry),
       "{samples.size}",
-      "{samples.count(sample => sample.reading is :below(_))}",
+      "{samples.count(sample => sample.reading() is :below(_))}",
       "{entry.review.over.size}",
       "{entry.review.inconclusive.size}",
-      label(entry.review.verdict),
-    ])
+    ]
+
+    if has_rejected { cells.push("{entry.review.rejected.size}") }
+    cells.push(label(entry.review.verdict))
+    rows.push(cells)
   }
 
-  unicode.format_table(rows, [:left, :left, :right, :right, :right, :right, :right])
+  unicode.format_table(rows, List.filled_by(titles.size, at => if at < 2 { :left } else { :right }))
 }
 
 fn heading(entry: Entry) -> Text {
@@ -65,12 +71,10 @@ fn limit_text(entry: Entry) -> Text {
 }
 
 fn limit_details(reviewed: Review) -> Text {
-  if reviewed.over.is_empty() and reviewed.inconclusive.is_empty() {
-    return "  Every result is within the limit.\n"
-  }
-
-  list("OVER THE LIMIT", reviewed.over)
+  lists = list("OVER THE LIMIT", reviewed.over)
     + list("Inconclusive, as the detection limit is above the allowed limit", reviewed.inconclusive)
+    + list("Rejected, and not used", reviewed.rejected)
+  if lists.is_empty() { "  Every result is within the limit.\n" } else { lists }
 }
 
 fn list(title: Str, samples: [Sample]) -> Text {
@@ -79,8 +83,8 @@ fn list(title: Str, samples: [Sample]) -> Text {
 }
 
 fn result_text(sample: Sample) -> Text {
-  is_estimated = sample.qualifier is :estimated and sample.reading is :detected(_)
-  sample.reading.text() + if is_estimated { " (estimated)" } else { "" }
+  is_estimated = sample.qualifier is :estimated and sample.reported is :detected(_)
+  sample.reported.text() + if is_estimated { " (estimated)" } else { "" }
 }
 
 fn trend_details(entry: Entry, alpha: Alpha) -> Text {

@@ -5,6 +5,8 @@ import ./reading { Concentration, Reading }
 pub type Mistake = empty | unreadable | no_detection_limit
 
 pub fn read(text: Str, qualifier: Meaning, detection_limit: Concentration?) -> Reading {
+  if qualifier is :rejected and text.is_empty() { return :unknown }
+
   is_flagged = qualifier is :nondetect
   is_placeholder = is_flagged and (text.is_empty() or text.to_float() == 0.0)
   if is_placeholder or text.equals_no_case_ascii("ND") {

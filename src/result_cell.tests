@@ -1,4 +1,4 @@
-fn unflagged() -> Meaning { each(Meaning.plain, :estimated) }
+fn unflagged() -> Meaning { each(Meaning.plain, :estimated, :rejected) }
 
 test "a nondetect has the higher of its own number and the detection limit" {
   expect read("<5", each(Meaning.all), each<Concentration?>(none, 2.5, 5.0)) == :below(5.0)
@@ -16,7 +16,7 @@ test "a detection limit changes nothing about a detected result" {
 }
 
 test "a detection limit doesn't make up for a result that can't be read" {
-  expect read("", unflagged(), 5.0) fails :empty
+  expect read("", each(Meaning.plain, :estimated), 5.0) fails :empty
   expect read("0", unflagged(), 5.0) fails :unreadable
   text = each("-1", "<", "<0", "<MDL", "<1,5", "N D", "ND 5")
   expect read(text, each(Meaning.all), 5.0) fails :unreadable
@@ -31,4 +31,8 @@ test "a flagged result that's empty or 0 gives no number" {
   text = each("", "0", "0.000")
   expect read(text, :nondetect, 2.0) == :below(2.0)
   expect read(text, :nondetect, none) fails :no_detection_limit
+}
+
+test "a rejected result may be empty" {
+  expect read("", :rejected, each<Concentration?>(none, 5.0)) == :unknown
 }

@@ -8,11 +8,17 @@ import ./reading { Reading }
 import ./standing { Limit, Standing }
 import ./trend { Alpha, Trend, Verdict }
 
-pub data Sample { date: time.Date, reading: Reading, qualifier: Meaning = :plain }
+pub data Sample { date: time.Date, reported: Reading, qualifier: Meaning = :plain }
+
+// What the counts and the trend go by. A rejected result's number is only ever shown.
+pub fn Sample.reading(self) -> Reading {
+  if @qualifier is :rejected { :unknown } else { @reported }
+}
 
 pub data Review {
   over: List<Sample>,          // Oldest first.
   inconclusive: List<Sample>,  // Oldest first.
+  rejected: List<Sample>,      // Oldest first.
   lowest: Trend,               // The test of each date's lowest result.
   highest: Trend,              // The test of each date's highest result.
   verdict: Verdict,
@@ -23,12 +29,12 @@ pub fn of(samples: [Sample], limit: Limit, alpha: Alpha) -> Review {
   // A sample is listed as many times as it was given, or not at all.
   claim is_permutation(
     result.over,
-    samples.filter(sample => sample.reading is :detected(value) and value > limit),
+    samples.filter(sample => sample.reading() is :detected(value) and value > limit),
   )
 
   claim is_permutation(
     result.inconclusive,
-    samples.filter(sample => sample.reading is :below(bound) and bound > limit),
+    samples.filter(sample => sample.reading() is :below(bound) and bound > limit),
   )
 
   claim is_oldest_first(result.over) and is_oldest_first(result.inconclusive)
@@ -36,7 +42,7 @@ pub fn of(samples: [Sample], limit: Limit, alpha: Alpha) -> Review {
   // Changing detection limits alone never produce a trend: there's none if one unchanging
   // concentration could have given every result.
   claim every truth: F64 {
-    if samples.all(sample => sample.reading.allows(truth)) {
+    if samples.all(sample => sample.reading().allows(truth)) {
       result.verdict is not :increasing | :decreasing
     }
   }
@@ -85,6 +91,7 @@ pub fn of(samples: [Sample], limit: Limit, alpha: Alpha) -> Review {
   Review {
     over: with_standing(in_order, limit, :over),
     inconclusive: with_standing(in_order, limit, :inconclusive),
+    rejected: as_reported(with_standing(in_order, limit, :unknown)),
     lowest,
     highest,
     verdict: agreed(lowest.verdict, highest.verdict),
@@ -95,13 +102,18 @@ fn by_date_and_rank(samples: [Sample]) -> List<Sample> {
   claim is_permutation(result, samples)
   claim is_oldest_first(result) and is_each_date_ranked(result)
 
-  samples.sorted_by(sample => (sample.date.day_number(), sample.reading.rank()))
+  samples.sorted_by(sample => (sample.date.day_number(), sample.reading().rank()))
+}
+
+// Puts each date's rejected results in the order that they'd have if they counted.
+fn as_reported(rejected: [Sample]) -> List<Sample> {
+  rejected.sorted_by(sample => (sample.date.day_number(), sample.reported.rank()))
 }
 
 fn with_standing(samples: [Sample], limit: Limit, wanted: Standing) -> List<Sample> {
   claim if is_oldest_first(samples) { is_oldest_first(result) }
 
-  samples.filter(sample => standing.of(sample.reading, limit) == wanted)
+  samples.filter(sample => standing.of(sample.reading(), limit) == wanted)
 }
 
 type End = lowest | highest
@@ -138,8 +150,8 @@ fn one_per_date(in_order: [Sample], end: End) -> List<Sample> {
     if picked.last()?.date.day_number() != sample.date.day_number() {
       picked.push(sample)
     } else if end is :highest
-        or sample.reading is :below(_)
-        or picked[picked.size - 1].reading is :unknown {
+        or sample.reading() is :below(_)
+        or picked[picked.size - 1].reading() is :unknown {
       picked[picked.size - 1] = sample
     }
   }
@@ -149,9 +161,9 @@ fn one_per_date(in_order: [Sample], end: End) -> List<Sample> {
 
 fn readings_of(samples: [Sample]) -> List<Reading> {
   claim result.size == samples.size
-  claim every at, sample in samples { result[at] == sample.reading }
+  claim every at, sample in samples { result[at] == sample.reading() }
 
-  samples.map(sample => sample.reading)
+  samples.map(sample => sample.reading())
 }
 
 // Taking more samples on a date raises its highest result and lowers its lowest, though the water
@@ -181,7 +193,7 @@ spec fn is_each_date_ranked(samples: [Sample]) -> Bool {
   every later in 0..samples.size {
     every earlier in 0..later {
       samples[earlier].day() != samples[later].day()
-        or is_no_higher(samples[earlier].reading, samples[later].reading)
+        or is_no_higher(samples[earlier].reading(), samples[later].reading())
     }
   }
 }
@@ -199,7 +211,7 @@ spec fn is_no_higher(a: Reading, b: Reading) -> Bool {
 
 spec fn stands_for(kept: Sample, sample: Sample, end: End) -> Bool {
   kept.day() == sample.day() and match end {
-    :lowest => match (kept.reading, sample.reading) {
+    :lowest => match (kept.reading(), sample.reading()) {
       (_, :unknown) => true
       (:unknown, _) => false
       (:detected(value), :detected(other)) => value <= other
@@ -207,7 +219,7 @@ spec fn stands_for(kept: Sample, sample: Sample, end: End) -> Bool {
       (:below(_), :detected(_)) => true
       (:below(bound), :below(other)) => bound >= other
     }
-    :highest => is_no_higher(sample.reading, kept.reading)
+    :highest => is_no_higher(sample.reading(), kept.reading())
   }
 }
 
@@ -215,13 +227,13 @@ spec fn stands_for(kept: Sample, sample: Sample, end: End) -> Bool {
 // sample could have had it, and no sample has to be beyond it. Unknown readings are left out,
 // unless the day has nothing else.
 spec fn could_be_end(truth: F64, end: End, day: Int, samples: [Sample]) -> Bool {
-  is_blank = every sample in samples { sample.day() != day or sample.reading is :unknown }
+  is_blank = every sample in samples { sample.day() != day or sample.reading() is :unknown }
   is_possible = any sample in samples {
-    sample.day() == day and sample.reading is not :unknown and sample.reading.allows(truth)
+    sample.day() == day and sample.reading() is not :unknown and sample.reading().allows(truth)
   }
 
   (is_blank or is_possible) and every sample in samples {
-    sample.day() != day or match (end, sample.reading) {
+    sample.day() != day or match (end, sample.reading()) {
       (:lowest, :detected(value)) => truth <= value
       (:lowest, :below(bound)) => truth < bound
       (:highest, :detected(value)) => value <= truth
@@ -240,26 +252,26 @@ spec fn could_be_steady(end: End, samples: [Sample]) -> Bool {
 spec fn fits_end(kept: Sample, end: End, samples: [Sample]) -> Bool {
   opaque
   every truth: F64 {
-    if could_be_end(truth, end, kept.day(), samples) { kept.reading.allows(truth) }
+    if could_be_end(truth, end, kept.day(), samples) { kept.reading().allows(truth) }
   }
 }
 
 spec fn count_dates(samples: [Sample]) -> Int { Set.of(samples.map(sample => sample.day())).size }
 
 spec fn usable_dates(samples: [Sample]) -> Int {
-  readings = samples.map(sample => sample.reading)
-  count_dates(samples.filter(sample => trend.is_usable(sample.reading, readings)))
+  readings = samples.map(sample => sample.reading())
+  count_dates(samples.filter(sample => trend.is_usable(sample.reading(), readings)))
 }
 
 spec fn detected_dates(samples: [Sample]) -> Int {
-  count_dates(samples.filter(sample => sample.reading is :detected(_)))
+  count_dates(samples.filter(sample => sample.reading() is :detected(_)))
 }
 
 spec fn has_recent_usable_sample(samples: [Sample]) -> Bool {
   opaque
-  readings = samples.map(sample => sample.reading)
+  readings = samples.map(sample => sample.reading())
   any sample in samples {
-    trend.is_usable(sample.reading, readings) and not has_three_dates_after(sample.day(), samples)
+    trend.is_usable(sample.reading(), readings) and not has_three_dates_after(sample.day(), samples)
   }
 }
 
@@ -274,7 +286,7 @@ spec fn has_three_dates_after(day: Int, samples: [Sample]) -> Bool {
 spec fn has_certain_rise(samples: [Sample]) -> Bool {
   any earlier in samples {
     any later in samples {
-      earlier.day() < later.day() and earlier.reading.is_certainly_below(later.reading)
+      earlier.day() < later.day() and earlier.reading().is_certainly_below(later.reading())
     }
   }
 }
@@ -282,7 +294,7 @@ spec fn has_certain_rise(samples: [Sample]) -> Bool {
 spec fn has_certain_fall(samples: [Sample]) -> Bool {
   any earlier in samples {
     any later in samples {
-      earlier.day() < later.day() and later.reading.is_certainly_below(earlier.reading)
+      earlier.day() < later.day() and later.reading().is_certainly_below(earlier.reading())
     }
   }
 }

@@ -2,7 +2,7 @@ import random
 import ./helpers { Laboratory, Small, or_unknown, series }
 
 fn on_day(day: Int, reading: Reading) -> Sample {
-  Sample { date: time.Date.of(2020, 1, day) else panic("a day in January"), reading }
+  Sample { date: time.Date.of(2020, 1, day) else panic("a day in January"), reported: reading }
 }
 
 fn on_days(days: [Int], results: Str) -> List<Sample> {
@@ -14,6 +14,15 @@ test "lists every result that's over or inconclusive, oldest first, duplicates t
   review = of(on_days([4, 3, 2, 2, 2, 1, 5], "7 <10 6 6 <20 5 <5"), 5.0, 0.05)
   expect review.over == on_days([2, 2, 4], "6 6 7")
   expect review.inconclusive == on_days([2, 3], "<20 <10")
+}
+
+fn reject(sample: Sample) -> Sample { Sample { ..sample, qualifier: :rejected } }
+
+test "rejected results are listed apart, by date and then rank, with an empty one first" {
+  rejected = on_days([2, 1, 1, 1, 1, 1], "? 9 <9 ? 2 9").map(reject)
+  review = of(rejected + on_days([1], "6"), 5.0, 0.05)
+  expect review.rejected == on_days([1, 1, 1, 1, 1, 2], "? 2 <9 9 9 ?").map(reject)
+  expect review.over == on_days([1], "6") and review.inconclusive == []
 }
 
 test "the trend goes by date, and not by the order of the samples" {
@@ -92,6 +101,18 @@ test "the trend is tested on each day's lowest result, and on its highest" (
   expect review.highest == trend.assess(highest, 0.3)
 }
 
+test "a rejected result's number changes nothing but its own line" (
+  kept: List<(Day, Small)>,
+  rejected: List<(Day, Small?)>,
+) {
+  samples = kept.map(((day, small)) => on_day(day, small.reading()))
+  numbered = rejected.map(((day, small)) => reject(on_day(day, or_unknown(small))))
+  emptied = rejected.map(((day, _)) => reject(on_day(day, :unknown)))
+  review = of(numbered + samples, 3.0, 0.3)
+  expect review.rejected.size == rejected.size
+  expect review == Review { ..of(samples + emptied, 3.0, 0.3), rejected: review.rejected }
+}
+
 type Schedule = always_two | second_added | second_dropped | grows | irregular | busy_middle
 
 fn Schedule.samples_on_date(self, progress: F64, edit rng: random.Rng) -> Int {
@@ -162,7 +183,7 @@ test "noisy wells with no trend raise few false alarms when a date's detection l
       for limit in periods[at * periods.size / dates] {
         truth = 1 + rng.below(100)
         reading: Reading = if truth < limit { :below(F64(limit)) } else { :detected(F64(truth)) }
-        samples.push(Sample { date, reading })
+        samples.push(Sample { date, reported: reading })
       }
     }
 

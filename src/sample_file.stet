@@ -215,11 +215,11 @@ fn read_sample(sheet: Sheet, codes: Qualifiers) -> Sample {
   qualifier = read_qualifier(sheet, codes)
   detection_limit = read_detection_limit(sheet)
   outcome = optional_cell(sheet, :result) else ""
-  found = result_cell.read(outcome, qualifier, detection_limit) catch mistake {
+  reported = result_cell.read(outcome, qualifier, detection_limit) catch mistake {
     fail invalid(sheet, explain(mistake, outcome))
   }
 
-  Sample { date, reading: found, qualifier }
+  Sample { date, reported, qualifier }
 }
 
 fn read_qualifier(sheet: Sheet, codes: Qualifiers) -> Meaning {

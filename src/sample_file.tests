@@ -7,7 +7,7 @@ fn outline(text: Str) -> List<Text> {
 test "reads a file as a spreadsheet saves it" {
   text = "\u{feff}Result, Date ,Well,Contaminant\r\n < 0.5 ,2020-02-29,MW-1,\"1,1-DCE\"\r\n,,,\r\n"
   date = time.Date.of(2020, 2, 29) else panic("2020 is a leap year")
-  samples: List<Sample> = [Sample { date, reading: :below(0.5) }]
+  samples: List<Sample> = [Sample { date, reported: :below(0.5) }]
   expect parse(text) == [Series { well: "MW-1", contaminant: "1,1-DCE", unit: none, samples }]
 }
 
@@ -55,7 +55,7 @@ test "reads the detection limit column, even if it's named as one to ignore" {
   text = "well,contaminant,date,result,Detection  Limit\n"
     + ["ND,2", "<1, 4 ", "<3,", "5,9"].map(cells => "A,lead,2020-01-01,{cells}\n").join("")
   all = parse(text, [each("note", "detection limit")])
-  expect all[0].samples.map(sample => sample.reading.text()) == ["<2", "<4", "<3", "5"]
+  expect all[0].samples.map(sample => sample.reported.text()) == ["<2", "<4", "<3", "5"]
 }
 
 test "refuses a detection limit that isn't a number above 0, on any row" {
@@ -68,7 +68,7 @@ test "refuses a detection limit that isn't a number above 0, on any row" {
 test "a column named detection_limit is still an unknown one" {
   text = "well,contaminant,date,result,detection_limit\nA,lead,2020-01-01,<1,5"
   expect refusal(text).starts_with(`1: unknown column "detection_limit"`)
-  expect parse(text, ["detection_limit"])[0].samples[0].reading == :below(1.0)
+  expect parse(text, ["detection_limit"])[0].samples[0].reported == :below(1.0)
 }
 
 test "a name with nothing visible is empty" {

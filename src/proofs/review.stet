@@ -12,24 +12,24 @@ proof fn different_dates_are_all_counted(picked: [Sample], samples: [Sample]) {
 proof fn counted_dates_are_real(picked: [Sample], samples: [Sample]) {
   require has_rising_dates(picked), every kept in picked { samples.has(kept) }
 
-  spec tested = picked.map(kept => kept.reading)
+  spec tested = picked.map(kept => kept.reading())
   claim tested.count(each => trend.is_usable(each, tested)) <= usable_dates(samples)
   claim tested.count(each => each is :detected(_)) <= detected_dates(samples)
 
-  readings = samples.map(sample => sample.reading)
+  readings = samples.map(sample => sample.reading())
   prove every each in tested { readings.has(each) }
   prove every kept in picked {
-    if trend.is_usable(kept.reading, tested) { trend.is_usable(kept.reading, readings) }
+    if trend.is_usable(kept.reading(), tested) { trend.is_usable(kept.reading(), readings) }
   }
 
   different_dates_are_all_counted(
-    picked.filter(kept => trend.is_usable(kept.reading, tested)),
-    samples.filter(sample => trend.is_usable(sample.reading, readings)),
+    picked.filter(kept => trend.is_usable(kept.reading(), tested)),
+    samples.filter(sample => trend.is_usable(sample.reading(), readings)),
   )
 
   different_dates_are_all_counted(
-    picked.filter(kept => kept.reading is :detected(_)),
-    samples.filter(sample => sample.reading is :detected(_)),
+    picked.filter(kept => kept.reading() is :detected(_)),
+    samples.filter(sample => sample.reading() is :detected(_)),
   )
 }
 
@@ -39,7 +39,7 @@ proof fn recent_dates_are_real(picked: [Sample], samples: [Sample]) {
     any kept in picked { kept.day() == sample.day() }
   }
 
-  spec tested = picked.map(kept => kept.reading)
+  spec tested = picked.map(kept => kept.reading())
   claim every at in 0..tested.size {
     if at >= tested.size - 3 and trend.is_usable(tested[at], tested) {
       has_recent_usable_sample(samples)
@@ -54,7 +54,7 @@ proof fn recent_dates_are_real(picked: [Sample], samples: [Sample]) {
 proof fn counted_changes_are_real(picked: [Sample], samples: [Sample]) {
   require has_rising_dates(picked), every kept in picked { samples.has(kept) }
 
-  spec tested = picked.map(kept => kept.reading)
+  spec tested = picked.map(kept => kept.reading())
   claim every at in 0..tested.size {
     if pairs.rises_to(tested, at) > 0 { has_certain_rise(samples) }
   }
@@ -73,7 +73,7 @@ proof fn a_steady_end_has_no_changes(
   require is_permutation(in_order, samples)
   require every kept in picked { in_order.has(kept) and fits_end(kept, end, in_order) }
 
-  spec tested = picked.map(kept => kept.reading)
+  spec tested = picked.map(kept => kept.reading())
   claim if could_be_steady(end, samples) {
     every at in 0..tested.size {
       pairs.rises_to(tested, at) == 0 and pairs.falls_to(tested, at) == 0
