@@ -14,7 +14,7 @@ import ./trend
 data Options {
   file: cli.FileOrDash,    // the samples, or - for standard input
   alpha: trend.Alpha,      // the significance level, such as 0.05
-  limits: List<Text>,      // a contaminant's allowed limit, in the unit of its results
+  limits: List<Text>,      // a contaminant's allowed limit, such as lead=15 or lead=15ug/L
   qualifiers: List<Text>,  // read another qualifier code as U, J, R or none
   ignored: List<Text>,     // an extra column that doesn't change what a result means
 }
@@ -28,7 +28,7 @@ fn make_report(options: Options) -> Text {
   allowed = limits.parse(options.limits)
   codes = qualifiers.parse(options.qualifiers)
   bytes = io.reader_or_stdin(options.file.path()).read_all()
-  report.write(sample_file.parse(bytes, options.ignored, codes), allowed, options.alpha)
+  report.write(sample_file.parse(bytes, options.ignored, codes, allowed), allowed, options.alpha)
 }
 
 // Prints the message on standard error, with any control characters escaped, and returns the code.

@@ -14,7 +14,8 @@ data Entry { series: read Series, limit: Limit, review: Review }
 pub fn write(all: [Series], allowed: Limits, alpha: Alpha) -> Text {
   var entries = List<Entry>(), missing = List<Text>()
   for series in all {
-    if allowed.get(series.contaminant) is some(limit) {
+    if allowed.get(series.contaminant) is some(given) {
+      limit = given.value
       entries.push(Entry { series, limit, review: review.of(series.samples, limit, alpha) })
     } else {
       missing.push_unique(series.contaminant)

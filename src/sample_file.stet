@@ -2,11 +2,13 @@
 import csv
 import time
 import unicode
+import ./limits { Given, Limits }
 import ./names
 import ./qualifiers { Meaning, Qualifiers }
-import ./reading { Concentration }
+import ./reading { Concentration, Reading }
 import ./result_cell
 import ./review { Sample }
+import ./units
 
 // All the samples of one contaminant in one well.
 pub data Series { well: Text, contaminant: Text, unit: Text?, samples: List<Sample> }
@@ -23,19 +25,59 @@ table Column      | heading: Str      | is_required: Bool | holds_names: Bool {
   detection_limit | "detection limit" | false             | false
 }
 
-// Wells come in the order of their first rows, and so do each well's contaminants.
+// Wells come in the order of their first rows, and so do each well's contaminants. The results
+// of each contaminant that has a limit come in that limit's unit.
 pub fn parse(
   bytes: [u8],
   ignored_columns: [Text] = [],
   codes: Qualifiers = qualifiers.built_in_only,
+  allowed: Limits = limits.none_given,
 ) -> List<Series> {
   text = bytes.utf8() else fail first_mistake_in_bad_text(bytes, ignored_columns, codes)
-  rows = read_rows(text, ignored_columns, codes) catch csv.ParseError(e) { fail not_csv(e) }
+  var rows = read_rows(text, ignored_columns, codes) catch csv.ParseError(e) { fail not_csv(e) }
   if rows.is_empty() {
     fail Invalid { line: 1, problem: "there are no samples below the header" }
   }
 
+  convert(edit rows, allowed)
   gather(rows)
+}
+
+// A contaminant's limit, and the unit that it's in: its own, or else that of the first result.
+data Target { limit: Given, unit: Text? }
+
+fn convert(edit rows: List<Row>, allowed: Limits) {
+  var targets = Map<Text, Target?>()
+  for edit row in rows {
+    some(target) = targets.get_or_insert_by(row.contaminant, () => {
+      allowed.get(row.contaminant).map(limit => Target { limit, unit: limit.unit else row.unit })
+    }) else continue
+
+    if row.unit != target.unit {
+      row.sample.reported = target.convert(row)
+      row.unit = target.unit
+    }
+  }
+}
+
+fn Target.convert(self, row: Row) -> Reading {
+  (some(from), some(to)) = (row.unit, @unit)
+    else fail @invalid("it has a unit, but the file has no \"unit\" column for {row.contaminant}")
+  places = units.shift(from, to)
+    else fail @invalid("{row.contaminant} is in {from}, which doesn't convert to {to}")
+  if places == 0 { return row.sample.reported }
+
+  if @limit.unit is none {
+    fail @invalid("{row.contaminant} is in both {to} and {from}, so its limit needs a unit")
+  }
+
+  units.convert(row.sample.reported, places) else fail @invalid(
+    "{row.contaminant} has {row.sample.reported.text()} {from}, which is out of range in {to}"
+  )
+}
+
+fn Target.invalid(self, take problem: Text) -> limits.Invalid {
+  limits.Invalid { argument: @limit.argument, problem }
 }
 
 fn gather(take rows: List<Row>) -> List<Series> {
@@ -155,7 +197,7 @@ fn read_rows(text: Str, ignored_columns: [Text], codes: Qualifiers) -> List<Row>
 
   check_header(sheet, ignored_columns)
 
-  var rows = List<Row>(), wells = Spellings {}, contaminants = Spellings {}, units = Units {}
+  var rows = List<Row>(), wells = Spellings {}, contaminants = Spellings {}, first_units = Units {}
   while sheet.next() {
     if sheet.reader.row.any(each => holds_a_row(each, sheet.names.size)) {
       fail invalid(sheet, "a quoted cell runs on into another sample's line: look for a stray \"")
@@ -167,7 +209,7 @@ fn read_rows(text: Str, ignored_columns: [Text], codes: Qualifiers) -> List<Row>
 
     well = wells.first(cell(sheet, :well))
     contaminant = contaminants.first(cell(sheet, :contaminant))
-    unit = units.of_row(sheet, contaminant)
+    unit = first_units.of_row(sheet, contaminant)
     rows.push(Row { well, contaminant, unit, sample: read_sample(sheet, codes) })
   }
 
@@ -268,7 +310,7 @@ type Spellings { by_key: Map<Text, Text> = Map() }
 
 fn Spellings.first(edit self, name: Str) -> Text { @by_key.get_or_insert(names.key(name), name) }
 
-// A contaminant has one limit, and units aren't converted, so all its rows need the same unit.
+// A contaminant has one limit, so the units of all its rows have to convert to each other.
 type Units { by_contaminant: Map<Text, Text> = Map() }
 
 fn Units.of_row(edit self, sheet: Sheet, contaminant: Str) -> Text? {
@@ -276,9 +318,9 @@ fn Units.of_row(edit self, sheet: Sheet, contaminant: Str) -> Text? {
 
   unit = cell(sheet, :unit)
   first = @by_contaminant.get_or_insert(contaminant, unit)
-  if unit != first and names.key(unit) != names.key(first) {
+  if unit != first and units.shift(unit, first) is none {
     fail invalid(sheet, "{contaminant} is in {unit} here, but in {first} on an earlier line")
   }
 
-  first
+  unit
 }

@@ -28,7 +28,7 @@ test "a row with only one cell filled in isn't blank" {
 }
 
 fn refusal(text: [u8]) -> Text {
-  _ = parse(text) catch e { return "{e.line}: {e.problem}" }
+  _ = parse(text) catch Invalid(e) { return "{e.line}: {e.problem}" }
   "accepted"
 }
 
@@ -144,10 +144,10 @@ test "the first mistake is the one reported, whichever two a file has" {
   expect refusal(concat([header, mistakes[at], mistakes[each(0..mistakes.size)]])) == alone
 }
 
-test "refuses a contaminant in two units, even in different wells" {
+test "refuses a contaminant in two units that don't convert, even in different wells" {
   start = "well,contaminant,date,result,unit\nA,lead,2020-01-01,1,ug/L\nA,zinc,2020-01-01,1,mg/L\n"
-  expect refusal(start + "B,lead,2020-01-01,1,UG/L") == "accepted"
+  expect refusal(start + "B,lead,2020-01-01,1,{each("UG/L", "mg/L")}") == "accepted"
   expect refusal(start + "B,lead,2020-01-01,1,") == "4: the unit is empty"
-  expect refusal(start + "B,Lead,2020-01-01,1,mg/L")
-    == "4: lead is in mg/L here, but in ug/L on an earlier line"
+  expect refusal(start + "B,Lead,2020-01-01,1,mg/kg")
+    == "4: lead is in mg/kg here, but in ug/L on an earlier line"
 }
