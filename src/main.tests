@@ -57,18 +57,20 @@ test "reports on a file or on standard input" with scenarios {
 }
 
 // Checks every word of the report on a made-up file, and returns it.
-fn check_against_model(seed: u64) -> Text {
+fn check_against_model(format: model.Format, seed: u64) -> Text {
   var rng = random.new(seed)
-  rows = model.make_rows(edit rng)
+  rows = model.make_rows(format, edit rng)
   (summary, details) = model.report(rows)
-  run = run_command("- {model.options(edit rng)}", input: model.file(rows, edit rng))
+  run = run_command(
+    "- {model.options(format, edit rng)}",
+    input: model.file(rows, format, edit rng),
+  )
   expect run.exit_code == 0 and run.stderr == ""
 
   lines = run.stdout.lines()
   expect lines[..2] == expected.lines()[..2]
-  expect cells(lines[2]) == cells(expected.lines()[2])
-  expect lines[3..3 + summary.size].map(cells) == summary
-  expect lines[3 + summary.size..].join("\n") + "\n" == details
+  expect lines[2..2 + summary.size].map(cells) == summary
+  expect lines[2 + summary.size..].join("\n") + "\n" == details
   run.stdout
 }
 
@@ -77,12 +79,18 @@ fn cells(line: Str) -> List<Text> {
 }
 
 test "the report on a generated file is the model's" (seed: u64) with scenarios {
-  with_tool(() => { _ = check_against_model(seed) })
+  with_tool(() => { _ = check_against_model(:plain, seed) })
+}
+
+test "the report on a generated export is the model's, however it's written" (seed: u64)
+    with scenarios {
+  with_tool(() => { _ = check_against_model(:export, seed) })
 }
 
 test "the generated files reach each verdict and each part of the report" with scenarios {
+  format = each(model.Format.all)
   with_tool(() => {
-    printed = List.filled_by(30, seed => check_against_model(u64(seed))).join("")
+    printed = List.filled_by(30, seed => check_against_model(format, u64(seed))).join("")
     parts: List<Str> = [
       "Trend: INCREASING",
       "Trend: decreasing",
@@ -99,6 +107,9 @@ test "the generated files reach each verdict and each part of the report" with s
     ]
 
     expect parts.filter(part => not printed.contains(part)) == []
+    for part in ["(estimated)", "  Rejected  ", "Rejected, and not used", "no result"] {
+      expect printed.contains(part) == (format is :export)
+    }
   })
 }
 

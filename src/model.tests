@@ -12,6 +12,20 @@ const units: List<Text> = ["ug/L", "ng/L", "mg/L as Zn"]
 const limits = [6, 3, 0]
 const columns: List<Text> = ["Well", "contaminant", " DATE ", "result", "unit", "field note"]
 
+// A laboratory's export also has qualifiers and detection limits, and changes its units.
+pub type Format = plain | export
+
+const export_columns: List<Text> = ["Qualifier", "detection limit"]
+
+// The first two contaminants may be in any of these. Each has the powers of ten that turn their
+// numbers into it.
+const other_units: List<(Text, List<Int>)> = [
+  ("ng/L", [3, 0]),
+  ("ug/L", [0, -3]),
+  ("\u{b5}g/L", [0, -3]),
+  ("mg/L", [-3, -6]),
+]
+
 const invisibles = "\u{ad}\u{200b}\u{200e}\u{200f}\u{2060}\u{feff}"
 const spaces = " \t\n\u{b}\u{85}\u{a0}\u{1680}\u{2003}\u{2007}\u{2028}\u{202f}\u{205f}\u{3000}"
 
@@ -24,6 +38,10 @@ fn some_of(characters: Str, most: Int, edit rng: random.Rng) -> Text {
 
 fn one_of(characters: Str, edit rng: random.Rng) -> Char {
   rng.choice(characters.char_list()) else panic("there are characters to choose from")
+}
+
+fn pick(choices: [Text], edit rng: random.Rng) -> Text {
+  rng.choice(choices) else panic("there are choices")
 }
 
 // Writes the same name another way, by its case, its spacing and invisible characters.
@@ -43,20 +61,34 @@ fn respell(name: Str, edit rng: random.Rng) -> Text {
   text + some_of(spaces + invisibles, 2, edit rng)
 }
 
-pub fn options(edit rng: random.Rng) -> Text {
+pub fn options(format: Format, edit rng: random.Rng) -> Text {
   var words: List<Text> = ["--alpha", "0.05", "--ignore-column", respell("field note", edit rng)]
   for at, contaminant in reverse contaminants {
-    words.append(["--limit", "{respell(contaminant, edit rng)}={limits[at]}"])
+    unit = if format is :export { some_of(spaces, 1, edit rng) + units[at] } else { "" }
+    words.append(["--limit", "{respell(contaminant, edit rng)}={limits[at]}{unit}"])
+  }
+
+  for (code, meaning) in [("not seen", "U"), ("B", "J"), ("X", "R"), ("D", "none")] {
+    words.append(["--qualifier", "{respell(code, edit rng)}={respell(meaning, edit rng)}"])
   }
 
   shlex.join(words)
 }
 
-// The well and the contaminant are indexes into the lists above.
-pub data Row { well: Size, contaminant: Size, year: Int, value: Int, is_detected: Bool }
+// The well and the contaminant are indexes into the lists above. A rejected row has no result if
+// its value is 0.
+pub data Row {
+  well: Size,
+  contaminant: Size,
+  year: Int,
+  value: Int,
+  is_detected: Bool,
+  is_estimated: Bool = false,
+  is_rejected: Bool = false,
+}
 
 // Each series has its own length, drift, share of nondetects and number of samples on a date.
-pub fn make_rows(edit rng: random.Rng) -> List<Row> {
+pub fn make_rows(format: Format, edit rng: random.Rng) -> List<Row> {
   var rows = List<Row>()
   for well in 0..wells.size {
     for contaminant in 0..contaminants.size {
@@ -74,6 +106,15 @@ pub fn make_rows(edit rng: random.Rng) -> List<Row> {
     }
   }
 
+  if format is :export {
+    tenths_rejected = rng.below(4)
+    for edit row in rows {
+      row.is_rejected = rng.below(10) < tenths_rejected
+      row.is_estimated = not row.is_rejected and rng.below(4) == 0
+      if row.is_rejected and rng.below(3) == 0 { row.value = 0 }
+    }
+  }
+
   rng.shuffle(edit rows)
   rows
 }
@@ -81,20 +122,68 @@ pub fn make_rows(edit rng: random.Rng) -> List<Row> {
 fn Row.date(self) -> Text { "{@year}-0{1 + @well}-1{@contaminant}" }
 
 fn Row.outcome(self) -> Text {
-  if @is_detected { "{@value}" } else { "<{@value}" }
+  if @value == 0 { "no result" } else if @is_detected { "{@value}" } else { "<{@value}" }
+}
+
+// Returns its result, qualifier and detection limit, in one of the ways that a laboratory might
+// write them, with each number multiplied by this power of ten.
+fn Row.export(self, power: Int, edit rng: random.Rng) -> (Text, Text, Text) {
+  code = if @is_rejected {
+    pick(["R", "X"], edit rng)
+  } else if @is_estimated {
+    pick(["J", "B"], edit rng)
+  } else {
+    pick(["", "D"], edit rng)
+  }
+
+  any_limit = pick(["", "0.0000001", "1000000"], edit rng)
+  if @value == 0 { return ("", code, any_limit) }
+
+  whole = "{@value}e{power}"
+  if @is_detected { return (whole, code, any_limit) }
+
+  half = "{5 * @value}e{power - 1}"
+  var ways: List<(Text, Text)> = [
+    ("<{whole}", ""),
+    ("<{whole}", half),
+    ("<{half}", whole),
+    ("ND", whole),
+    ("nd", whole),
+  ]
+
+  is_flagged = not @is_rejected and rng.below(2) == 0
+  if is_flagged {
+    ways.append([
+      (whole, ""),
+      (whole, half),
+      (whole, whole),
+      (half, whole),
+      ("", whole),
+      ("0", whole),
+    ])
+  }
+
+  (outcome, limit) = ways[rng.below(ways.size)]
+  (outcome, if is_flagged { pick(["U", "UJ", "not seen"], edit rng) } else { code }, limit)
 }
 
 fn Row.sample(self) -> Sample {
   Sample {
     date: time.Date.of(@year, 1 + @well, 10 + @contaminant) else panic("a real date"),
-    reported: if @is_detected { :detected(F64(@value)) } else { :below(F64(@value)) },
+    reported: if @is_rejected {
+      :unknown
+    } else if @is_detected {
+      :detected(F64(@value))
+    } else {
+      :below(F64(@value))
+    },
   }
 }
 
 // Writes the columns in any order, with blank rows, and with names respelled after their first use.
-pub fn file(rows: [Row], edit rng: random.Rng) -> Text {
+pub fn file(rows: [Row], format: Format, edit rng: random.Rng) -> Text {
   var header = List<Text>()
-  for name in columns {
+  for name in if format is :export { columns + export_columns } else { columns } {
     header.push(if rng.below(2) == 0 { name } else { respell(name, edit rng) })
   }
 
@@ -106,11 +195,32 @@ pub fn file(rows: [Row], edit rng: random.Rng) -> Text {
       names.push(if seen.add(name) or rng.below(2) == 0 { name } else { respell(name, edit rng) })
     }
 
-    lines.push([names[0], names[1], row.date(), row.outcome(), names[2], "<99\nsee log"])
-    if rng.below(20) == 0 { lines.push(List.filled(6, "")) }
+    var cells: List<Text> = [
+      names[0],
+      names[1],
+      row.date(),
+      row.outcome(),
+      names[2],
+      "<99\nsee log",
+    ]
+    if format is :export {
+      var power = 0
+      if row.contaminant < 2 {
+        (unit, powers) = other_units[rng.below(other_units.size)]
+        cells[4] = respell(unit, edit rng)
+        power = powers[row.contaminant]
+      }
+
+      (outcome, code, limit) = row.export(power, edit rng)
+      cells[3] = outcome
+      cells.append([respell(code, edit rng), limit])
+    }
+
+    lines.push(cells)
+    if rng.below(20) == 0 { lines.push(List.filled(header.size, "")) }
   }
 
-  var order = [0, 1, 2, 3, 4, 5], text = ""
+  var order = List.filled_by(header.size, at => at), text = ""
   rng.shuffle(edit order)
   line_end = if rng.below(2) == 0 { "\n" } else { "\r\n" }
   for cells in lines {
@@ -124,18 +234,25 @@ fn quoted(cell: Str) -> Text {
   if cell.has(',') or cell.has('\n') { "\"" + cell.replace("\"", "\"\"") + "\"" } else { cell }
 }
 
-// Returns the cells of each line of the summary below its header, and all that follows it.
+// Returns the cells of each line of the summary, and all that follows it.
 pub fn report(rows: [Row]) -> (List<List<Text>>, Text) {
-  var summary = List<List<Text>>(), details = ""
+  var summary: List<List<Text>> = [
+    "Well Contaminant Limit Samples Nondetects Over Inconclusive Rejected Trend".words()
+      .map(word => "{word}"),
+  ]
+
+  var details = ""
   for well in Set.of(rows.map(row => row.well)) {
     of_well = rows.filter(row => row.well == well)
     for contaminant in Set.of(of_well.map(row => row.contaminant)) {
       own = of_well
         .filter(row => row.contaminant == contaminant)
-        .sorted_by(row => (row.year, row.value))
+        .sorted_by(row => (row.year, row.value, row.is_detected))
       limit = limits[contaminant]
-      over = own.filter(row => row.is_detected and row.value > limit)
-      inconclusive = own.filter(row => not row.is_detected and row.value > limit)
+      rejected = own.filter(row => row.is_rejected)
+      counted = own.filter(row => not row.is_rejected)
+      over = counted.filter(row => row.is_detected and row.value > limit)
+      inconclusive = counted.filter(row => not row.is_detected and row.value > limit)
       reviewed = review.of(own.map(row => row.sample()), F64(limit), 0.05)
       limit_text = "{limit} {units[contaminant]}"
 
@@ -144,21 +261,31 @@ pub fn report(rows: [Row]) -> (List<List<Text>>, Text) {
         contaminants[contaminant],
         limit_text,
         "{own.size}",
-        "{own.count(row => not row.is_detected)}",
+        "{counted.count(row => not row.is_detected)}",
         "{over.size}",
         "{inconclusive.size}",
+        "{rejected.size}",
         label(reviewed.verdict),
       ])
 
       details.add("\n{wells[well]}, {contaminants[contaminant]} (limit {limit_text})\n")
-      if own.all(row => row.value <= limit) { details.add("  Every result is within the limit.\n") }
+      if own.all(row => row.value <= limit and not row.is_rejected) {
+        details.add("  Every result is within the limit.\n")
+      }
+
       if over.size > 0 { details.add("  OVER THE LIMIT:\n") }
-      for row in over { details.add("    {row.date()}  {row.outcome()}\n") }
+      for row in over {
+        details.add("    {row.date()}  {row.outcome()}")
+        details.add(if row.is_estimated { " (estimated)\n" } else { "\n" })
+      }
+
       if inconclusive.size > 0 {
         details.add("  Inconclusive, as the detection limit is above the allowed limit:\n")
       }
 
       for row in inconclusive { details.add("    {row.date()}  {row.outcome()}\n") }
+      if rejected.size > 0 { details.add("  Rejected, and not used:\n") }
+      for row in rejected { details.add("    {row.date()}  {row.outcome()}\n") }
       details.add("  Trend: {label(reviewed.verdict)}{reason(reviewed.verdict)}\n")
       if reviewed.highest == reviewed.lowest {
         details.add(figures(reviewed.highest, own, "    "))
@@ -169,6 +296,10 @@ pub fn report(rows: [Row]) -> (List<List<Text>>, Text) {
         details.add(figures(reviewed.lowest, own, "      "))
       }
     }
+  }
+
+  if not rows.any(row => row.is_rejected) {
+    for edit cells in summary { cells.remove(7) }
   }
 
   (summary, details)
