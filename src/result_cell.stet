@@ -5,6 +5,22 @@ import ./reading { Concentration, Reading }
 pub type Mistake = empty | unreadable | no_detection_limit
 
 pub fn read(text: Str, qualifier: Meaning, detection_limit: Concentration?) -> Reading {
+  // A result that's flagged as a nondetect, or written as one, is never treated as detected.
+  spec is_nd = text.equals_no_case_ascii("ND")
+  spec is_nondetect = qualifier is :nondetect or text.starts_with("<") or is_nd
+  claim if succeeds { (result is :below(_)) == is_nondetect }
+
+  // Its detection limit is the higher of the two numbers that a row may have.
+  spec number = if is_nd { none } else { reading.parse(text)?.rank().0 }
+  claim if succeeds and result is :below(bound) {
+    (bound == number or bound == detection_limit)
+      and bound >= (number else 0.0)
+      and bound >= (detection_limit else 0.0)
+  }
+
+  // Any other result is what it would be with no qualifier and no detection limit.
+  claim if succeeds and not is_nondetect { result == (reading.parse(text) else :unknown) }
+
   if qualifier is :rejected and text.is_empty() { return :unknown }
 
   is_flagged = qualifier is :nondetect

@@ -12,6 +12,8 @@ pub data Sample { date: time.Date, reported: Reading, qualifier: Meaning = :plai
 
 // What the counts and the trend go by. A rejected result's number is only ever shown.
 pub fn Sample.reading(self) -> Reading {
+  claim if @qualifier is :rejected { result is :unknown } else { identical(result, @reported) }
+
   if @qualifier is :rejected { :unknown } else { @reported }
 }
 
@@ -37,7 +39,10 @@ pub fn of(samples: [Sample], limit: Limit, alpha: Alpha) -> Review {
     samples.filter(sample => sample.reading() is :below(bound) and bound > limit),
   )
 
+  claim is_permutation(result.rejected, samples.filter(sample => sample.reading() is :unknown))
+
   claim is_oldest_first(result.over) and is_oldest_first(result.inconclusive)
+  claim is_oldest_first(result.rejected)
 
   // Changing detection limits alone never produce a trend: there's none if one unchanging
   // concentration could have given every result.
@@ -107,6 +112,8 @@ fn by_date_and_rank(samples: [Sample]) -> List<Sample> {
 
 // Puts each date's rejected results in the order that they'd have if they counted.
 fn as_reported(rejected: [Sample]) -> List<Sample> {
+  claim is_permutation(result, rejected) and is_oldest_first(result)
+
   rejected.sorted_by(sample => (sample.date.day_number(), sample.reported.rank()))
 }
 
@@ -171,6 +178,28 @@ fn readings_of(samples: [Sample]) -> List<Reading> {
 fn agreed(lowest: Verdict, highest: Verdict) -> Verdict {
   are_both_short = lowest is :insufficient(_) and highest is :insufficient(_)
   if lowest == highest or are_both_short { highest } else { :insufficient(:ends_disagree) }
+}
+
+// A rejected result's number never changes a count or a verdict. Nor does a qualifier that leaves
+// a sample's reading as it was.
+pub proof fn only_dates_and_readings_count(a: [Sample], b: [Sample], limit: Limit, alpha: Alpha) {
+  require a.size == b.size
+  require every at in 0..a.size {
+    a[at].day() == b[at].day() and identical(a[at].reading(), b[at].reading())
+  }
+
+  claim if of(a, limit, alpha) returns first and of(b, limit, alpha) returns second {
+    first.over.size == second.over.size
+      and first.inconclusive.size == second.inconclusive.size
+      and first.rejected.size == second.rejected.size
+      and identical(first.lowest, second.lowest)
+      and identical(first.highest, second.highest)
+      and first.verdict == second.verdict
+  }
+
+  the_same_readings_give_the_same_counts(a, b, limit)
+  alike_samples_give_the_same_readings(a, b, :lowest)
+  alike_samples_give_the_same_readings(a, b, :highest)
 }
 
 // The terms that the claims use.

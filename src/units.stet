@@ -20,6 +20,11 @@ table power_of_ten(key: Str) -> Int? {
 
 // Returns none if the number would be too large or too small to keep its digits.
 pub fn convert(original: Reading, places: Int) -> Reading? {
+  claim if result is some(converted) {
+    (converted is :detected(_)) == (original is :detected(_))
+      and (converted is :below(_)) == (original is :below(_))
+  }
+
   match original {
     :detected(value) => :detected(try move_point(value, places))
     :below(detection_limit) => :below(try move_point(detection_limit, places))

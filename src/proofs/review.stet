@@ -84,3 +84,84 @@ proof fn a_steady_end_has_no_changes(
     any truth: F64 { tested.all(each => each.allows(truth)) }
   }
 }
+
+spec fn has_each_like(samples: [Sample], others: [Sample]) -> Bool {
+  every other in others {
+    any sample in samples {
+      sample.day() == other.day() and identical(sample.reading(), other.reading())
+    }
+  }
+}
+
+spec fn are_picked_from(picked: [Sample], samples: [Sample], end: End) -> Bool {
+  (every kept in picked { samples.has(kept) }) and every sample in samples {
+    any kept in picked { stands_for(kept, sample, end) }
+  }
+}
+
+proof fn alike_samples_give_the_same_readings(a: [Sample], b: [Sample], end: End) {
+  require has_each_like(a, b), has_each_like(b, a)
+
+  spec first = one_per_date(by_date_and_rank(a), end)
+  spec second = one_per_date(by_date_and_rank(b), end)
+  claim identical(readings_of(first), readings_of(second))
+
+  picks_are_alike(first, a, second, b, end)
+  picks_are_alike(second, b, first, a, end)
+  alike_dates_line_up(first, second)
+}
+
+proof fn picks_are_alike(first: [Sample], a: [Sample], second: [Sample], b: [Sample], end: End) {
+  require has_each_like(a, b), has_each_like(b, a), has_rising_dates(second)
+  require are_picked_from(first, a, end), are_picked_from(second, b, end)
+  claim has_each_like(first, second)
+
+  prove every other in second {
+    any kept in first { stands_for(kept, other, end) }
+  }
+
+  prove every kept in first {
+    any other in second { stands_for(other, kept, end) }
+  }
+
+  prove every other in second {
+    every kept in first {
+      if stands_for(kept, other, end) { stands_for(other, kept, end) }
+    }
+  }
+
+  prove every other in second {
+    every kept in first {
+      if stands_for(kept, other, end) and stands_for(other, kept, end) {
+        identical(kept.reading(), other.reading())
+      }
+    }
+  }
+}
+
+proof fn alike_dates_line_up(a: [Sample], b: [Sample]) {
+  require has_rising_dates(a), has_rising_dates(b), has_each_like(a, b), has_each_like(b, a)
+  claim a.size == b.size and every at in 0..a.size { identical(a[at].reading(), b[at].reading()) }
+
+  if a.size > 0 and b.size > 0 {
+    prove a[a.size - 1].day() == b[b.size - 1].day()
+    alike_dates_line_up(a[..a.size - 1], b[..b.size - 1])
+  }
+}
+
+proof fn the_same_readings_give_the_same_counts(a: [Sample], b: [Sample], limit: Limit) {
+  require identical(a.map(sample => sample.reading()), b.map(sample => sample.reading()))
+  claim a.count(sample => sample.reading() is :detected(value) and value > limit)
+    == b.count(sample => sample.reading() is :detected(value) and value > limit)
+  claim a.count(sample => sample.reading() is :below(bound) and bound > limit)
+    == b.count(sample => sample.reading() is :below(bound) and bound > limit)
+  claim a.count(sample => sample.reading() is :unknown)
+    == b.count(sample => sample.reading() is :unknown)
+
+  readings = a.map(sample => sample.reading())
+  prove a.count(sample => sample.reading() is :detected(value) and value > limit)
+    == readings.count(each => each is :detected(value) and value > limit)
+  prove a.count(sample => sample.reading() is :below(bound) and bound > limit)
+    == readings.count(each => each is :below(bound) and bound > limit)
+  prove a.count(sample => sample.reading() is :unknown) == readings.count(each => each is :unknown)
+}
