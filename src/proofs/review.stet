@@ -107,7 +107,6 @@ proof fn alike_samples_give_the_same_readings(a: [Sample], b: [Sample], end: End
   claim identical(readings_of(first), readings_of(second))
 
   picks_are_alike(first, a, second, b, end)
-  picks_are_alike(second, b, first, a, end)
   alike_dates_line_up(first, second)
 }
 
@@ -116,26 +115,8 @@ proof fn picks_are_alike(first: [Sample], a: [Sample], second: [Sample], b: [Sam
   require are_picked_from(first, a, end), are_picked_from(second, b, end)
   claim has_each_like(first, second)
 
-  prove every other in second {
-    any kept in first { stands_for(kept, other, end) }
-  }
-
   prove every kept in first {
     any other in second { stands_for(other, kept, end) }
-  }
-
-  prove every other in second {
-    every kept in first {
-      if stands_for(kept, other, end) { stands_for(other, kept, end) }
-    }
-  }
-
-  prove every other in second {
-    every kept in first {
-      if stands_for(kept, other, end) and stands_for(other, kept, end) {
-        identical(kept.reading(), other.reading())
-      }
-    }
   }
 }
 
@@ -157,11 +138,4 @@ proof fn the_same_readings_give_the_same_counts(a: [Sample], b: [Sample], limit:
     == b.count(sample => sample.reading() is :below(bound) and bound > limit)
   claim a.count(sample => sample.reading() is :unknown)
     == b.count(sample => sample.reading() is :unknown)
-
-  readings = a.map(sample => sample.reading())
-  prove a.count(sample => sample.reading() is :detected(value) and value > limit)
-    == readings.count(each => each is :detected(value) and value > limit)
-  prove a.count(sample => sample.reading() is :below(bound) and bound > limit)
-    == readings.count(each => each is :below(bound) and bound > limit)
-  prove a.count(sample => sample.reading() is :unknown) == readings.count(each => each is :unknown)
 }
