@@ -15,6 +15,8 @@ const samples = """
   MW-2,benzene,2020-01-01,<1
   """
 
+const example_export: [u8] = embed "../examples/export.csv"
+
 const options = "--alpha 0.05 --limit lead=15 --limit benzene=5"
 
 const expected = """
@@ -490,6 +492,15 @@ test "damaged input doesn't hang or crash the program" (position: u16, new_byte:
     limits: tasks.Limits { cpu: :total(1s), memory: 1 << 28 },
     () => report.write(sample_file.parse(input), allowed, 0.05).size catch _ { 0 },
   )
+}
+
+test "a damaged export doesn't crash the program" (position: u16, new_byte: u8?) {
+  var input = copy example_export
+  index = Int(position) % input.size
+  if new_byte is some(byte) { input[index] = byte } else { input.truncate(index) }
+  allowed = limits.parse(["benzene=5ug/L"])
+  codes = qualifiers.parse(["B=J"])
+  _ = report.write(sample_file.parse(input, [], codes, allowed), allowed, 0.05).size catch _ { 0 }
 }
 
 test "a reader that goes away ends the tool with 141" with scenarios {

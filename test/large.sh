@@ -1,5 +1,5 @@
 #!/bin/sh
-# Runs the built program, $PROGRAM, on many wells and on one long record.
+# Runs the built program, $PROGRAM, on many wells, on an export of them and on one long record.
 set -eu
 
 # 5,000 wells, each sampled in 100 years. Every tenth one rises, and the others stay at 3 while the
@@ -17,6 +17,21 @@ test "$(grep -c 'Trend: INCREASING' out)" = 500
 test "$(grep -c 'Trend: no trend found' out)" = 4500
 test "$(grep -c -- '-06-01  <20$' out)" = 50000
 test "$(grep -c -- '-06-01  [0-9]' out)" = 42500
+
+# The same samples as a laboratory's export, in two units and with flagged nondetects. Each well also
+# has a rejected result, far over the limit, on a date that has another.
+awk -F, 'NR == 1 { print $0 ",unit,qualifier,detection limit"; next } {
+  row = $1 "," $2 "," $3 ","
+  scale = NR % 3 == 0 ? 1000 : 1
+  unit = scale == 1 ? ",ug/L," : ",mg/L,"
+  if ($4 ~ /^</) print row substr($4, 2) / scale / 2 unit "U," substr($4, 2) / scale
+  else print row $4 / scale unit ","
+  if ($3 == "2025-06-01") print row 999 unit "R,"
+}' many.csv > export.csv
+"$PROGRAM" export.csv --alpha 0.05 --limit lead=15ug/L > exported
+test "$(grep -c -- '-06-01  999' exported)" = 5000
+grep '^  ' out | grep -v 'Every result' > expected
+grep '^  ' exported | grep -v -e 'Rejected, and' -e '-06-01  999' | cmp - expected
 
 # One well that rises on each of 10,080 dates, listed newest first.
 awk 'BEGIN {
