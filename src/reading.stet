@@ -48,10 +48,11 @@ pub fn Reading.is_certainly_below(self, other: Reading) -> Bool {
     any high: F64 { @allows(low) and other.allows(high) and low >= high }
   }
 
-  match (self, other) {
-    (:detected(low), :detected(high)) => low < high
-    (:below(detection_limit), :detected(high)) => detection_limit <= high
-    (_, :below(_) | :unknown) | (:unknown, _) => false
+  :detected(high) = other else return false
+  match self {
+    :detected(low) => low < high
+    :below(detection_limit) => detection_limit <= high
+    :unknown => false
   }
 }
 
