@@ -33,12 +33,12 @@
 ## Other rules
 - The test is two-sided, so falls are reported too. For a one-sided test of rises at 0.05, give 0.1.
 - A result of 0 is refused unless it's flagged as a nondetect, with a message that says what to
-  write. Old files often have 0 in place of a nondetect, and then a better laboratory would look like
-  a rise. A rejected 0 is refused too, and so is a rejected `ND` with no detection limit.
+  write. Old files often have 0 in place of a nondetect, and then a better laboratory would look
+  like a rise. A rejected 0 is refused too, and so is a rejected `ND` with no detection limit.
 - A `detection limit` that isn't a number above 0 is refused on any row, even a detected one.
 - The meaning in `--qualifier CODE=MEANING` matches as names do. A code may have `=` in it.
-- A nondetect that's flagged `J` isn't marked as estimated. Equal results from one date are listed in
-  the order of their rows.
+- A nondetect that's flagged `J` isn't marked as estimated. Equal results from one date are listed
+  in the order of their rows.
 - A rejected row needs a unit like any other, and that counts among its contaminant's units.
 - A limit's unit is checked once the whole file has been read, so a mistake in the file comes first.
   It's also a wrong option if a result would be too large or too small to hold in that unit.
@@ -61,4 +61,5 @@
 - Numbers may have an exponent, as in 3e-8, and are converted and compared exactly up to 15
   significant digits.
 - A p-value has four places, or more if rounding would show 0 or cross the significance level. A
-  significant one below 0.0001 is shown as "p < 0.0001". With too little data to test, none is shown.
+  significant one below 0.0001 is shown as "p < 0.0001". With too little data to test, none is
+  shown.

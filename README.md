@@ -37,18 +37,80 @@ A UTF-8 CSV file, or `-` for standard input. Its rows and columns can be in any 
     MW-1,benzene,2020-04-15,1.2,ug/L
 
 - A result is a number above 0, or for a nondetect, `<` and its detection limit.
-- Every contaminant needs a `--limit`, in the unit of its results. The `unit` column is optional.
-  Units aren't converted, so a contaminant that has two is refused.
-- Names of wells, contaminants, units and columns match whatever their case, in the file and in
-  options. The invisible characters U+00AD, U+200B, U+200E, U+200F, U+2060 and U+FEFF are ignored.
-  Then any run of white space, such as tabs and no-break spaces, counts as one space, or as none at
-  the ends. `MW1` and `MW 1` are different wells. A name is shown as it was first written.
+- Every contaminant needs a `--limit`. The `unit` column is optional, and so are `qualifier` and
+  `detection limit`, which are described below.
+- Names of wells, contaminants, units, qualifiers and columns match whatever their case, in the file
+  and in options. The invisible characters U+00AD, U+200B, U+200E, U+200F, U+2060 and U+FEFF are
+  ignored. Then any run of white space, such as tabs and no-break spaces, counts as one space, or as
+  none at the ends. `MW1` and `MW 1` are different wells. A name is shown as it was first written.
 - Any other column is refused unless you pass `--ignore-column NAME`, because it might flag
   nondetects, which would then be read as detected.
 
+## A laboratory's export
+An export can be read as it comes. This is examples/export.csv:
+
+    Well,Contaminant,Date,Result,Unit,Qualifier,Detection Limit
+    MW-1,benzene,2018-04-15,0.005,mg/L,U,0.01
+    MW-1,benzene,2019-04-15,ND,mg/L,,0.001
+    MW-1,benzene,2020-04-15,0.0012,mg/L,,0.001
+    MW-1,benzene,2021-04-15,2.4,ug/L,B,0.5
+    MW-1,benzene,2022-04-15,48,ug/L,R,0.5
+    MW-1,benzene,2023-04-15,3.9,ug/L,,0.5
+    MW-1,benzene,2024-04-15,5.6,ug/L,J,0.5
+    MW-1,benzene,2025-04-15,7.4,ug/L,,0.5
+
+`tmp/welltrend examples/export.csv --alpha 0.05 --limit benzene=5ug/L --qualifier B=J` reports:
+
+    Well  Contaminant   Limit  Samples  Nondetects  Over  Inconclusive  Rejected  Trend
+    MW-1  benzene      5 ug/L        8           2     2             1         1  INCREASING
+
+    MW-1, benzene (limit 5 ug/L)
+      OVER THE LIMIT:
+        2024-04-15  5.6 (estimated)
+        2025-04-15  7.4
+      Inconclusive, as the detection limit is above the allowed limit:
+        2018-04-15  <10
+      Rejected, and not used:
+        2022-04-15  48
+      Trend: INCREASING
+        Dates: 8 from 2018-04-15 to 2025-04-15, 6 usable, 5 detected
+        Pairs: 15 rising, 0 falling, 0 tied, 13 uncertain
+        Score: 15, variance 28.33, p = 0.0028 (exact)
+
+The `qualifier` and `detection limit` columns are read even if `--ignore-column` names them, and
+their cells may be empty. A detection limit is a number above 0, in its row's unit.
+
+| Qualifier | Meaning |
+|-|-|
+| `U`, `UJ` | A nondetect. Its result may also be empty or 0, which gives no number. |
+| `J` | Estimated. It counts like any other result, and is marked if it's over the limit. |
+| `R` | Rejected. Its result may be empty, and is otherwise read as if it had no qualifier. |
+
+Any other code is a mistake in the file, unless `--qualifier CODE=MEANING` reads it as `U`, `J`, `R`
+or `none`. Repeat that for each code. A code can't be empty, built in or given twice.
+
+**Nondetects.** A row is a nondetect if it's flagged so, or if its result begins with `<` or is
+`ND`, in any case. Its detection limit is the higher of the result's number and the `detection
+limit` cell, since some exports put half the limit in the result. Having neither is a mistake in the
+file. On a detected row, that cell changes nothing.
+
+**Rejected results** are listed and count in Samples, but never as nondetect, over or inconclusive,
+and neither trend test uses them. An empty one shows as `no result`, first on its date. The table
+has a `Rejected` column only if the file has any. A date with only rejected results is still one of
+the dates, and can be among the last 3. It isn't usable, and all its pairs are uncertain.
+
+**Units.** ng/L, ug/L (or µg/L) and mg/L convert to each other exactly, so 0.0041 mg/L ties with
+4.1 ug/L. Two units of one contaminant that don't convert are a mistake in the file.
+- A limit may end in a unit, with or without a space. Its contaminant is then compared and shown in
+  that unit, spelled as in the option. It's a wrong option if that unit neither is the results' nor
+  converts to it, or if the file has no `unit` column.
+- A limit with no unit is in the unit of its results. It's a wrong option if its contaminant has two
+  units, even in different wells.
+
 ## Method
 **Limits.** A detected result above the limit is over, and a nondetect whose detection limit is
-above it is inconclusive. Any other result is within the limit, including one that equals it.
+above it is inconclusive. Any other result is within the limit, including one that equals it. This
+and what follows leave out rejected results, apart from the dates that have nothing else.
 
 **Pairs.** The Mann-Kendall score is the rising pairs minus the falling ones. `<5` is certainly
 below a detected 5 or more. Against a detected 3, or any other nondetect, its order is *uncertain*.
@@ -93,17 +155,23 @@ left tied. So six of 1 and then 4, 4 are `insufficient data` at 0.05.
 No well is ever called stable: `no trend found` only says that this test found none.
 
 ## What's proved and what's tested
-The proofs begin with the rows as they were read, and end with what was found for each well and
-contaminant, before it's printed. They cover the runs that finish, and don't rule out a crash.
+The proofs end with what was found for each well and contaminant, before it's printed. Apart from
+the first below, they begin with the rows as they were read and converted. They cover the runs that
+finish, and don't rule out a crash.
 
 Proved:
+- Given its qualifier's meaning, a result that's accepted is a nondetect exactly when it's flagged
+  or written as one. Its detection limit is then the higher of its two numbers. Converting its unit
+  never makes it detected. Finding the cells, the code's meaning and the numbers is only tested.
 - Each row is gathered once, under its own well and contaminant, and nothing else is.
-- The over and inconclusive lists have exactly the results described above, oldest first, each as
-  many times as it was given. Water that's really over the limit never passes as within it.
+- The over, inconclusive and rejected lists have exactly the results described above, oldest first,
+  each as many times as it was given. Water that's really over the limit never passes as within it.
+- A rejected result's number never changes how many results are over, inconclusive or rejected, any
+  figure of either trend test, or the verdict. Nor does marking a result as estimated.
 - Each of the two trend tests gets one result for each date, oldest first: the date's highest for
   one test, and its lowest for the other. Whatever the nondetects hide, that result fits the date's
-  true highest or lowest concentration. A rise, a fall or `no trend found` is the verdict exactly
-  when both tests give it.
+  true highest or lowest concentration, among the samples that weren't rejected. A rise, a fall or
+  `no trend found` is the verdict exactly when both tests give it.
 - One result counts as below another exactly when all the concentrations that fit them are in that
   order. The counts of rising, falling, tied and uncertain pairs, and of usable and detected dates,
   are those that Method defines.
@@ -123,8 +191,11 @@ Proved:
 
 Only tested:
 - Reading the file and the options, matching names, finding each contaminant's limit, the order of
-  the wells, and printing. The whole report is compared with a plain model's, on generated files and
-  options whose names are respelled in all the ways above. Refusals and exit codes have examples.
+  the wells, the counts of samples and nondetects, and printing. The whole report is compared with a
+  plain model's, on generated files and options whose names are respelled in all the ways above.
+  Refusals and exit codes have examples.
+- That the report is the same whichever way nondetects and units are written. The generated exports
+  mix those ways. That converting a unit is exact is tried on numbers of up to 15 digits.
 - The p-value and the variance. They're compared with a trial of every order up to 7 dates. The
   p-value of every possible score is compared with the true chance for up to 30 different values, up
   to 24 dates of four kinds of result, and a few records of up to 101 dates. There, the normal

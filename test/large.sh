@@ -18,7 +18,7 @@ test "$(grep -c 'Trend: no trend found' out)" = 4500
 test "$(grep -c -- '-06-01  <20$' out)" = 50000
 test "$(grep -c -- '-06-01  [0-9]' out)" = 42500
 
-# The same samples as a laboratory's export, in two units and with flagged nondetects. Each well also
+# The same samples as an export, in two units and with flagged nondetects. Each well also
 # has a rejected result, far over the limit, on a date that has another.
 awk -F, 'NR == 1 { print $0 ",unit,qualifier,detection limit"; next } {
   row = $1 "," $2 "," $3 ","
