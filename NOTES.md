@@ -1,18 +1,16 @@
 # Notes
 
 ## Open questions about the spec
-- Is a limit with a unit wrong in a file with no `unit` column, even if its contaminant isn't in the
-  file? For now it's ignored, like any other limit for such a contaminant.
-- Should `<`, `<0` or `<MDL` be a nondetect if the row has a `detection limit`? For now they're
-  refused: what follows `<` has to be a number above 0, since it might be the higher of the two.
-- Rejected dates can make most pairs uncertain. The reason given is still "nondetects hide the order
-  of most pairs", even in a well with no nondetects. Should it have other words there?
+- Should `--skip-type` hide a row that's over the limit, inconclusive or rejected? Its ticket leaves
+  skipped rows out, but doesn't name rules 2, 3 and 12, which say that such results are reported. For
+  now the rules win: the row is in no count, date or trend test, but the details list it as
+  `(skipped)`, even in a well with no remaining rows, and a third line of the report counts them.
 
 ## Rules that must always hold
 1. A change of detection limit is never taken for a trend. Two results count as a rise or a fall
    only if no concentrations that fit them could be in another order.
 2. Every result over its limit is reported, and no other result is called over. A rejected one is
-   reported as rejected.
+   reported as rejected. This and rules 3 and 12 hold of skipped rows too.
 3. A nondetect whose detection limit is above the allowed limit is inconclusive, unless it's
    rejected, and never passes as within the limit.
 4. Too little usable data is never presented as a stable well.
@@ -29,12 +27,15 @@
     written.
 11. A result flagged as a nondetect is never treated as detected.
 12. Every rejected result is listed, and its number never changes a count or a verdict.
+13. A skipped row's number never changes a trend's figures or verdict.
+14. Without `--skip-type`, the `sample type` column is like any other unknown column.
 
 ## Other rules
 - The test is two-sided, so falls are reported too. For a one-sided test of rises at 0.05, give 0.1.
 - A result of 0 is refused unless it's flagged as a nondetect, with a message that says what to
   write. Old files often have 0 in place of a nondetect, and then a better laboratory would look
   like a rise. A rejected 0 is refused too, and so is a rejected `ND` with no detection limit.
+- `<`, `<0` and `<MDL` are refused, even beside a `detection limit`.
 - A `detection limit` that isn't a number above 0 is refused on any row, even a detected one.
 - The meaning in `--qualifier CODE=MEANING` matches as names do. A code may have `=` in it.
 - A nondetect that's flagged `J` isn't marked as estimated. Equal results from one date are listed
@@ -42,17 +43,23 @@
 - A rejected row needs a unit like any other, and that counts among its contaminant's units.
 - A limit's unit is checked once the whole file has been read, so a mistake in the file comes first.
   It's also a wrong option if a result would be too large or too small to hold in that unit.
+- A mistake in the file also comes before a missing `sample type` column. Skipping every row is a
+  mistake on line 1, so it comes before a wrong or missing limit.
+- A date with only skipped rows isn't one of a well's dates, so it's not among the last 3 of rule 8.
 - Case never counts in a name. Co (cobalt) and CO are one contaminant, and mBq/L and MBq/L one unit.
 - A rise in only the highest results is "insufficient data", with the rise shown in the details. A
   date with 3 and <50 counts as <50 in both tests, so its 3 is unused.
 - A test gives "none of the last 3 dates is usable" as its reason only if it has no other. If both
   tests have too little data, the well's reason is that of the highest results.
+- The reason about uncertain pairs is "nondetects or rejected results hide the order of most pairs"
+  if one of the dates has only rejected results, once skipped rows are left out. Otherwise it's
+  "nondetects hide the order of most pairs".
 - Spaces around a cell are dropped. A name with only spaces and ignored characters is empty, and a
   row with nothing else is blank. Such characters aren't ignored inside a date or a number.
 - Wells are reported in the order of their first rows, and so are each well's contaminants. A
   contaminant that was never sampled in a well has no line for that well.
-- A limit may be 0. A limit for a contaminant that isn't in the file is ignored, and two limits for
-  one contaminant are refused.
+- A limit may be 0. A limit for a contaminant that isn't in the file is ignored, whatever its unit,
+  and two limits for one contaminant are refused.
 - The first mistake in the file stops the run, with its line number and no report. That includes an
   empty cell where README.md allows none, a date that isn't YYYY-MM-DD and a file with no samples.
   Wholly blank rows are skipped.
