@@ -109,7 +109,13 @@ test "the generated files reach each verdict and each part of the report" with s
     ]
 
     expect parts.filter(part => not printed.contains(part)) == []
-    for part in ["(estimated)", "  Rejected  ", "Rejected, and not used", "no result"] {
+    for part in [
+      "(estimated)",
+      "  Rejected  ",
+      "Rejected, and not used",
+      "no result",
+      "or rejected",
+    ] {
       expect printed.contains(part) == (format is :export)
     }
   })
@@ -351,6 +357,47 @@ test "lists and counts rejected results, and uses none of them" with scenarios {
   arguments = "- --alpha 0.05 --limit benzene=5"
   with_tool(() => {
     expect run_command(arguments, input: input) == CommandResult { stdout }
+  })
+}
+
+test "says when rejected results help to hide the order of most pairs" with scenarios {
+  input = """
+    well,contaminant,date,result,qualifier
+    MW-1,lead,2013-04-15,4,
+    MW-1,lead,2014-04-15,6,
+    MW-1,lead,2015-04-15,5,R
+    MW-1,lead,2016-04-15,3,
+    MW-1,lead,2017-04-15,7,
+    MW-1,lead,2018-04-15,,R
+    MW-1,lead,2019-04-15,5.5,
+    MW-1,lead,2020-04-15,2,R
+    MW-1,lead,2021-04-15,4.5,
+    MW-1,lead,2022-04-15,6.5,
+    MW-1,lead,2023-04-15,8,R
+    MW-1,lead,2024-04-15,3.5,
+    """
+
+  stdout = """
+    Mann-Kendall trend test, two-sided, at significance level 0.05
+
+    Well  Contaminant  Limit  Samples  Nondetects  Over  Inconclusive  Rejected  Trend
+    MW-1  lead            15       12           0     0             0         4  insufficient data
+
+    MW-1, lead (limit 15)
+      Rejected, and not used:
+        2015-04-15  5
+        2018-04-15  no result
+        2020-04-15  2
+        2023-04-15  8
+      Trend: insufficient data, as nondetects or rejected results hide the order of most pairs
+        Dates: 12 from 2013-04-15 to 2024-04-15, 8 usable, 8 detected
+        Pairs: 14 rising, 14 falling, 0 tied, 38 uncertain
+        Score: 0, variance 65.33, p = 1.0000 (exact)
+
+    """
+
+  with_tool(() => {
+    expect run_command("- --alpha 0.05 --limit lead=15", input: input) == CommandResult { stdout }
   })
 }
 

@@ -286,13 +286,13 @@ pub fn report(rows: [Row]) -> (List<List<Text>>, Text) {
       for row in inconclusive { details.add("    {row.date()}  {row.outcome()}\n") }
       if rejected.size > 0 { details.add("  Rejected, and not used:\n") }
       for row in rejected { details.add("    {row.date()}  {row.outcome()}\n") }
-      details.add("  Trend: {label(reviewed.verdict)}{reason(reviewed.verdict)}\n")
+      details.add("  Trend: {label(reviewed.verdict)}{reason(reviewed.verdict, own)}\n")
       if reviewed.highest == reviewed.lowest {
         details.add(figures(reviewed.highest, own, "    "))
       } else {
-        details.add("    Each date's highest result {finding(reviewed.highest.verdict)}:\n")
+        details.add("    Each date's highest result {finding(reviewed.highest.verdict, own)}:\n")
         details.add(figures(reviewed.highest, own, "      "))
-        details.add("    Each date's lowest result {finding(reviewed.lowest.verdict)}:\n")
+        details.add("    Each date's lowest result {finding(reviewed.lowest.verdict, own)}:\n")
         details.add(figures(reviewed.lowest, own, "      "))
       }
     }
@@ -334,21 +334,26 @@ table label(verdict: Verdict) -> Str {
   :insufficient(_) => "insufficient data"
 }
 
-fn finding(verdict: Verdict) -> Text {
+fn finding(verdict: Verdict, own: [Row]) -> Text {
   match verdict {
     :increasing => "shows a rise"
     :decreasing => "shows a fall"
     :no_trend => "shows neither a rise nor a fall"
-    :insufficient(_) => "tells too little{reason(verdict)}"
+    :insufficient(_) => "tells too little{reason(verdict, own)}"
   }
 }
 
-fn reason(verdict: Verdict) -> Str {
+fn reason(verdict: Verdict, own: [Row]) -> Str {
+  has_rejected_date = own.any(row => own.all(other => other.year != row.year or other.is_rejected))
   :insufficient(shortage) = verdict else return ""
   match shortage {
     :too_few_to_test => ", as the test needs 4 usable dates, 2 detected"
     :too_few_for_no_trend => ", as finding no trend needs 8 usable dates"
-    :mostly_uncertain => ", as nondetects hide the order of most pairs"
+    :mostly_uncertain => if has_rejected_date {
+      ", as nondetects or rejected results hide the order of most pairs"
+    } else {
+      ", as nondetects hide the order of most pairs"
+    }
     :alpha_out_of_reach => ", as even a steady rise would not be significant at this level"
     :nothing_recent => ", as none of the last 3 dates is usable"
     :ends_disagree => ", as each date's highest and lowest results give different verdicts"

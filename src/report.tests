@@ -89,6 +89,25 @@ test "old data still shows a rise or a fall, and any other shortage is given fir
   expect report_on("1 1 1 1 1 1 4 4" + unusable).contains("data, as even a steady rise")
 }
 
+test "rejected results are part of the reason only if a date has nothing else" {
+  // Four dates like this make most pairs uncertain, in both tests or just in that of the lowest.
+  (ending, is_split) = each((" <50", false), (" <3.5/4", true))
+  (last_rows, cause) = each(
+    ("A,lead,2011-01-01,7,R\n", "nondetects"),
+    ("A,lead,1999-01-01,7,R\nA,lead,1999-01-01,,R\n", "nondetects or rejected results"),
+    ("B,lead,1999-01-01,7,R\nA,zinc,1999-01-01,7,R\n", "nondetects"),
+  )
+
+  var file = "well,contaminant,date,result,qualifier\n"
+  for year, outcomes in (measured + ending.repeat(4)).words().list() {
+    for outcome in outcomes.split('/') { file.add("A,lead,{2000 + year}-01-01,{outcome},\n") }
+  }
+
+  text = write(sample_file.parse(file + last_rows), limits.parse(["lead=15", "zinc=15"]), 0.05)
+  start = if is_split { "lowest result tells too little" } else { "Trend: insufficient data" }
+  expect text.contains("{start}, as {cause} hide the order of most pairs")
+}
+
 test "a well with an inconclusive result isn't called within its limit" {
   expect not report_on("1 <16").contains("within")
 }
