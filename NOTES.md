@@ -43,8 +43,8 @@
 - A rejected row needs a unit like any other, and that counts among its contaminant's units.
 - A limit's unit is checked once the whole file has been read, so a mistake in the file comes first.
   It's also a wrong option if a result would be too large or too small to hold in that unit.
-- A mistake in the file also comes before a missing `sample type` column. Skipping every row is a
-  mistake on line 1, so it comes before a wrong or missing limit.
+- A mistake in the header or in a row comes before a missing `sample type` column. Skipping every
+  row is a mistake on line 1, which comes after those, but before a limit's unit or a missing limit.
 - A date with only skipped rows isn't one of a well's dates, so it's not among the last 3 of rule 8.
 - Case never counts in a name. Co (cobalt) and CO are one contaminant, and mBq/L and MBq/L one unit.
 - A rise in only the highest results is "insufficient data", with the rise shown in the details. A

@@ -6,6 +6,7 @@ import ./limits
 import ./qualifiers
 import ./report
 import ./sample_file
+import ./sample_types
 import ./trend
 
 // Tests groundwater samples for exceeded limits and rising contamination.
@@ -43,6 +44,7 @@ fn main() -> u8 {
       sample_file.Invalid(e) => stop(1, "line {e.line}: {e.problem}")
       limits.Invalid(e) => stop(2, "--limit \"{e.argument}\": {e.problem}")
       qualifiers.Invalid(e) => stop(2, "--qualifier \"{e.argument}\": {e.problem}")
+      sample_types.Invalid(e) => stop(2, "--skip-type: {e.problem}")
       report.MissingLimits(e) => stop(2, "no --limit was given for {e.contaminants.join("; ")}")
       io.Error(e) => stop(2, "{e}")
     }

@@ -8,10 +8,17 @@ import ./qualifiers { Meaning, Qualifiers }
 import ./reading { Concentration, Reading }
 import ./result_cell
 import ./review { Sample }
+import ./sample_types { SkippedTypes }
 import ./units
 
 // All the samples of one contaminant in one well.
-pub data Series { well: Text, contaminant: Text, unit: Text?, samples: List<Sample> }
+pub data Series {
+  well: Text,
+  contaminant: Text,
+  unit: Text?,
+  samples: List<Sample>,       // Those that remain, which may be none.
+  skipped: List<Sample> = [],  // Those that are skipped for their sample type.
+}
 
 pub data Invalid { line: Size, problem: Text }
 
@@ -23,20 +30,30 @@ table Column      | heading: Str      | is_required: Bool | holds_names: Bool {
   unit            | "unit"            | false             | true
   qualifier       | "qualifier"       | false             | true
   detection_limit | "detection limit" | false             | false
+  sample_type     | "sample type"     | false             | true
 }
 
 // Wells come in the order of their first rows, and so do each well's contaminants. The results
-// of each contaminant that has a limit come in that limit's unit.
+// of each contaminant that has a limit come in that limit's unit. Skipped rows are read, checked
+// and converted like the others, and only then set apart.
 pub fn parse(
   bytes: [u8],
   ignored_columns: [Text] = [],
   codes: Qualifiers = qualifiers.built_in_only,
   allowed: Limits = limits.none_given,
+  to_skip: SkippedTypes = sample_types.none_given,
 ) -> List<Series> {
-  text = bytes.utf8() else fail first_mistake_in_bad_text(bytes, ignored_columns, codes)
-  var rows = read_rows(text, ignored_columns, codes) catch csv.ParseError(e) { fail not_csv(e) }
+  text = bytes.utf8() else fail first_mistake_in_bad_text(bytes, ignored_columns, codes, to_skip)
+  var rows = read_rows(text, ignored_columns, codes, to_skip) catch csv.ParseError(e) {
+    fail not_csv(e)
+  }
+
   if rows.is_empty() {
     fail Invalid { line: 1, problem: "there are no samples below the header" }
+  }
+
+  if rows.all(row => row.is_skipped) {
+    fail Invalid { line: 1, problem: "every row below the header is skipped by its sample type" }
   }
 
   convert(edit rows, allowed)
@@ -125,8 +142,9 @@ fn gather_well(well: Text, rows: [Row]) -> List<Series> {
   var all = List<Series>()
   contaminants = rows.group_by(row => row.contaminant)
   for contaminant, matching in contaminants {
-    samples = matching.map(row => row.sample)
-    series = Series { well, contaminant, unit: matching[0].unit, samples }
+    samples = matching.filter_map(row => if row.is_skipped { none } else { row.sample })
+    skipped = matching.filter_map(row => if row.is_skipped { row.sample } else { none })
+    series = Series { well, contaminant, unit: matching[0].unit, samples, skipped }
     proof filter_same(rows, row => row.contaminant == contaminant, row => series.is_for(row))
     all.push(series)
   }
@@ -139,7 +157,10 @@ spec fn Series.is_for(self, row: Row) -> Bool {
 }
 
 spec fn Series.has_its_rows(self, rows: [Row]) -> Bool {
-  @samples.size > 0 and identical(@samples, rows.filter(row => @is_for(row)).map(row => row.sample))
+  own = rows.filter(row => @is_for(row))
+  own.size > 0
+    and identical(@samples, own.filter(row => not row.is_skipped).map(row => row.sample))
+    and identical(@skipped, own.filter(row => row.is_skipped).map(row => row.sample))
 }
 
 spec fn are_all_different(all: [Series]) -> Bool {
@@ -158,15 +179,21 @@ proof fn narrowing_keeps_rows(series: Series, rows: [Row]) {
 }
 
 // That's the first line that isn't UTF-8, unless there's another mistake above it.
-fn first_mistake_in_bad_text(bytes: [u8], ignored_columns: [Text], codes: Qualifiers) -> Invalid {
+fn first_mistake_in_bad_text(
+  bytes: [u8],
+  ignored_columns: [Text],
+  codes: Qualifiers,
+  to_skip: SkippedTypes,
+) -> Invalid {
   at = bytes.split('\n').list().find_where(line => line.utf8() is none)
     else panic("valid lines make valid text")
   not_utf8 = Invalid { line: at + 1, problem: "the text isn't UTF-8: save the file as CSV UTF-8" }
 
-  _ = read_rows(bytes.utf8_lossy(), ignored_columns, codes) catch failure {
+  _ = read_rows(bytes.utf8_lossy(), ignored_columns, codes, to_skip) catch failure {
     other = match failure {
       csv.ParseError(e) => not_csv(e)
       Invalid(e) => e
+      sample_types.Invalid(_) => not_utf8
     }
 
     if other.line < not_utf8.line { return other }
@@ -177,7 +204,7 @@ fn first_mistake_in_bad_text(bytes: [u8], ignored_columns: [Text], codes: Qualif
 
 fn not_csv(e: csv.ParseError) -> Invalid { Invalid { line: e.line, problem: "{e.kind.message()}" } }
 
-data Row { well: Text, contaminant: Text, unit: Text?, sample: Sample }
+data Row { well: Text, contaminant: Text, unit: Text?, sample: Sample, is_skipped: Bool }
 
 // csv.named_reader would refuse a blank row that isn't as wide as the header.
 type Sheet { reader: csv.Reader, names: List<Text> = [] }
@@ -191,11 +218,17 @@ fn Sheet.next(edit self) -> Bool {
   false
 }
 
-fn read_rows(text: Str, ignored_columns: [Text], codes: Qualifiers) -> List<Row> {
+fn read_rows(
+  text: Str,
+  ignored_columns: [Text],
+  codes: Qualifiers,
+  to_skip: SkippedTypes,
+) -> List<Row> {
   var sheet = Sheet { reader: csv.reader(text, ',') }
   if sheet.next() { sheet.names = sheet.reader.row.map(name => names.key(name)) }
 
-  check_header(sheet, ignored_columns)
+  reads_types = not to_skip.is_empty()
+  check_header(sheet, ignored_columns, reads_types)
 
   var rows = List<Row>(), wells = Spellings {}, contaminants = Spellings {}, first_units = Units {}
   while sheet.next() {
@@ -210,7 +243,13 @@ fn read_rows(text: Str, ignored_columns: [Text], codes: Qualifiers) -> List<Row>
     well = wells.first(cell(sheet, :well))
     contaminant = contaminants.first(cell(sheet, :contaminant))
     unit = first_units.of_row(sheet, contaminant)
-    rows.push(Row { well, contaminant, unit, sample: read_sample(sheet, codes) })
+    is_skipped =
+      reads_types and optional_cell(sheet, :sample_type) is some(name) and to_skip.has(name)
+    rows.push(Row { well, contaminant, unit, sample: read_sample(sheet, codes), is_skipped })
+  }
+
+  if reads_types and not sheet.names.has(Column.sample_type.heading) {
+    fail sample_types.Invalid.no_column
   }
 
   rows
@@ -228,7 +267,7 @@ fn holds_a_row(text: Str, columns: Size) -> Bool {
   pieces.size > columns and pieces.any(piece => time.Date.parse(unicode.trim(piece)) is not none)
 }
 
-fn check_header(sheet: Sheet, ignored_columns: [Text]) {
+fn check_header(sheet: Sheet, ignored_columns: [Text], reads_types: Bool) {
   named = sheet.names.filter(name => not name.is_empty())
   if Set.of(named).size < named.size { fail invalid(sheet, "two columns have the same name") }
 
@@ -239,9 +278,10 @@ fn check_header(sheet: Sheet, ignored_columns: [Text]) {
   }
 
   // An unknown column might flag nondetects, which would then be read as detected results.
+  known = Column.all.filter(column => reads_types or column is not :sample_type)
   for name in sheet.names {
     is_ignored = ignored_columns.any(ignored => names.key(ignored) == name)
-    if not is_ignored and Column.all.all(column => column.heading != name) {
+    if not is_ignored and known.all(column => column.heading != name) {
       fail invalid(
         sheet,
         "unknown column \"{name}\": if it doesn't flag nondetects or otherwise change what a "

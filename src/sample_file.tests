@@ -151,3 +151,54 @@ test "refuses a contaminant in two units that don't convert, even in different w
   expect refusal(start + "B,Lead,2020-01-01,1,mg/kg")
     == "4: lead is in mg/kg here, but in ug/L on an earlier line"
 }
+
+const typed_header = "well,contaminant,date,result,unit,Sample Type\n"
+
+fn skipping_fd(text: [u8], ignored_columns: [Text] = []) -> List<Series> {
+  parse(text, ignored_columns, to_skip: sample_types.parse(["FD"]))
+}
+
+test "sets skipped rows apart, but takes the order and spelling of names from them too" {
+  text = typed_header + """
+    b,ZINC,2020-01-01,1,UG/L,fd
+    A,lead,2020-01-01,2,ug/L,
+    B,lead,2020-01-01,3,ug/L,\u{200b}
+    B,zinc,2020-01-01,4,ug/L,N
+    C,lead,2020-01-01,5,ug/L,FD
+    """
+
+  found = skipping_fd(text, [each("note", "sample type")]).map(series => {
+    (kept, skipped) = (results(series.samples), results(series.skipped))
+    "{series.well} {series.contaminant} {kept}/{skipped}"
+  })
+
+  expect found == ["b ZINC 4/1", "b lead 3/", "A lead 2/", "C lead /5"]
+}
+
+fn results(samples: [Sample]) -> Text { samples.map(sample => sample.reported.text()).join(" ") }
+
+test "with no type to skip, the sample type is an unknown column" {
+  text = typed_header + "A,lead,2020-01-01,1,ug/L,FD"
+  expect refusal(text).starts_with(`1: unknown column "sample type"`)
+  expect parse(text, ["sample type"])[0].samples.size == 1
+}
+
+test "a mistake in a skipped row is refused like any other" {
+  row = each(
+    concat([",lead,2020-01-01,1,ug/L"]),
+    concat(["A,lead,2020-02-30,1,ug/L"]),
+    concat(["A,lead,2020-01-01,0,ug/L"]),
+    concat(["A,lead,2020-01-01,1,mg/kg"]),
+    concat(["A,lead,2020-01-01,1,", [0xb5], "g/L"]),
+  )
+
+  text = concat([typed_header, "A,lead,2020-01-01,1,ug/L,N\n", row, ",FD\n"])
+  expect skipping_fd(text) fails Invalid { line: 3, .. }
+}
+
+test "skipping needs the column, and a row that remains" {
+  row = "A,lead,2020-01-01,1"
+  expect skipping_fd(header + row) fails sample_types.Invalid.no_column
+  expect skipping_fd(concat([header, row, [each<u8>('x', 0xe9)]])) fails Invalid { line: 2, .. }
+  expect skipping_fd(typed_header + row + ",ug/L,FD") fails Invalid { line: 1, .. }
+}
