@@ -2,7 +2,7 @@
 import printf
 import unicode
 import ./limits { Limits }
-import ./review { Review, Sample }
+import ./review { Lists, Review, Sample }
 import ./sample_file { Series }
 import ./standing { Limit }
 import ./trend { Alpha, Shortage, Trend, Verdict }
@@ -27,14 +27,16 @@ pub fn write(all: [Series], allowed: Limits, alpha: Alpha) -> Text {
   var text = "Mann-Kendall trend test, two-sided, at significance level {alpha}\n\n"
   text.add(summary(entries))
   for entry in entries {
-    text.add("\n" + heading(entry) + limit_details(entry.review) + trend_details(entry, alpha))
+    text.add(
+      "\n" + heading(entry) + limit_details(entry.review.lists) + trend_details(entry, alpha)
+    )
   }
 
   text
 }
 
 fn summary(entries: [Entry]) -> Text {
-  has_rejected = entries.any(entry => not entry.review.rejected.is_empty())
+  has_rejected = entries.any(entry => not entry.review.lists.rejected.is_empty())
   var titles: List<Text> = [
     "Well", "Contaminant", "Limit", "Samples", "Nondetects", "Over", "Inconclusive",
   ]
@@ -49,11 +51,11 @@ fn summary(entries: [Entry]) -> Text {
       limit_text(entry),
       "{samples.size}",
       "{samples.count(sample => sample.reading() is :below(_))}",
-      "{entry.review.over.size}",
-      "{entry.review.inconclusive.size}",
+      "{entry.review.lists.over.size}",
+      "{entry.review.lists.inconclusive.size}",
     ]
 
-    if has_rejected { cells.push("{entry.review.rejected.size}") }
+    if has_rejected { cells.push("{entry.review.lists.rejected.size}") }
     cells.push(label(entry.review.verdict))
     rows.push(cells)
   }
@@ -71,10 +73,10 @@ fn limit_text(entry: Entry) -> Text {
   if entry.series.unit is some(unit) { "{entry.limit} {unit}" } else { "{entry.limit}" }
 }
 
-fn limit_details(reviewed: Review) -> Text {
-  lists = list("OVER THE LIMIT", reviewed.over)
-    + list("Inconclusive, as the detection limit is above the allowed limit", reviewed.inconclusive)
-    + list("Rejected, and not used", reviewed.rejected)
+fn limit_details(found: Lists) -> Text {
+  lists = list("OVER THE LIMIT", found.over)
+    + list("Inconclusive, as the detection limit is above the allowed limit", found.inconclusive)
+    + list("Rejected, and not used", found.rejected)
   if lists.is_empty() { "  Every result is within the limit.\n" } else { lists }
 }
 

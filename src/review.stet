@@ -17,32 +17,19 @@ pub fn Sample.reading(self) -> Reading {
   if @qualifier is :rejected { :unknown } else { @reported }
 }
 
+// The results that don't pass as within the limit. Each list has the oldest first.
+pub data Lists { over: List<Sample>, inconclusive: List<Sample>, rejected: List<Sample> }
+
 pub data Review {
-  over: List<Sample>,          // Oldest first.
-  inconclusive: List<Sample>,  // Oldest first.
-  rejected: List<Sample>,      // Oldest first.
-  lowest: Trend,               // The test of each date's lowest result.
-  highest: Trend,              // The test of each date's highest result.
+  lists: Lists,
+  lowest: Trend,   // The test of each date's lowest result.
+  highest: Trend,  // The test of each date's highest result.
   verdict: Verdict,
 }
 
 // The samples may be in any order.
 pub fn of(samples: [Sample], limit: Limit, alpha: Alpha) -> Review {
-  // A sample is listed as many times as it was given, or not at all.
-  claim is_permutation(
-    result.over,
-    samples.filter(sample => sample.reading() is :detected(value) and value > limit),
-  )
-
-  claim is_permutation(
-    result.inconclusive,
-    samples.filter(sample => sample.reading() is :below(bound) and bound > limit),
-  )
-
-  claim is_permutation(result.rejected, samples.filter(sample => sample.reading() is :unknown))
-
-  claim is_oldest_first(result.over) and is_oldest_first(result.inconclusive)
-  claim is_oldest_first(result.rejected)
+  claim result.lists.are_those_of(samples, limit)
 
   // Changing detection limits alone never produce a trend: there's none if one unchanging
   // concentration could have given every result.
@@ -94,12 +81,25 @@ pub fn of(samples: [Sample], limit: Limit, alpha: Alpha) -> Review {
   proof a_steady_end_has_no_changes(highs, :highest, in_order, samples)
 
   Review {
-    over: with_standing(in_order, limit, :over),
-    inconclusive: with_standing(in_order, limit, :inconclusive),
-    rejected: as_reported(with_standing(in_order, limit, :unknown)),
+    lists: lists_of(in_order, limit),
     lowest,
     highest,
     verdict: agreed(lowest.verdict, highest.verdict),
+  }
+}
+
+// Checks samples against the limit, with no trend test. They may be in any order.
+pub fn against_limit(samples: [Sample], limit: Limit) -> Lists {
+  claim result.are_those_of(samples, limit)
+
+  lists_of(by_date_and_rank(samples), limit)
+}
+
+fn lists_of(in_order: [Sample], limit: Limit) -> Lists {
+  Lists {
+    over: with_standing(in_order, limit, :over),
+    inconclusive: with_standing(in_order, limit, :inconclusive),
+    rejected: as_reported(with_standing(in_order, limit, :unknown)),
   }
 }
 
@@ -189,9 +189,9 @@ pub proof fn only_dates_and_readings_count(a: [Sample], b: [Sample], limit: Limi
   }
 
   claim if of(a, limit, alpha) returns first and of(b, limit, alpha) returns second {
-    first.over.size == second.over.size
-      and first.inconclusive.size == second.inconclusive.size
-      and first.rejected.size == second.rejected.size
+    first.lists.over.size == second.lists.over.size
+      and first.lists.inconclusive.size == second.lists.inconclusive.size
+      and first.lists.rejected.size == second.lists.rejected.size
       and identical(first.lowest, second.lowest)
       and identical(first.highest, second.highest)
       and first.verdict == second.verdict
@@ -205,6 +205,19 @@ pub proof fn only_dates_and_readings_count(a: [Sample], b: [Sample], limit: Limi
 // The terms that the claims use.
 
 spec fn Sample.day(self) -> Int { @date.day_number() }
+
+// A sample is listed as many times as it was given, or not at all.
+pub spec fn Lists.are_those_of(self, samples: [Sample], limit: Limit) -> Bool {
+  over = samples.filter(sample => sample.reading() is :detected(value) and value > limit)
+  inconclusive = samples.filter(sample => sample.reading() is :below(bound) and bound > limit)
+  rejected = samples.filter(sample => sample.reading() is :unknown)
+  is_permutation(@over, over)
+    and is_oldest_first(@over)
+    and is_permutation(@inconclusive, inconclusive)
+    and is_oldest_first(@inconclusive)
+    and is_permutation(@rejected, rejected)
+    and is_oldest_first(@rejected)
+}
 
 spec fn is_oldest_first(samples: [Sample]) -> Bool {
   every later in 0..samples.size {

@@ -12,8 +12,8 @@ fn on_days(days: [Int], results: Str) -> List<Sample> {
 
 test "lists every result that's over or inconclusive, oldest first, duplicates too" {
   review = of(on_days([4, 3, 2, 2, 2, 1, 5], "7 <10 6 6 <20 5 <5"), 5.0, 0.05)
-  expect review.over == on_days([2, 2, 4], "6 6 7")
-  expect review.inconclusive == on_days([2, 3], "<20 <10")
+  expect review.lists.over == on_days([2, 2, 4], "6 6 7")
+  expect review.lists.inconclusive == on_days([2, 3], "<20 <10")
 }
 
 fn reject(sample: Sample) -> Sample { Sample { ..sample, qualifier: :rejected } }
@@ -21,8 +21,8 @@ fn reject(sample: Sample) -> Sample { Sample { ..sample, qualifier: :rejected } 
 test "rejected results are listed apart, by date and then rank, with an empty one first" {
   rejected = on_days([2, 1, 1, 1, 1, 1], "? 9 <9 ? 2 9").map(reject)
   review = of(rejected + on_days([1], "6"), 5.0, 0.05)
-  expect review.rejected == on_days([1, 1, 1, 1, 1, 2], "? 2 <9 9 9 ?").map(reject)
-  expect review.over == on_days([1], "6") and review.inconclusive == []
+  expect review.lists.rejected == on_days([1, 1, 1, 1, 1, 2], "? 2 <9 9 9 ?").map(reject)
+  expect review.lists.over == on_days([1], "6") and review.lists.inconclusive == []
 }
 
 test "the trend goes by date, and not by the order of the samples" {
@@ -109,8 +109,15 @@ test "a rejected result's number changes nothing but its own line" (
   numbered = rejected.map(((day, small)) => reject(on_day(day, or_unknown(small))))
   emptied = rejected.map(((day, _)) => reject(on_day(day, :unknown)))
   review = of(numbered + samples, 3.0, 0.3)
-  expect review.rejected.size == rejected.size
-  expect review == Review { ..of(samples + emptied, 3.0, 0.3), rejected: review.rejected }
+  expect review.lists.rejected.size == rejected.size
+  other = of(samples + emptied, 3.0, 0.3)
+  expect review
+    == Review { ..other, lists: Lists { ..other.lists, rejected: review.lists.rejected } }
+}
+
+test "the limit check alone gives the lists of a whole review" (taken: List<(Day, Small?)>) {
+  samples = taken.map(((day, small)) => on_day(day, or_unknown(small)))
+  expect against_limit(samples, 3.0) == of(samples, 3.0, 0.3).lists
 }
 
 type Schedule = always_two | second_added | second_dropped | grows | irregular | busy_middle
