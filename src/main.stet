@@ -11,25 +11,29 @@ import ./trend
 
 // Tests groundwater samples for exceeded limits and rising contamination.
 // FILE is CSV with the columns well, contaminant, date (YYYY-MM-DD), result (4.2, or <0.5 for a
-// nondetect) and, optionally, unit, qualifier and detection limit.
+// nondetect) and, optionally, unit, qualifier and detection limit, and sample type for --skip-type.
 data Options {
   file: cli.FileOrDash,    // the samples, or - for standard input
   alpha: trend.Alpha,      // the significance level, such as 0.05
   limits: List<Text>,      // a contaminant's allowed limit, such as lead=15 or lead=15ug/L
   qualifiers: List<Text>,  // read another qualifier code as U, J, R or none
   ignored: List<Text>,     // an extra column that doesn't change what a result means
+  skipped: List<Text>,     // a sample type to leave out of the counts and trends
 }
 
 Options is cli.Cli {
   file as "FILE", alpha as "-a --alpha LEVEL", limits as "-l --limit NAME=VALUE"
   qualifiers as "--qualifier CODE=MEANING", ignored as "--ignore-column NAME"
+  skipped as "--skip-type TYPE"
 }
 
 fn make_report(options: Options) -> Text {
   allowed = limits.parse(options.limits)
   codes = qualifiers.parse(options.qualifiers)
+  to_skip = sample_types.parse(options.skipped)
   bytes = io.reader_or_stdin(options.file.path()).read_all()
-  report.write(sample_file.parse(bytes, options.ignored, codes, allowed), allowed, options.alpha)
+  all = sample_file.parse(bytes, options.ignored, codes, allowed, to_skip)
+  report.write(all, allowed, options.alpha, is_skipping: not to_skip.is_empty())
 }
 
 // Prints the message on standard error, with any control characters escaped, and returns the code.

@@ -9,14 +9,24 @@ import ./trend { Alpha, Shortage, Trend, Verdict }
 
 pub data MissingLimits { contaminants: List<Text> }
 
-data Entry { series: read Series, limit: Limit, review: Review }
+// Only the remaining samples are reviewed and counted. But skipping a row mustn't hide that it's
+// over the limit, inconclusive or rejected, so the skipped ones have lists of their own.
+data Entry { series: read Series, limit: Limit, review: Review, skipped: Lists }
 
-pub fn write(all: [Series], allowed: Limits, alpha: Alpha) -> Text {
+fn Entry.new(series: Series, limit: Limit, alpha: Alpha) -> Entry {
+  Entry {
+    series,
+    limit,
+    review: review.of(series.samples, limit, alpha),
+    skipped: review.against_limit(series.skipped, limit),
+  }
+}
+
+pub fn write(all: [Series], allowed: Limits, alpha: Alpha, is_skipping: Bool = false) -> Text {
   var entries = List<Entry>(), missing = List<Text>()
   for series in all {
     if allowed.get(series.contaminant) is some(given) {
-      limit = given.value
-      entries.push(Entry { series, limit, review: review.of(series.samples, limit, alpha) })
+      entries.push(Entry(series, given.value, alpha))
     } else {
       missing.push_unique(series.contaminant)
     }
@@ -24,15 +34,24 @@ pub fn write(all: [Series], allowed: Limits, alpha: Alpha) -> Text {
 
   if not missing.is_empty() { fail MissingLimits { contaminants: missing } }
 
-  var text = "Mann-Kendall trend test, two-sided, at significance level {alpha}\n\n"
-  text.add(summary(entries))
-  for entry in entries {
-    text.add(
-      "\n" + heading(entry) + limit_details(entry.review.lists) + trend_details(entry, alpha)
-    )
-  }
+  var text = "Mann-Kendall trend test, two-sided, at significance level {alpha}\n"
+  if is_skipping { text.add(skipped_counts(entries)) }
+  text.add("\n" + summary(entries))
+  for entry in entries { text.add(details(entry, alpha)) }
 
   text
+}
+
+fn skipped_counts(entries: [Entry]) -> Text {
+  line = "Rows skipped by sample type: {entries.sum(entry => entry.series.skipped.size)}\n"
+  over = entries.sum(entry => entry.skipped.over.size)
+  inconclusive = entries.sum(entry => entry.skipped.inconclusive.size)
+  rejected = entries.sum(entry => entry.skipped.rejected.size)
+  if over + inconclusive + rejected == 0 { return line }
+
+  line
+    + "Of those, listed below but not counted in the table: "
+    + "{over} over the limit, {inconclusive} inconclusive, {rejected} rejected\n"
 }
 
 fn summary(entries: [Entry]) -> Text {
@@ -45,6 +64,8 @@ fn summary(entries: [Entry]) -> Text {
   var rows: List<List<Text>> = [titles + ["Trend"]]
   for entry in entries {
     samples = entry.series.samples
+    if samples.is_empty() { continue }
+
     var cells: List<Text> = [
       entry.series.well,
       entry.series.contaminant,
@@ -63,6 +84,17 @@ fn summary(entries: [Entry]) -> Text {
   unicode.format_table(rows, List.filled_by(titles.size, at => if at < 2 { :left } else { :right }))
 }
 
+fn details(entry: Entry, alpha: Alpha) -> Text {
+  lists = listed_results(entry.review.lists, entry.skipped)
+  if entry.series.samples.is_empty() {
+    if lists.is_empty() { return "" }
+    return "\n" + heading(entry) + lists + "  Every row was skipped, so there's no trend test.\n"
+  }
+
+  limit_details = if lists.is_empty() { "  Every result is within the limit.\n" } else { lists }
+  "\n" + heading(entry) + limit_details + trend_details(entry, alpha)
+}
+
 fn heading(entry: Entry) -> Text {
   series = entry.series
   title = "{series.well}, {series.contaminant} (limit {limit_text(entry)})"
@@ -73,16 +105,20 @@ fn limit_text(entry: Entry) -> Text {
   if entry.series.unit is some(unit) { "{entry.limit} {unit}" } else { "{entry.limit}" }
 }
 
-fn limit_details(found: Lists) -> Text {
-  lists = list("OVER THE LIMIT", found.over)
-    + list("Inconclusive, as the detection limit is above the allowed limit", found.inconclusive)
-    + list("Rejected, and not used", found.rejected)
-  if lists.is_empty() { "  Every result is within the limit.\n" } else { lists }
+fn listed_results(counted: Lists, skipped: Lists) -> Text {
+  inconclusive = "Inconclusive, as the detection limit is above the allowed limit"
+  list("OVER THE LIMIT", counted.over, skipped.over)
+    + list(inconclusive, counted.inconclusive, skipped.inconclusive)
+    + list("Rejected, and not used", counted.rejected, skipped.rejected)
 }
 
-fn list(title: Str, samples: [Sample]) -> Text {
-  if samples.is_empty() { return "" }
-  "  {title}:\n" + samples.map(sample => "    {sample.date}  {result_text(sample)}\n").join("")
+fn list(title: Str, counted: [Sample], skipped: [Sample]) -> Text {
+  if counted.is_empty() and skipped.is_empty() { return "" }
+  "  {title}:\n" + result_lines(counted, "") + result_lines(skipped, " (skipped)")
+}
+
+fn result_lines(samples: [Sample], mark: Str) -> Text {
+  samples.map(sample => "    {sample.date}  {result_text(sample)}{mark}\n").join("")
 }
 
 fn result_text(sample: Sample) -> Text {
@@ -94,7 +130,7 @@ fn trend_details(entry: Entry, alpha: Alpha) -> Text {
   reviewed = entry.review
   samples = entry.series.samples
   dates = samples.map(sample => sample.date)
-  (some(first), some(last)) = (dates.min(), dates.max()) else panic("a series has a sample")
+  (some(first), some(last)) = (dates.min(), dates.max()) else panic("a sample remains")
   period = "from {first} to {last}"
 
   var text = "  Trend: {label(reviewed.verdict)}"
