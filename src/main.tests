@@ -70,9 +70,10 @@ fn check_against_model(format: model.Format, seed: u64) -> Text {
   expect run.exit_code == 0 and run.stderr == ""
 
   lines = run.stdout.lines()
-  expect lines[..2] == expected.lines()[..2]
-  expect lines[2..2 + summary.size].map(cells) == summary
-  expect lines[2 + summary.size..].join("\n") + "\n" == details
+  top = model.top_lines(rows, format)
+  expect lines[..top.size].join("\n") == top.join("\n")
+  expect lines[top.size..top.size + summary.size].map(cells) == summary
+  expect lines[top.size + summary.size..].join("\n") + "\n" == details
   run.stdout
 }
 
@@ -87,6 +88,10 @@ test "the report on a generated file is the model's" (seed: u64) with scenarios 
 test "the report on a generated export is the model's, however it's written" (seed: u64)
     with scenarios {
   with_tool(() => { _ = check_against_model(:export, seed) })
+}
+
+test "the report on an export with skipped rows is the model's" (seed: u64) with scenarios {
+  with_tool(() => { _ = check_against_model(:typed, seed) })
 }
 
 test "the generated files reach each verdict and each part of the report" with scenarios {
@@ -116,7 +121,11 @@ test "the generated files reach each verdict and each part of the report" with s
       "no result",
       "or rejected",
     ] {
-      expect printed.contains(part) == (format is :export)
+      expect printed.contains(part) == (format is not :plain)
+    }
+
+    for part in ["Rows skipped", "Of those", "(skipped)", "Every row was skipped"] {
+      expect printed.contains(part) == (format is :typed)
     }
   })
 }

@@ -12,10 +12,13 @@ const units: List<Text> = ["ug/L", "ng/L", "mg/L as Zn"]
 const limits = [6, 3, 0]
 const columns: List<Text> = ["Well", "contaminant", " DATE ", "result", "unit", "field note"]
 
-// A laboratory's export also has qualifiers and detection limits, and changes its units.
-pub type Format = plain | export
+// A laboratory's export also has qualifiers and detection limits, and changes its units. A typed
+// one has sample types too, of which some are skipped.
+pub type Format = plain | export | typed
 
 const export_columns: List<Text> = ["Qualifier", "detection limit"]
+const skipped_types: List<Text> = ["DL", "field dup"]
+const other_types: List<Text> = ["", "N", "field dup 2"]
 
 // The first two contaminants may be in any of these. Each has the powers of ten that turn their
 // numbers into it.
@@ -64,12 +67,20 @@ fn respell(name: Str, edit rng: random.Rng) -> Text {
 pub fn options(format: Format, edit rng: random.Rng) -> Text {
   var words: List<Text> = ["--alpha", "0.05", "--ignore-column", respell("field note", edit rng)]
   for at, contaminant in reverse contaminants {
-    unit = if format is :export { some_of(spaces, 1, edit rng) + units[at] } else { "" }
+    unit = if format is not :plain { some_of(spaces, 1, edit rng) + units[at] } else { "" }
     words.append(["--limit", "{respell(contaminant, edit rng)}={limits[at]}{unit}"])
   }
 
   for (code, meaning) in [("not seen", "U"), ("B", "J"), ("X", "R"), ("D", "none")] {
     words.append(["--qualifier", "{respell(code, edit rng)}={respell(meaning, edit rng)}"])
+  }
+
+  if format is :typed {
+    for name in skipped_types + ["DL", "unused"] {
+      words.append(["--skip-type", respell(name, edit rng)])
+    }
+
+    if rng.below(2) == 0 { words.append(["--ignore-column", "sample type"]) }
   }
 
   shlex.join(words)
@@ -85,14 +96,17 @@ pub data Row {
   is_detected: Bool,
   is_estimated: Bool = false,
   is_rejected: Bool = false,
+  is_skipped: Bool = false,
 }
 
 // Each series has its own length, drift, share of nondetects and number of samples on a date.
 pub fn make_rows(format: Format, edit rng: random.Rng) -> List<Row> {
+  // Skipping takes dates away, and some records have to stay too long for an exact p-value.
+  most_years = if format is :typed { 32 } else { 24 }
   var rows = List<Row>()
   for well in 0..wells.size {
     for contaminant in 0..contaminants.size {
-      years = if rows.is_empty() { 1 + rng.below(24) } else { rng.below(24) }
+      years = if rows.is_empty() { 1 + rng.below(most_years) } else { rng.below(most_years) }
       drift = rng.below(3) - 1
       tenths_detected = 2 + rng.below(12)
       most_on_a_date = 1 + rng.below(2)
@@ -106,12 +120,20 @@ pub fn make_rows(format: Format, edit rng: random.Rng) -> List<Row> {
     }
   }
 
-  if format is :export {
+  if format is not :plain {
     tenths_rejected = rng.below(4)
     for edit row in rows {
       row.is_rejected = rng.below(10) < tenths_rejected
       row.is_estimated = not row.is_rejected and rng.below(4) == 0
       if row.is_rejected and rng.below(3) == 0 { row.value = 0 }
+    }
+  }
+
+  if format is :typed {
+    // In some series every row is skipped, but one row of the file always remains.
+    tenths = List.filled_by(wells.size * contaminants.size, _ => [0, 1, 3, 10][rng.below(4)])
+    for edit row in rows[1..] {
+      row.is_skipped = rng.below(10) < tenths[row.well * contaminants.size + row.contaminant]
     }
   }
 
@@ -183,9 +205,11 @@ fn Row.sample(self) -> Sample {
 // Writes the columns in any order, with blank rows, and with names respelled after their first use.
 pub fn file(rows: [Row], format: Format, edit rng: random.Rng) -> Text {
   var header = List<Text>()
-  for name in if format is :export { columns + export_columns } else { columns } {
+  for name in if format is not :plain { columns + export_columns } else { columns } {
     header.push(if rng.below(2) == 0 { name } else { respell(name, edit rng) })
   }
+
+  if format is :typed { header.push(respell("sample type", edit rng)) }
 
   var lines: List<List<Text>> = [header]
   var seen = Set<Text>()
@@ -203,7 +227,7 @@ pub fn file(rows: [Row], format: Format, edit rng: random.Rng) -> Text {
       names[2],
       "<99\nsee log",
     ]
-    if format is :export {
+    if format is not :plain {
       var power = 0
       if row.contaminant < 2 {
         (unit, powers) = other_units[rng.below(other_units.size)]
@@ -214,6 +238,11 @@ pub fn file(rows: [Row], format: Format, edit rng: random.Rng) -> Text {
       (outcome, code, limit) = row.export(power, edit rng)
       cells[3] = outcome
       cells.append([respell(code, edit rng), limit])
+    }
+
+    if format is :typed {
+      name = pick(if row.is_skipped { skipped_types } else { other_types }, edit rng)
+      cells.push(respell(name, edit rng))
     }
 
     lines.push(cells)
@@ -234,6 +263,54 @@ fn quoted(cell: Str) -> Text {
   if cell.has(',') or cell.has('\n') { "\"" + cell.replace("\"", "\"\"") + "\"" } else { cell }
 }
 
+fn Row.is_over(self) -> Bool {
+  not @is_rejected and @is_detected and @value > limits[@contaminant]
+}
+
+fn Row.is_inconclusive(self) -> Bool {
+  not @is_rejected and not @is_detected and @value > limits[@contaminant]
+}
+
+// Returns the lines above the summary, with the blank one.
+pub fn top_lines(rows: [Row], format: Format) -> List<Text> {
+  var lines: List<Text> = ["Mann-Kendall trend test, two-sided, at significance level 0.05"]
+  skipped = rows.filter(row => row.is_skipped)
+  if format is :typed { lines.push("Rows skipped by sample type: {skipped.size}") }
+  if listed(skipped) != "" {
+    lines.push(
+      "Of those, listed below but not counted in the table: "
+        + "{skipped.count(row => row.is_over())} over the limit, "
+        + "{skipped.count(row => row.is_inconclusive())} inconclusive, "
+        + "{skipped.count(row => row.is_rejected)} rejected"
+    )
+  }
+
+  lines + [""]
+}
+
+fn listed(rows: [Row]) -> Text {
+  lists: List<(Text, List<Row>)> = [
+    ("OVER THE LIMIT", rows.filter(row => row.is_over())),
+    (
+      "Inconclusive, as the detection limit is above the allowed limit",
+      rows.filter(row => row.is_inconclusive()),
+    ),
+    ("Rejected, and not used", rows.filter(row => row.is_rejected)),
+  ]
+
+  var text = ""
+  for (title, members) in lists {
+    if members.size > 0 { text.add("  {title}:\n") }
+    for row in members {
+      text.add("    {row.date()}  {row.outcome()}")
+      if row.is_estimated and row.is_over() { text.add(" (estimated)") }
+      text.add(if row.is_skipped { " (skipped)\n" } else { "\n" })
+    }
+  }
+
+  text
+}
+
 // Returns the cells of each line of the summary, and all that follows it.
 pub fn report(rows: [Row]) -> (List<List<Text>>, Text) {
   var summary: List<List<Text>> = [
@@ -245,47 +322,41 @@ pub fn report(rows: [Row]) -> (List<List<Text>>, Text) {
   for well in Set.of(rows.map(row => row.well)) {
     of_well = rows.filter(row => row.well == well)
     for contaminant in Set.of(of_well.map(row => row.contaminant)) {
-      own = of_well
+      all = of_well
         .filter(row => row.contaminant == contaminant)
-        .sorted_by(row => (row.year, row.value, row.is_detected))
+        .sorted_by(row => (row.is_skipped, row.year, row.value, row.is_detected))
+      own = all.filter(row => not row.is_skipped)
       limit = limits[contaminant]
-      rejected = own.filter(row => row.is_rejected)
-      counted = own.filter(row => not row.is_rejected)
-      over = counted.filter(row => row.is_detected and row.value > limit)
-      inconclusive = counted.filter(row => not row.is_detected and row.value > limit)
-      reviewed = review.of(own.map(row => row.sample()), F64(limit), 0.05)
       limit_text = "{limit} {units[contaminant]}"
+      heading = "\n{wells[well]}, {contaminants[contaminant]} (limit {limit_text})\n"
+      if own.is_empty() {
+        if listed(all) != "" {
+          details.add(
+            heading + listed(all) + "  Every row was skipped, so there's no trend test.\n"
+          )
+        }
 
+        continue
+      }
+
+      reviewed = review.of(own.map(row => row.sample()), F64(limit), 0.05)
       summary.push([
         wells[well],
         contaminants[contaminant],
         limit_text,
         "{own.size}",
-        "{counted.count(row => not row.is_detected)}",
-        "{over.size}",
-        "{inconclusive.size}",
-        "{rejected.size}",
+        "{own.count(row => not row.is_rejected and not row.is_detected)}",
+        "{own.count(row => row.is_over())}",
+        "{own.count(row => row.is_inconclusive())}",
+        "{own.count(row => row.is_rejected)}",
         label(reviewed.verdict),
       ])
 
-      details.add("\n{wells[well]}, {contaminants[contaminant]} (limit {limit_text})\n")
-      if own.all(row => row.value <= limit and not row.is_rejected) {
+      details.add(heading + listed(all))
+      if all.all(row => row.value <= limit and not row.is_rejected) {
         details.add("  Every result is within the limit.\n")
       }
 
-      if over.size > 0 { details.add("  OVER THE LIMIT:\n") }
-      for row in over {
-        details.add("    {row.date()}  {row.outcome()}")
-        details.add(if row.is_estimated { " (estimated)\n" } else { "\n" })
-      }
-
-      if inconclusive.size > 0 {
-        details.add("  Inconclusive, as the detection limit is above the allowed limit:\n")
-      }
-
-      for row in inconclusive { details.add("    {row.date()}  {row.outcome()}\n") }
-      if rejected.size > 0 { details.add("  Rejected, and not used:\n") }
-      for row in rejected { details.add("    {row.date()}  {row.outcome()}\n") }
       details.add("  Trend: {label(reviewed.verdict)}{reason(reviewed.verdict, own)}\n")
       if reviewed.highest == reviewed.lowest {
         details.add(figures(reviewed.highest, own, "    "))
@@ -298,7 +369,7 @@ pub fn report(rows: [Row]) -> (List<List<Text>>, Text) {
     }
   }
 
-  if not rows.any(row => row.is_rejected) {
+  if not rows.any(row => row.is_rejected and not row.is_skipped) {
     for edit cells in summary { cells.remove(7) }
   }
 
