@@ -14,6 +14,21 @@ pub data MissingLimits { contaminants: List<Text> }
 data Entry { series: read Series, limit: Limit, review: Review, skipped: Lists }
 
 fn Entry.new(series: Series, limit: Limit, alpha: Alpha) -> Entry {
+  // No skipped row has a part in a trend's figures or verdict.
+  claim identical(result.review, review.of(series.samples, limit, alpha))
+  claim result.skipped.are_those_of(series.skipped, limit)
+
+  // Skipping never hides water that may really be over the limit, or a rejected result.
+  claim every sample in series.skipped {
+    every truth: F64 {
+      if sample.reading().allows(truth) and truth > limit { result.skipped.has(sample) }
+    }
+  }
+
+  claim every sample in series.skipped {
+    if sample.qualifier is :rejected { result.skipped.rejected.has(sample) }
+  }
+
   Entry {
     series,
     limit,

@@ -219,6 +219,10 @@ pub spec fn Lists.are_those_of(self, samples: [Sample], limit: Limit) -> Bool {
     and is_oldest_first(@rejected)
 }
 
+pub spec fn Lists.has(self, sample: Sample) -> Bool {
+  @over.has(sample) or @inconclusive.has(sample) or @rejected.has(sample)
+}
+
 spec fn is_oldest_first(samples: [Sample]) -> Bool {
   every later in 0..samples.size {
     every earlier in 0..later { samples[earlier].day() <= samples[later].day() }

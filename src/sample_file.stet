@@ -171,6 +171,35 @@ spec fn are_all_different(all: [Series]) -> Bool {
   }
 }
 
+spec fn differ_only_where_skipped(a: [Row], b: [Row]) -> Bool {
+  a.size == b.size and every at in 0..a.size {
+    if a[at].is_skipped { b[at].is_skipped } else { identical(a[at], b[at]) }
+  }
+}
+
+// Whatever results the skipped rows have, a well and contaminant has the same remaining samples.
+pub proof fn skipped_results_change_no_samples(a: [Row], b: [Row], first: Series, second: Series) {
+  require differ_only_where_skipped(a, b)
+  require first.well == second.well and first.contaminant == second.contaminant
+  require first.has_its_rows(a), second.has_its_rows(b)
+  claim identical(first.samples, second.samples)
+
+  the_same_rows_remain(a, b, first)
+  filter_same(b, row => first.is_for(row), row => second.is_for(row))
+}
+
+proof fn the_same_rows_remain(a: [Row], b: [Row], series: Series) {
+  require differ_only_where_skipped(a, b)
+  claim identical(
+    a.filter(row => series.is_for(row)).filter(row => not row.is_skipped),
+    b.filter(row => series.is_for(row)).filter(row => not row.is_skipped),
+  )
+
+  if a.size > 0 {
+    the_same_rows_remain(a[..a.size - 1], b[..b.size - 1], series)
+  }
+}
+
 proof fn narrowing_keeps_rows(series: Series, rows: [Row]) {
   claim identical(
     rows.filter(row => row.well == series.well).filter(row => series.is_for(row)),
