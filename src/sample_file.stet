@@ -185,7 +185,6 @@ pub proof fn skipped_results_change_no_samples(a: [Row], b: [Row], first: Series
   claim identical(first.samples, second.samples)
 
   the_same_rows_remain(a, b, first)
-  filter_same(b, row => first.is_for(row), row => second.is_for(row))
 }
 
 proof fn the_same_rows_remain(a: [Row], b: [Row], series: Series) {
