@@ -1,5 +1,5 @@
 #!/bin/sh
-# Runs the built program, $PROGRAM, on many wells, on an export of them and on one long record.
+# Runs the built program, $PROGRAM, on many wells, on two exports of them and on one long record.
 set -eu
 
 # 5,000 wells, each sampled in 100 years. Every tenth one rises, and the others stay at 3 while the
@@ -32,6 +32,17 @@ awk -F, 'NR == 1 { print $0 ",unit,qualifier,detection limit"; next } {
 test "$(grep -c -- '-06-01  999' exported)" = 5000
 grep '^  ' out | grep -v 'Every result' > expected
 grep '^  ' exported | grep -v -e 'Rejected, and' -e '-06-01  999' | cmp - expected
+
+# The same samples with sample types, and with a diluted rerun on one date in four. Skipping those
+# gives the first report again, but for the lines that count and list them.
+awk -F, 'NR == 1 { print $0 ",sample type"; next } {
+  print $0 ",N"
+  if (substr($3, 1, 4) % 4 == 0) print $1 "," $2 "," $3 ",<500,DL"
+}' many.csv > typed.csv
+"$PROGRAM" typed.csv --alpha 0.05 --limit lead=15 --skip-type DL > skipping
+test "$(sed -n 2p skipping)" = 'Rows skipped by sample type: 125000'
+test "$(grep -c -- '-06-01  <500 (skipped)$' skipping)" = 125000
+sed 2,3d skipping | grep -v '(skipped)$' | cmp - out
 
 # One well that rises on each of 10,080 dates, listed newest first.
 awk 'BEGIN {
