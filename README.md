@@ -38,11 +38,12 @@ A UTF-8 CSV file, or `-` for standard input. Its rows and columns can be in any 
 
 - A result is a number above 0, or for a nondetect, `<` and its detection limit.
 - Every contaminant needs a `--limit`. The `unit` column is optional, and so are `qualifier` and
-  `detection limit`, which are described below.
-- Names of wells, contaminants, units, qualifiers and columns match whatever their case, in the file
-  and in options. The invisible characters U+00AD, U+200B, U+200E, U+200F, U+2060 and U+FEFF are
-  ignored. Then any run of white space, such as tabs and no-break spaces, counts as one space, or as
-  none at the ends. `MW1` and `MW 1` are different wells. A name is shown as it was first written.
+  `detection limit`, which are described below. `--skip-type` reads a `sample type` column.
+- Names of wells, contaminants, units, qualifiers, sample types and columns match whatever their
+  case, in the file and in options. The invisible characters U+00AD, U+200B, U+200E, U+200F, U+2060
+  and U+FEFF are ignored. Then any run of white space, such as tabs and no-break spaces, counts as
+  one space, or as none at the ends. `MW1` and `MW 1` are different wells. A name is shown as it was
+  first written.
 - Any other column is refused unless you pass `--ignore-column NAME`, because it might flag
   nondetects, which would then be read as detected.
 
@@ -96,8 +97,8 @@ file. On a detected row, that cell changes nothing.
 
 **Rejected results** are listed and count in Samples, but never as nondetect, over or inconclusive,
 and neither trend test uses them. An empty one shows as `no result`, first on its date. The table
-has a `Rejected` column only if the file has any. A date with only rejected results is still one of
-the dates, and can be among the last 3. It isn't usable, and all its pairs are uncertain.
+has a `Rejected` column only if it has any to count. A date with only rejected results is still one
+of the dates, and can be among the last 3. It isn't usable, and all its pairs are uncertain.
 
 **Units.** ng/L, ug/L (or µg/L) and mg/L convert to each other exactly, so 0.0041 mg/L ties with
 4.1 ug/L. Two units of one contaminant that don't convert are a mistake in the file.
@@ -106,6 +107,58 @@ the dates, and can be among the last 3. It isn't usable, and all its pairs are u
   converts to it, or if the file has no `unit` column.
 - A limit with no unit is in the unit of its results. It's a wrong option if its contaminant has two
   units, even in different wells.
+
+## Skipping duplicates, reruns and blanks
+`--skip-type TYPE` leaves out the rows of that `sample type`, so that a well is judged on its regular
+samples. Repeat it for each type. This is examples/reruns.csv, where two diluted reruns hide a rise:
+
+    Well,Contaminant,Date,Result,Unit,Sample Type
+    Trip blank,toluene,2024-04-15,<0.5,ug/L,TB
+    MW-1,toluene,2019-04-15,2.8,ug/L,N
+    MW-1,toluene,2020-04-15,4.4,ug/L,N
+    MW-1,toluene,2020-04-15,<50,ug/L,DL
+    MW-1,toluene,2021-04-15,6,ug/L,N
+    MW-1,toluene,2022-04-15,7.5,ug/L,N
+    MW-1,toluene,2023-04-15,9,ug/L,N
+    MW-1,toluene,2023-04-15,<50,ug/L,DL
+    MW-1,toluene,2024-04-15,12,ug/L,N
+
+`tmp/welltrend examples/reruns.csv --alpha 0.05 --limit toluene=1000 --skip-type DL --skip-type TB`
+reports:
+
+    Mann-Kendall trend test, two-sided, at significance level 0.05
+    Rows skipped by sample type: 3
+
+    Well  Contaminant      Limit  Samples  Nondetects  Over  Inconclusive  Trend
+    MW-1  toluene      1000 ug/L        6           0     0             0  INCREASING
+
+    MW-1, toluene (limit 1000 ug/L)
+      Every result is within the limit.
+      Trend: INCREASING
+        Dates: 6 from 2019-04-15 to 2024-04-15, 6 usable, 6 detected
+        Pairs: 15 rising, 0 falling, 0 tied, 0 uncertain
+        Score: 15, variance 28.33, p = 0.0028 (exact)
+
+- The table's counts, the dates and the trend tests are those of the remaining rows. A well and
+  contaminant with none remaining has no line in the table. The order and spelling of names still go
+  by the whole file.
+- A row with an empty type is never skipped. A type may be given twice, or match no row.
+- Skipped rows are checked like the others, and their contaminants need limits. Skipping every row is
+  a mistake in the file.
+- With the option, the column is read even if `--ignore-column` names it. An empty type, or a file
+  without the column, is a wrong option. Without the option, it's refused like any other column.
+
+**Skipping never hides a result that's over the limit, inconclusive or rejected.** The table doesn't
+count it, but a third line of the report does, and the details list it after the remaining results,
+even in a well that has none. With `--limit toluene=40`, the report above has:
+
+    Rows skipped by sample type: 3
+    Of those, listed below but not counted in the table: 0 over the limit, 2 inconclusive, 0 rejected
+    ...
+    MW-1, toluene (limit 40 ug/L)
+      Inconclusive, as the detection limit is above the allowed limit:
+        2020-04-15  <50 (skipped)
+        2023-04-15  <50 (skipped)
 
 ## Method
 **Limits.** A detected result above the limit is over, and a nondetect whose detection limit is
@@ -163,9 +216,13 @@ Proved:
 - Given its qualifier's meaning, a result that's accepted is a nondetect exactly when it's flagged
   or written as one. Its detection limit is then the higher of its two numbers. Converting its unit
   never makes it detected. Finding the cells, the code's meaning and the numbers is only tested.
-- Each row is gathered once, under its own well and contaminant, and nothing else is.
+- Each row is gathered once, under its own well and contaminant, as remaining or as skipped, and
+  nothing else is. Telling from its type whether a row is skipped is only tested.
 - The over, inconclusive and rejected lists have exactly the results described above, oldest first,
   each as many times as it was given. Water that's really over the limit never passes as within it.
+  That holds of the remaining results, and of the skipped ones, which have lists of their own.
+- A skipped row's number never changes a figure of either trend test, or the verdict. They come from
+  the remaining samples alone, and those are the samples that the rest of this list speaks of.
 - A rejected result's number never changes how many results are over, inconclusive or rejected, any
   figure of either trend test, or the verdict. Nor does marking a result as estimated.
 - Each of the two trend tests gets one result for each date, oldest first: the date's highest for
@@ -191,9 +248,10 @@ Proved:
 
 Only tested:
 - Reading the file and the options, matching names, finding each contaminant's limit, the order of
-  the wells, the counts of samples and nondetects, and printing. The whole report is compared with a
-  plain model's, on generated files and options whose names are respelled in all the ways above.
-  Refusals and exit codes have examples.
+  the wells, the counts of samples, nondetects and skipped rows, and printing, which includes the
+  lists of skipped results and the wording of reasons. The whole report is compared with a plain
+  model's, on generated files and options whose names are respelled in all the ways above, with and
+  without skipped rows. Refusals and exit codes have examples.
 - That the report is the same whichever way nondetects and units are written. The generated exports
   mix those ways. That converting a unit is exact is tried on numbers of up to 15 digits.
 - The p-value and the variance. They're compared with a trial of every order up to 7 dates. The
@@ -209,6 +267,6 @@ Only tested:
   and where one date's samples have different detection limits.
 - That a steep real rise is still found when dates have several samples.
 
-A million rows from 10,000 wells take about a second and 360 MB. Time grows with the square of one
+A million rows from 10,000 wells take about a second and 400 MB. Time grows with the square of one
 well's dates. A century of daily samples takes 6 to 12 seconds, and twice that if some date has two
 different results, since the test then runs twice.
