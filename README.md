@@ -267,6 +267,6 @@ Only tested:
   and where one date's samples have different detection limits.
 - That a steep real rise is still found when dates have several samples.
 
-A million rows from 10,000 wells take about a second and 400 MB. Time grows with the square of one
+A million rows from 10,000 wells take about a second and 360 MB. Time grows with the square of one
 well's dates. A century of daily samples takes 6 to 12 seconds, and twice that if some date has two
 different results, since the test then runs twice.
