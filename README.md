@@ -208,43 +208,44 @@ left tied. So six of 1 and then 4, 4 are `insufficient data` at 0.05.
 No well is ever called stable: `no trend found` only says that this test found none.
 
 ## What's proved and what's tested
-The proofs end with what was found for each well and contaminant, before it's printed. Apart from
-the first below, they begin with the rows as they were read and converted. They cover the runs that
-finish, and don't rule out a crash.
+Most of the proofs begin with the rows as they were read and converted, and all end before the
+report is printed. So they don't rule out a row that's lost or misread, or a crash. They take each
+result at its word: 2 is exactly 2, even if it's estimated, and `<5` is anything below 5. Where they
+speak of a p-value, that's the one that the program computes. That it's right is only tested.
 
-Proved:
-- Given its qualifier's meaning, a result that's accepted is a nondetect exactly when it's flagged
-  or written as one. Its detection limit is then the higher of its two numbers. Converting its unit
-  never makes it detected. Finding the cells, the code's meaning and the numbers is only tested.
-- Each row is gathered once, under its own well and contaminant, as remaining or as skipped, and
-  nothing else is. Telling from its type whether a row is skipped is only tested.
+Proved about rows and limits:
+- A result is a nondetect exactly when it's flagged or written as one, and its detection limit is
+  then the higher of its two numbers. Converting its unit never makes it detected. Finding the
+  cells, the numbers and a qualifier's meaning is only tested.
+- Each row goes under its own well and contaminant, once, as remaining or as skipped. Telling from
+  its type whether a row is skipped is only tested.
 - The over, inconclusive and rejected lists have exactly the results described above, oldest first,
-  each as many times as it was given. Water that's really over the limit never passes as within it.
-  That holds of the remaining results, and of the skipped ones, which have lists of their own.
-- A skipped row's number never changes a figure of either trend test, or the verdict. They come from
-  the remaining samples alone, and those are the samples that the rest of this list speaks of.
-- A rejected result's number never changes how many results are over, inconclusive or rejected, any
-  figure of either trend test, or the verdict. Nor does marking a result as estimated.
-- Each of the two trend tests gets one result for each date, oldest first: the date's highest for
-  one test, and its lowest for the other. Whatever the nondetects hide, that result fits the date's
-  true highest or lowest concentration, among the samples that weren't rejected. A rise, a fall or
-  `no trend found` is the verdict exactly when both tests give it.
-- One result counts as below another exactly when all the concentrations that fit them are in that
-  order. The counts of rising, falling, tied and uncertain pairs, and of usable and detected dates,
-  are those that Method defines.
-- If one unchanging concentration could have given all of a well's results, no trend is reported,
-  whatever the detection limits were. Nor is one if every date's lowest concentration could have
-  been the same, or every date's highest. A rise or a fall needs two samples from different dates
-  that are certainly in that order.
-- A test finds a rise or a fall exactly when it has more pairs in that direction, 4 usable and 2
-  detected dates, and a computed p-value at or below the significance level.
-- A test finds no trend only with 8 usable and 2 detected dates, a usable date among the last 3, at
-  most half of the pairs uncertain, and a computed p-value that isn't significant. With all that, it
-  finds no trend unless it reports that even a steady rise wouldn't be significant.
-- With more rises than falls, a test finds no trend only if the computed p-value would be
-  significant were each fall a rise.
-- A well's verdict needs that many different usable and detected dates among its samples, however
-  many samples share a date. `no trend found` needs a usable sample on one of its last 3 dates.
+  each as many times as it was given. A result that could be over the limit never passes as within
+  it. The same holds of skipped rows, which have lists of their own.
+- A skipped or rejected row's number never changes a trend's figures or verdict. A rejected one's
+  never changes how many results are over, inconclusive or rejected either. Marking a result as
+  estimated changes none of these.
+
+Proved about trends, which use only the remaining rows:
+- One test gets each date's highest result and the other its lowest, as Method describes, oldest
+  first. Whatever the nondetects hide, that result fits the true highest or lowest concentration of
+  the date's unrejected samples.
+- A well's verdict is a rise, a fall or `no trend found` exactly when both tests give it.
+- One result counts as below another exactly when that order is certain. The counts of rising,
+  falling, tied and uncertain pairs, and of usable and detected dates, are as Method defines them.
+- If one unchanging concentration could have given all of a well's results, no rise or fall is
+  reported, whatever the detection limits were. Nor is one if every date's lowest concentration
+  could have been the same, or every date's highest. **This doesn't cover results that scatter,** as
+  real ones do. For those, that changing detection limits make no trend is only tested, and it fails
+  if `J` results lie below the limit that nondetects are written at (bug 1 in REVIEWS.md).
+- A test finds a rise or a fall exactly when it has more pairs in that direction, at least 4 usable
+  and 2 detected dates, and a p-value at or below the significance level.
+- A test finds no trend only with at least 8 usable and 2 detected dates, a usable date among the
+  last 3, at most half of the pairs uncertain, and a p-value that isn't significant. With all that,
+  it finds no trend unless it reports that even a steady rise wouldn't be significant.
+- With more rises than falls, a test finds no trend only if turning every fall into a rise would
+  make the p-value significant.
+- Several samples from one date never count as more than one date toward those minimums.
 
 Only tested:
 - Reading the file and the options, matching names, finding each contaminant's limit, the order of
@@ -264,7 +265,8 @@ Only tested:
   three kinds.
 - That noisy wells with no trend raise no more false alarms than about the significance level
   allows, in simulations where the detection limit and the number of samples on a date both change,
-  and where one date's samples have different detection limits.
+  and where one date's samples have different detection limits. None of those has an estimated
+  result below its own limit.
 - That a steep real rise is still found when dates have several samples.
 
 A million rows from 10,000 wells take about a second and 360 MB. Time grows with the square of one
