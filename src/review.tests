@@ -201,6 +201,55 @@ test "noisy wells with no trend raise few false alarms when a date's detection l
   expect alarms <= 19
 }
 
+// A laboratory writes its nondetects at its reporting limit. But it may see traces below that,
+// which it flags as estimates.
+data Practice { sees_from: Int, reporting_limit: Int }
+
+fn Practice.report(self, date: time.Date, truth: Int) -> Sample {
+  if truth < @sees_from {
+    return Sample { date, reported: :below(F64(@reporting_limit)) }
+  }
+
+  qualifier: Meaning = if truth < @reporting_limit { :estimated } else { :plain }
+  Sample { date, reported: :detected(F64(truth)), qualifier }
+}
+
+// Draws a history of two or three periods, whose reporting limits rise. Some are above every
+// result.
+fn draw_practices(is_sensitivity_fixed: Bool, edit rng: random.Rng) -> List<Practice> {
+  lowest = 10 + rng.below(50)
+  var practices = List<Practice>(), reporting_limit = lowest
+  for _ in 0..2 + rng.below(2) {
+    sees_from = if is_sensitivity_fixed { lowest } else { 1 + rng.below(reporting_limit) }
+    practices.push(Practice { sees_from, reporting_limit })
+    reporting_limit += rng.below(60)
+  }
+
+  practices
+}
+
+test "noisy wells with no trend raise few false alarms with estimates below a changing limit" {
+  (dates, samples_on_a_date) = each((20, 1), (80, 1), (40, 2))
+  is_sensitivity_fixed = each(true, false)
+  is_falling = each(false, true)
+  var rng = random.new(2027), alarms = 0
+  for _ in 0..1000 {
+    var periods = draw_practices(is_sensitivity_fixed, edit rng), samples = List<Sample>()
+    if is_falling { periods.reverse() }
+    for at in 0..dates {
+      date = time.Date.of(1940 + at, 1, 1) else panic("the first of a year")
+      for _ in 0..samples_on_a_date {
+        samples.push(periods[at * periods.size / dates].report(date, 1 + rng.below(100)))
+      }
+    }
+
+    if of(samples, 1000.0, 0.05).verdict is :increasing | :decreasing { alarms += 1 }
+  }
+
+  // One well in twenty is 50, and the standard error of that count is 7.
+  expect alarms <= 70
+}
+
 test "a real rise is still found when dates have several samples" {
   found = count_wells(each(Schedule.all), :unchanged, 30, 150.0, verdict => verdict is :increasing)
   expect found >= 950
