@@ -1,14 +1,13 @@
 # Notes
 
 ## Open questions about the spec
-- Should `--skip-type` hide a row that's over the limit, inconclusive or rejected? Its ticket leaves
-  skipped rows out, but doesn't name rules 2, 3 and 12, which say that such results are reported. For
-  now the rules win: the row is in no count, date or trend test, but the details list it as
-  `(skipped)`, even in a well with no remaining rows, and a third line of the report counts them.
+None.
 
 ## Rules that must always hold
 1. A change of detection limit is never taken for a trend. Two results count as a rise or a fall
-   only if no concentrations that fit them could be in another order.
+   only if no concentrations that fit them could be in another order. Wells with no trend get one no
+   more often than about the significance level when their reporting limit changes, even with `J`
+   results below it.
 2. Every result over its limit is reported, and no other result is called over. A rejected one is
    reported as rejected. This and rules 3 and 12 hold of skipped rows too.
 3. A nondetect whose detection limit is above the allowed limit is inconclusive, unless it's
@@ -40,6 +39,7 @@
 - The meaning in `--qualifier CODE=MEANING` matches as names do. A code may have `=` in it.
 - A nondetect that's flagged `J` isn't marked as estimated. Equal results from one date are listed
   in the order of their rows.
+- The cutoff for estimates goes by nondetects' limits, and not by a `J` row's own `detection limit`.
 - A rejected row needs a unit like any other, and that counts among its contaminant's units.
 - A limit's unit is checked once the whole file has been read, so a mistake in the file comes first.
   It's also a wrong option if a result would be too large or too small to hold in that unit.

@@ -57,8 +57,8 @@ An export can be read as it comes. This is examples/export.csv:
     MW-1,benzene,2021-04-15,2.4,ug/L,B,0.5
     MW-1,benzene,2022-04-15,48,ug/L,R,0.5
     MW-1,benzene,2023-04-15,3.9,ug/L,,0.5
-    MW-1,benzene,2024-04-15,5.6,ug/L,J,0.5
-    MW-1,benzene,2025-04-15,7.4,ug/L,,0.5
+    MW-1,benzene,2024-04-15,5.6,ug/L,,0.5
+    MW-1,benzene,2025-04-15,12,ug/L,J,0.5
 
 `tmp/welltrend examples/export.csv --alpha 0.05 --limit benzene=5ug/L --qualifier B=J` reports:
 
@@ -67,16 +67,17 @@ An export can be read as it comes. This is examples/export.csv:
 
     MW-1, benzene (limit 5 ug/L)
       OVER THE LIMIT:
-        2024-04-15  5.6 (estimated)
-        2025-04-15  7.4
+        2024-04-15  5.6
+        2025-04-15  12 (estimated)
       Inconclusive, as the detection limit is above the allowed limit:
         2018-04-15  <10
       Rejected, and not used:
         2022-04-15  48
       Trend: INCREASING
-        Dates: 8 from 2018-04-15 to 2025-04-15, 6 usable, 5 detected
-        Pairs: 15 rising, 0 falling, 0 tied, 13 uncertain
-        Score: 15, variance 28.33, p = 0.0028 (exact)
+        Dates: 8 from 2018-04-15 to 2025-04-15, 7 usable, 3 detected
+        Pairs: 13 rising, 0 falling, 0 tied, 15 uncertain
+        Score: 13, variance 29.00, p = 0.0143 (exact)
+        Results up to 2.4 count as nondetects, as an estimate is below a detection limit.
 
 The `qualifier` and `detection limit` columns are read even if `--ignore-column` names them, and
 their cells may be empty. A detection limit is a number above 0, in its row's unit.
@@ -84,7 +85,7 @@ their cells may be empty. A detection limit is a number above 0, in its row's un
 | Qualifier | Meaning |
 |-|-|
 | `U`, `UJ` | A nondetect. Its result may also be empty or 0, which gives no number. |
-| `J` | Estimated. It counts like any other result, and is marked if it's over the limit. |
+| `J` | Estimated. It's marked if it's over the limit, and counts like any other result unless it's below a nondetect's detection limit (see Method). |
 | `R` | Rejected. Its result may be empty, and is otherwise read as if it had no qualifier. |
 
 Any other code is a mistake in the file, unless `--qualifier CODE=MEANING` reads it as `U`, `J`, `R`
@@ -169,6 +170,15 @@ and what follows leave out rejected results, apart from the dates that have noth
 below a detected 5 or more. Against a detected 3, or any other nondetect, its order is *uncertain*.
 Equal detected results are *tied*. Tied and uncertain pairs score nothing.
 
+**Estimates below a detection limit.** A laboratory that reports `2 J` under a limit of 5 writes
+`5 U` only for water that's lower still, so a change of that limit could look like a trend. The
+*cutoff* is the highest detected `J` result that's strictly below some nondetect's detection limit,
+among a well and contaminant's remaining, unrejected rows. If there is one, the trend counts every
+result up to and including it, flagged or not, as a nondetect with a limit just above it. That goes
+for all that follows, and the details end by saying so. The table's counts and the listed results
+don't change. **This can miss a real rise,** since nothing that happens up to the cutoff is seen:
+`<10`, 1, 2, 4, `8 J` is `insufficient data`.
+
 **Samples from one date** are each checked against the limit, but count once in the trend. Taking
 more samples raises a date's highest result and lowers its lowest, so neither can be trusted alone.
 The test is run on each date's highest result and again on its lowest, and a verdict needs both to
@@ -192,6 +202,16 @@ that history at 0.05, with one date's samples about 15% apart, false alarms stay
 240 dates. They reached 34% when those samples varied as much as dates do. Even so, dates are
 compared however many samples each has. Wells are often resampled just when they start to rise, and
 comparing only dates with equally many samples would hide them.
+
+**Other limits.**
+- Numbers are taken as exact, so coarse rounding can make a trend when the detection limit or the
+  number of digits changes. Water that's always 0.0016 is `INCREASING` if it's written as `<0.002`
+  four times and then as 0.002 four times.
+- The test sees only order, so it can miss a late jump. 2, 1, 2, 1, 2, 1, 2, 1, 40, 400 is `no trend
+  found`.
+- Unflagged results between the cutoff and a higher reporting limit still count as detected. In
+  trials at 0.05 with few nondetects and a limit that rose above nearly every result, up to 7% of
+  wells with no trend got one.
 
 **Verdicts.** A date is *usable* if its result is detected, or is certainly below one that is.
 
@@ -224,20 +244,21 @@ Proved about rows and limits:
   it. The same holds of skipped rows, which have lists of their own.
 - A skipped or rejected row's number never changes a trend's figures or verdict. A rejected one's
   never changes how many results are over, inconclusive or rejected either. Marking a result as
-  estimated changes none of these.
+  estimated changes none of those three counts.
 
 Proved about trends, which use only the remaining rows:
-- One test gets each date's highest result and the other its lowest, as Method describes, oldest
-  first. Whatever the nondetects hide, that result fits the true highest or lowest concentration of
-  the date's unrejected samples.
+- The cutoff is the estimate that Method describes. Each result up to it becomes a nondetect that's
+  certainly below just the detected results above the cutoff, and no other result changes.
+- Of those, one test gets each date's highest result and the other its lowest, as Method describes,
+  oldest first. Whatever the nondetects hide, that result fits the true highest or lowest
+  concentration of the date's unrejected samples.
 - A well's verdict is a rise, a fall or `no trend found` exactly when both tests give it.
 - One result counts as below another exactly when that order is certain. The counts of rising,
   falling, tied and uncertain pairs, and of usable and detected dates, are as Method defines them.
 - If one unchanging concentration could have given all of a well's results, no rise or fall is
   reported, whatever the detection limits were. Nor is one if every date's lowest concentration
   could have been the same, or every date's highest. **This doesn't cover results that scatter,** as
-  real ones do. For those, that changing detection limits make no trend is only tested, and it fails
-  if `J` results lie below the limit that nondetects are written at (bug 1 in REVIEWS.md).
+  real ones do. For those, that changing detection limits make no trend is only tested.
 - A test finds a rise or a fall exactly when it has more pairs in that direction, at least 4 usable
   and 2 detected dates, and a p-value at or below the significance level.
 - A test finds no trend only with at least 8 usable and 2 detected dates, a usable date among the
@@ -265,8 +286,8 @@ Only tested:
   three kinds.
 - That noisy wells with no trend raise no more false alarms than about the significance level
   allows, in simulations where the detection limit and the number of samples on a date both change,
-  and where one date's samples have different detection limits. None of those has an estimated
-  result below its own limit.
+  where one date's samples have different detection limits, and where `J` results lie below a
+  reporting limit that changes.
 - That a steep real rise is still found when dates have several samples.
 
 A million rows from 10,000 wells take about a second and 360 MB. Time grows with the square of one

@@ -120,6 +120,7 @@ test "the generated files reach each verdict and each part of the report" with s
       "Rejected, and not used",
       "no result",
       "or rejected",
+      "count as nondetects",
     ] {
       expect printed.contains(part) == (format is not :plain)
     }
@@ -255,9 +256,10 @@ test "reads flagged nondetects and estimates, though told to ignore the column" 
         2021-04-15  6.2 (estimated)
         2022-04-15  7.5
       Trend: INCREASING
-        Dates: 8 from 2015-04-15 to 2022-04-15, 8 usable, 6 detected
+        Dates: 8 from 2015-04-15 to 2022-04-15, 8 usable, 5 detected
         Pairs: 25 rising, 0 falling, 0 tied, 3 uncertain
         Score: 25, variance 61.67, p = 0.0003 (exact)
+        Results up to 0.8 count as nondetects, as an estimate is below a detection limit.
 
     """
 
@@ -480,10 +482,9 @@ test "reads a laboratory's own codes along with its units" with scenarios {
         2019-04-15  0.0118
       Inconclusive, as the detection limit is above the allowed limit:
         2015-04-15  <0.02
-      Trend: insufficient data, as finding no trend needs 8 usable dates
-        Dates: 5 from 2015-04-15 to 2019-04-15, 4 usable, 4 detected
-        Pairs: 6 rising, 0 falling, 0 tied, 4 uncertain
-        Score: 6, variance 8.67, p = 0.0833 (exact)
+      Trend: insufficient data, as the test needs 4 usable dates, 2 detected
+        Dates: 5 from 2015-04-15 to 2019-04-15, 4 usable, 1 detected
+        Results up to 0.0102 count as nondetects, as an estimate is below a detection limit.
 
     MW-1, radium (limit 5 pCi/L)
       OVER THE LIMIT:
@@ -906,6 +907,14 @@ test "only remaining, unrejected rows decide which results count as nondetects" 
   arguments = "- --alpha 0.05 --limit benzene=100ug/L --qualifier B=J --skip-type DL"
   with_tool(() => {
     expect run_command(arguments, input: input) == CommandResult { stdout }
+  })
+}
+
+test "README.md's example export shows a rise" with scenarios {
+  with_tool(() => {
+    arguments = "- --alpha 0.05 --limit benzene=5ug/L --qualifier B=J"
+    run = run_command(arguments, input: example_export.utf8_lossy())
+    expect run.stdout.contains("Trend: INCREASING\n") and run.stdout.contains("Results up to 2.4 ")
   })
 }
 

@@ -189,11 +189,21 @@ fn Row.export(self, power: Int, edit rng: random.Rng) -> (Text, Text, Text) {
   (outcome, if is_flagged { pick(["U", "UJ", "not seen"], edit rng) } else { code }, limit)
 }
 
-fn Row.sample(self) -> Sample {
+// The highest estimate that's below some nondetect's detection limit.
+fn cutoff_of(own: [Row]) -> Int? {
+  used = own.filter(row => not row.is_rejected)
+  estimates = used.filter(row => row.is_detected and row.is_estimated).map(row => row.value)
+  estimates.filter(value => used.any(row => not row.is_detected and value < row.value)).max()
+}
+
+// Returns it as the trend counts it.
+fn Row.sample(self, cutoff: Int?) -> Sample {
   Sample {
     date: time.Date.of(@year, 1 + @well, 10 + @contaminant) else panic("a real date"),
     reported: if @is_rejected {
       :unknown
+    } else if cutoff is some(top) and @value <= top {
+      :below(F64(top) + 0.5)
     } else if @is_detected {
       :detected(F64(@value))
     } else {
@@ -339,7 +349,8 @@ pub fn report(rows: [Row]) -> (List<List<Text>>, Text) {
         continue
       }
 
-      reviewed = review.of(own.map(row => row.sample()), F64(limit), 0.05)
+      cutoff = cutoff_of(own)
+      reviewed = review.of(own.map(row => row.sample(cutoff)), F64(limit), 0.05)
       summary.push([
         wells[well],
         contaminants[contaminant],
@@ -365,6 +376,11 @@ pub fn report(rows: [Row]) -> (List<List<Text>>, Text) {
         details.add(figures(reviewed.highest, own, "      "))
         details.add("    Each date's lowest result {finding(reviewed.lowest.verdict, own)}:\n")
         details.add(figures(reviewed.lowest, own, "      "))
+      }
+
+      if cutoff is some(top) {
+        details.add("    Results up to {top} count as nondetects, ")
+        details.add("as an estimate is below a detection limit.\n")
       }
     }
   }

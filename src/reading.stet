@@ -56,6 +56,32 @@ pub fn Reading.is_certainly_below(self, other: Reading) -> Bool {
   }
 }
 
+// It's below some detection limit, so there's always a concentration just above it.
+pub type Cutoff = Concentration where it < F64.max_value()
+
+// Turns a result up to the cutoff into a nondetect whose detection limit is just above the cutoff.
+pub fn Reading.censored(self, cutoff: Cutoff?) -> Reading {
+  // It only forgets: every concentration that fitted still does.
+  claim every truth: F64 {
+    if @allows(truth) { result.allows(truth) }
+  }
+
+  // It's then certainly below just the detected results that are above the cutoff.
+  claim if cutoff is some(top) and self is :detected(number) | :below(number) and number <= top {
+    result is :below(_) and every value: Concentration {
+      result.is_certainly_below(:detected(value)) == (value > top)
+    }
+  } else {
+    identical(result, self)
+  }
+
+  top = cutoff else return self
+  match self {
+    :detected(number) | :below(number) if number <= top => :below(top.nextafter(F64.infinity()))
+    else => self
+  }
+}
+
 // A sort key that puts every reading before those that it's certainly below. An unknown one
 // comes first.
 pub fn Reading.rank(self) -> (F64, Bool) {

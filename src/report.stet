@@ -107,7 +107,7 @@ fn details(entry: Entry, alpha: Alpha) -> Text {
   }
 
   limit_details = if lists.is_empty() { "  Every result is within the limit.\n" } else { lists }
-  "\n" + heading(entry) + limit_details + trend_details(entry, alpha)
+  "\n" + heading(entry) + limit_details + trend_details(entry, alpha) + cutoff_note(entry.review)
 }
 
 fn heading(entry: Entry) -> Text {
@@ -159,6 +159,11 @@ fn trend_details(entry: Entry, alpha: Alpha) -> Text {
   }
 
   text
+}
+
+fn cutoff_note(reviewed: Review) -> Text {
+  cutoff = reviewed.cutoff else return ""
+  "    Results up to {cutoff} count as nondetects, as an estimate is below a detection limit.\n"
 }
 
 fn workings(found: Trend, period: Str, alpha: Alpha) -> Text {

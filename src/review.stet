@@ -4,7 +4,7 @@ part proofs/review
 import time
 import ./pairs
 import ./qualifiers { Meaning }
-import ./reading { Reading }
+import ./reading { Concentration, Cutoff, Reading }
 import ./standing { Limit, Standing }
 import ./trend { Alpha, Trend, Verdict }
 
@@ -22,8 +22,9 @@ pub data Lists { over: List<Sample>, inconclusive: List<Sample>, rejected: List<
 
 pub data Review {
   lists: Lists,
-  lowest: Trend,   // The test of each date's lowest result.
-  highest: Trend,  // The test of each date's highest result.
+  cutoff: Cutoff?,  // Both tests count the results up to this as nondetects.
+  lowest: Trend,    // The test of each date's lowest result.
+  highest: Trend,   // The test of each date's highest result.
   verdict: Verdict,
 }
 
@@ -59,7 +60,8 @@ pub fn of(samples: [Sample], limit: Limit, alpha: Alpha) -> Review {
   claim if result.verdict is :decreasing { has_certain_fall(samples) }
 
   // A well gets a verdict exactly when its lowest and its highest results both give it.
-  spec sorted = by_date_and_rank(samples)
+  claim identical(result.cutoff, cutoff_of(samples))
+  spec sorted = censor(by_date_and_rank(samples), result.cutoff)
   claim identical(result.lowest, trend.assess(readings_of(one_per_date(sorted, :lowest)), alpha))
   claim identical(result.highest, trend.assess(readings_of(one_per_date(sorted, :highest)), alpha))
   claim every verdict: Verdict {
@@ -69,19 +71,23 @@ pub fn of(samples: [Sample], limit: Limit, alpha: Alpha) -> Review {
   }
 
   in_order = by_date_and_rank(samples)
-  lows = one_per_date(in_order, :lowest)
-  highs = one_per_date(in_order, :highest)
+  cutoff = cutoff_of(samples)
+  counted = censor(in_order, cutoff)
+  lows = one_per_date(counted, :lowest)
+  highs = one_per_date(counted, :highest)
   highest = trend.assess(readings_of(highs), alpha)
   lowest = if lows == highs { highest } else { trend.assess(readings_of(lows), alpha) }
   prove if lows == highs { identical(readings_of(lows), readings_of(highs)) }
+  prove are_backed_by(highs, samples)
   proof counted_dates_are_real(highs, samples)
   proof recent_dates_are_real(highs, samples)
   proof counted_changes_are_real(highs, samples)
-  proof a_steady_end_has_no_changes(lows, :lowest, in_order, samples)
-  proof a_steady_end_has_no_changes(highs, :highest, in_order, samples)
+  proof a_steady_end_has_no_changes(lows, :lowest, counted, samples)
+  proof a_steady_end_has_no_changes(highs, :highest, counted, samples)
 
   Review {
     lists: lists_of(in_order, limit),
+    cutoff,
     lowest,
     highest,
     verdict: agreed(lowest.verdict, highest.verdict),
@@ -121,6 +127,52 @@ fn with_standing(samples: [Sample], limit: Limit, wanted: Standing) -> List<Samp
   claim if is_oldest_first(samples) { is_oldest_first(result) }
 
   samples.filter(sample => standing.of(sample.reading(), limit) == wanted)
+}
+
+// A laboratory that estimates 2 below its limit of 5 writes <5 only for water that's lower still.
+// Under a limit of 1, that water is certainly below the 2, but under 5 it isn't. So low results
+// would count in one part of the record and not in another, which looks like a trend.
+//
+// Returns the highest estimate that's below some nondetect's detection limit, if there is one.
+fn cutoff_of(samples: [Sample]) -> Cutoff? {
+  claim if result is some(cutoff) {
+    any sample in samples {
+      is_estimate_below_a_limit(sample, samples) and sample.reading() == :detected(cutoff)
+    }
+  }
+
+  claim every sample in samples {
+    if is_estimate_below_a_limit(sample, samples) and sample.reading() is :detected(value) {
+      result is some(cutoff) and value <= cutoff
+    }
+  }
+
+  limits = samples.filter_map(sample => sample.detection_limit())
+  highest_limit = try limits.max_by(limit => limit)
+  estimates = samples.filter_map(sample => sample.estimate())
+  Cutoff(try estimates.filter(value => value < highest_limit).max_by(value => value))
+}
+
+fn Sample.detection_limit(self) -> Concentration? {
+  if @reading() is :below(bound) { bound } else { none }
+}
+
+fn Sample.estimate(self) -> Concentration? {
+  if @qualifier is :estimated and @reported is :detected(value) { value } else { none }
+}
+
+// Returns the samples as the trend counts them.
+fn censor(samples: [Sample], cutoff: Cutoff?) -> List<Sample> {
+  claim result.size == samples.size and every at, sample in samples {
+    result[at].date == sample.date
+      and identical(result[at].reading(), sample.reading().censored(cutoff))
+  }
+
+  claim is_blurred_copy(result, samples)
+  claim if is_oldest_first(samples) { is_oldest_first(result) }
+  claim if is_each_date_ranked(samples) { is_each_date_ranked(result) }
+
+  samples.map(sample => Sample { date: sample.date, reported: sample.reading().censored(cutoff) })
 }
 
 type End = lowest | highest
@@ -181,7 +233,7 @@ fn agreed(lowest: Verdict, highest: Verdict) -> Verdict {
 }
 
 // A rejected result's number never changes a count or a verdict. Nor does a qualifier that leaves
-// a sample's reading as it was.
+// a sample's reading as it was, except that an estimate can change the trend.
 pub proof fn only_dates_and_readings_count(a: [Sample], b: [Sample], limit: Limit, alpha: Alpha) {
   require a.size == b.size
   require every at in 0..a.size {
@@ -192,14 +244,22 @@ pub proof fn only_dates_and_readings_count(a: [Sample], b: [Sample], limit: Limi
     first.lists.over.size == second.lists.over.size
       and first.lists.inconclusive.size == second.lists.inconclusive.size
       and first.lists.rejected.size == second.lists.rejected.size
+  }
+
+  spec has_same_estimates = every at in 0..a.size { identical(a[at].estimate(), b[at].estimate()) }
+  claim if has_same_estimates
+      and of(a, limit, alpha) returns first
+      and of(b, limit, alpha) returns second {
+    identical(first.cutoff, second.cutoff)
       and identical(first.lowest, second.lowest)
       and identical(first.highest, second.highest)
       and first.verdict == second.verdict
   }
 
   the_same_readings_give_the_same_counts(a, b, limit)
-  alike_samples_give_the_same_readings(a, b, :lowest)
-  alike_samples_give_the_same_readings(a, b, :highest)
+  if has_same_estimates { the_same_estimates_give_the_same_cutoff(a, b) }
+  alike_samples_give_the_same_readings(a, b, cutoff_of(a), :lowest)
+  alike_samples_give_the_same_readings(a, b, cutoff_of(a), :highest)
 }
 
 // The terms that the claims use.
@@ -221,6 +281,12 @@ pub spec fn Lists.are_those_of(self, samples: [Sample], limit: Limit) -> Bool {
 
 pub spec fn Lists.has(self, sample: Sample) -> Bool {
   @over.has(sample) or @inconclusive.has(sample) or @rejected.has(sample)
+}
+
+spec fn is_estimate_below_a_limit(sample: Sample, samples: [Sample]) -> Bool {
+  sample.qualifier is :estimated
+    and sample.reading() is :detected(value)
+    and any other in samples { other.reading() is :below(bound) and value < bound }
 }
 
 spec fn is_oldest_first(samples: [Sample]) -> Bool {

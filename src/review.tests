@@ -74,6 +74,22 @@ test "steady lowest results don't hide rising highest ones behind no trend" {
   expect review.verdict == :insufficient(:ends_disagree)
 }
 
+fn estimate(sample: Sample) -> Sample { Sample { ..sample, qualifier: :estimated } }
+
+test "the cutoff is the highest detected estimate that's strictly below a nondetect's limit" {
+  estimates = on_days([1, 2, 3, 4], "3 1 5 <4").map(estimate)
+  expect cutoff_of(estimates + on_days([5, 6], "<5 4.5")) == 3.0
+  expect cutoff_of(estimates + on_days([5], "<5.00000000000001")) == 5.0
+  expect cutoff_of(estimates + on_days([5], "<9").map(reject)) == 3.0
+  expect cutoff_of(estimates[..3] + on_days([5], "<1")) is none
+  expect cutoff_of([]) is none
+}
+
+test "a result at the cutoff is below the very next one, and its other pairs are uncertain" {
+  samples = on_days([1], "2").map(estimate) + on_days([2, 3, 4, 5], "2 1 2.00000000000001 <5")
+  expect of(samples, 9.0, 0.05).highest.pairs == pairs.Pairs { rises: 3, uncertain: 7 }
+}
+
 type Day = Int where 1 <= it <= 12
 
 test "the trend is tested on each day's lowest result, and on its highest" (

@@ -1,27 +1,62 @@
 // Lemmas that carry what's proved of one result for each date over to all of a well's samples.
 part of review
 
+// Whether it's the same result, or else a nondetect that allows all that the original does.
+spec fn is_blurred(counted: Sample, original: Sample) -> Bool {
+  counted.day() == original.day() and match (counted.reading(), original.reading()) {
+    (:below(bound), :detected(value)) => value < bound
+    (:below(bound), :below(other)) => other <= bound
+    else => identical(counted.reading(), original.reading())
+  }
+}
+
+spec fn are_backed_by(counted: [Sample], samples: [Sample]) -> Bool {
+  every each in counted {
+    any sample in samples { is_blurred(each, sample) }
+  }
+}
+
+spec fn is_blurred_copy(counted: [Sample], samples: [Sample]) -> Bool {
+  are_backed_by(counted, samples) and every sample in samples {
+    any each in counted { is_blurred(each, sample) }
+  }
+}
+
 proof fn different_dates_are_all_counted(picked: [Sample], samples: [Sample]) {
-  require has_rising_dates(picked), every kept in picked { samples.has(kept) }
+  require has_rising_dates(picked), are_backed_by(picked, samples)
   claim picked.size <= count_dates(samples)
 
   days = Set.of(samples.map(sample => sample.day()))
   pigeonhole(picked, kept => kept.day(), days.keys())
 }
 
+proof fn usable_results_are_real(picked: [Sample], samples: [Sample]) {
+  require are_backed_by(picked, samples)
+
+  spec tested = picked.map(kept => kept.reading())
+  spec readings = samples.map(sample => sample.reading())
+  claim every kept in picked {
+    if trend.is_usable(kept.reading(), tested) {
+      any sample in samples {
+        is_blurred(kept, sample) and trend.is_usable(sample.reading(), readings)
+      }
+    }
+  }
+
+  prove every each in tested {
+    if each is :detected(_) { readings.has(each) }
+  }
+}
+
 proof fn counted_dates_are_real(picked: [Sample], samples: [Sample]) {
-  require has_rising_dates(picked), every kept in picked { samples.has(kept) }
+  require has_rising_dates(picked), are_backed_by(picked, samples)
 
   spec tested = picked.map(kept => kept.reading())
   claim tested.count(each => trend.is_usable(each, tested)) <= usable_dates(samples)
   claim tested.count(each => each is :detected(_)) <= detected_dates(samples)
 
   readings = samples.map(sample => sample.reading())
-  prove every each in tested { readings.has(each) }
-  prove every kept in picked {
-    if trend.is_usable(kept.reading(), tested) { trend.is_usable(kept.reading(), readings) }
-  }
-
+  usable_results_are_real(picked, samples)
   different_dates_are_all_counted(
     picked.filter(kept => trend.is_usable(kept.reading(), tested)),
     samples.filter(sample => trend.is_usable(sample.reading(), readings)),
@@ -34,7 +69,7 @@ proof fn counted_dates_are_real(picked: [Sample], samples: [Sample]) {
 }
 
 proof fn recent_dates_are_real(picked: [Sample], samples: [Sample]) {
-  require has_rising_dates(picked), every kept in picked { samples.has(kept) }
+  require has_rising_dates(picked), are_backed_by(picked, samples)
   require every sample in samples {
     any kept in picked { kept.day() == sample.day() }
   }
@@ -46,13 +81,14 @@ proof fn recent_dates_are_real(picked: [Sample], samples: [Sample]) {
     }
   }
 
+  usable_results_are_real(picked, samples)
   prove every at in 0..picked.size {
     if at >= picked.size - 3 { not has_three_dates_after(picked[at].day(), samples) }
   }
 }
 
 proof fn counted_changes_are_real(picked: [Sample], samples: [Sample]) {
-  require has_rising_dates(picked), every kept in picked { samples.has(kept) }
+  require has_rising_dates(picked), are_backed_by(picked, samples)
 
   spec tested = picked.map(kept => kept.reading())
   claim every at in 0..tested.size {
@@ -67,11 +103,11 @@ proof fn counted_changes_are_real(picked: [Sample], samples: [Sample]) {
 proof fn a_steady_end_has_no_changes(
   picked: [Sample],
   end: End,
-  in_order: [Sample],
+  counted: [Sample],
   samples: [Sample],
 ) {
-  require is_permutation(in_order, samples)
-  require every kept in picked { in_order.has(kept) and fits_end(kept, end, in_order) }
+  require is_blurred_copy(counted, samples)
+  require every kept in picked { counted.has(kept) and fits_end(kept, end, counted) }
 
   spec tested = picked.map(kept => kept.reading())
   claim if could_be_steady(end, samples) {
@@ -80,8 +116,20 @@ proof fn a_steady_end_has_no_changes(
     }
   }
 
-  prove if could_be_steady(end, samples) {
+  blurring_keeps_an_end_steady(end, counted, samples)
+  prove if could_be_steady(end, counted) {
     any truth: F64 { tested.all(each => each.allows(truth)) }
+  }
+}
+
+proof fn blurring_keeps_an_end_steady(end: End, counted: [Sample], samples: [Sample]) {
+  require is_blurred_copy(counted, samples)
+  claim if could_be_steady(end, samples) { could_be_steady(end, counted) }
+
+  prove every truth: F64 {
+    every day: Int {
+      if could_be_end(truth, end, day, samples) { could_be_end(truth, end, day, counted) }
+    }
   }
 }
 
@@ -99,15 +147,33 @@ spec fn are_picked_from(picked: [Sample], samples: [Sample], end: End) -> Bool {
   }
 }
 
-proof fn alike_samples_give_the_same_readings(a: [Sample], b: [Sample], end: End) {
+proof fn the_same_estimates_give_the_same_cutoff(a: [Sample], b: [Sample]) {
+  require a.size == b.size
+  require every at in 0..a.size {
+    identical(a[at].reading(), b[at].reading()) and identical(a[at].estimate(), b[at].estimate())
+  }
+
+  claim identical(cutoff_of(a), cutoff_of(b))
+}
+
+proof fn alike_samples_give_the_same_readings(a: [Sample], b: [Sample], cutoff: Cutoff?, end: End) {
   require has_each_like(a, b), has_each_like(b, a)
 
-  spec first = one_per_date(by_date_and_rank(a), end)
-  spec second = one_per_date(by_date_and_rank(b), end)
+  spec counted_a = censor(by_date_and_rank(a), cutoff)
+  spec counted_b = censor(by_date_and_rank(b), cutoff)
+  spec first = one_per_date(counted_a, end)
+  spec second = one_per_date(counted_b, end)
   claim identical(readings_of(first), readings_of(second))
 
-  picks_are_alike(first, a, second, b, end)
+  censoring_keeps_samples_alike(by_date_and_rank(a), by_date_and_rank(b), cutoff)
+  censoring_keeps_samples_alike(by_date_and_rank(b), by_date_and_rank(a), cutoff)
+  picks_are_alike(first, counted_a, second, counted_b, end)
   alike_dates_line_up(first, second)
+}
+
+proof fn censoring_keeps_samples_alike(a: [Sample], b: [Sample], cutoff: Cutoff?) {
+  require has_each_like(a, b)
+  claim has_each_like(censor(a, cutoff), censor(b, cutoff))
 }
 
 proof fn picks_are_alike(first: [Sample], a: [Sample], second: [Sample], b: [Sample], end: End) {
