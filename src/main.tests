@@ -918,6 +918,40 @@ test "README.md's example export shows a rise" with scenarios {
   })
 }
 
+test "ditto marks stop the run, and so does a note of two lines" with scenarios {
+  ditto_columns = """
+    well,contaminant,date,result,lab,method,sampler
+    MW-1,benzene,2020-04-15,1,Acme,8260,JS
+    MW-1,benzene,2021-04-15,2,",","
+    MW-1,benzene,2022-04-15,60,",","
+    """
+
+  mistyped_date = """
+    well,contaminant,date,result,lab
+    MW-1,benzene,2020-04-15,1,Acme
+    MW-1,benzene,2021-04-15,2,"
+    MW-1,benzene,2022-4-15,60,"
+    """
+
+  note = """
+    well,contaminant,date,result,note
+    MW-1,benzene,2020-04-15,1,"bottles 1, 2"
+    MW-1,benzene,2021-04-15,2,"2"" casing"
+    MW-1,benzene,2022-04-15,3,"cloudy
+    resampled"
+    MW-1,benzene,2023-04-15,4,
+    """
+
+  ignored = ["lab", "method", "sampler", "note"].map(name => "--ignore-column {name}").join(" ")
+  problem = "a cell holds a line break: remove the stray quote or the line break"
+  with_tool(() => {
+    for (input, line) in [(ditto_columns, 3), (mistyped_date, 3), (note, 4)] {
+      expect run_command("- {options} {ignored}", input: input)
+        == refused(1, "line {line}: {problem}")
+    }
+  })
+}
+
 // Changes one byte of a valid input, or truncates the input there.
 test "damaged input doesn't hang or crash the program" (position: u16, new_byte: u8?) {
   var input = copy samples.bytes
