@@ -1,3 +1,5 @@
+import random
+
 const header = "well,contaminant,date,result\n"
 
 fn outline(text: Str) -> List<Text> {
@@ -112,6 +114,35 @@ test "wherever two stray quotes fall, a file is refused or has a sample for each
       expect all.sum(series => series.samples.size) == 3
     }
   }
+}
+
+test "however a file is mistyped, each line that isn't blank is one sample or stops the run" {
+  columns = ["well", "contaminant", "date", "result", "lab", "method", "sampler"]
+  intended = ["A", "lead", "2020-01-01", "60", "Acme", "8260", "JS"]
+  slips = ["\"", "\"", "\"", "\"\"", "\"x", "x\"", "\"x,x\"", "", "2020-1-1"]
+  line_ends = ["\n", "\n", "\r\n", "\r"]
+  var rng = random.new(2027), order = List.filled_by(columns.size, at => at), accepted = 0
+  for _ in 0..30_000 {
+    rng.shuffle(edit order)
+    tenths_mistyped = rng.below(5)
+    var text = order.map(at => columns[at]).join(","), filled_lines = 0
+    for _ in 0..2 + rng.below(2) {
+      var cells = order.map(at => intended[at])
+      for edit each in cells {
+        if rng.below(10) < tenths_mistyped { each = slips[rng.below(slips.size)] }
+      }
+
+      if rng.below(8) == 0 { cells.truncate(1) }
+      if cells.any(each => each != "" and each != "\"\"") { filled_lines += 1 }
+      text.add(line_ends[rng.below(line_ends.size)] + cells.join(","))
+    }
+
+    all = parse(text, ["lab", "method", "sampler"]) catch _ { continue }
+    expect (text, all.sum(series => series.samples.size)) == (text, filled_lines)
+    accepted += 1
+  }
+
+  expect accepted >= 1000
 }
 
 test "a note may have several lines, commas and dates, unless it looks like a row" {
