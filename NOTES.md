@@ -16,7 +16,8 @@ None.
 5. A trend is reported only if each date's highest results and its lowest both show it, each with a
    p-value at or below the significance level, allowing for ties and nondetects. That guards against
    taking a change in the samples per date for a trend, but doesn't rule it out (see README.md).
-6. No sample is silently left out or misread. Input that can't be understood stops the run.
+6. No sample is silently left out or misread. Input that can't be understood stops the run. Every
+   line below the header that isn't blank is read as one sample, or stops the run.
 7. A well whose results lean upward is never "no trend found" when no order of them could have shown
    a trend. That goes for each date's highest results and for its lowest, each by itself.
 8. A well with nothing usable on its last three dates is never "no trend found".
@@ -63,8 +64,9 @@ None.
 - The first mistake in the file stops the run, with its line number and no report. That includes an
   empty cell where README.md allows none, a date that isn't YYYY-MM-DD and a file with no samples.
   Wholly blank rows are skipped.
-- A quoted cell may have several lines. But one that also has a row's worth of commas, with a date
-  between them, is refused, since two stray quotes have probably swallowed a sample.
+- A line break is an LF or a CR. In a cell below the header, it comes before the row's other
+  mistakes, and is refused even in a row that's otherwise blank. A quote that's never closed has its
+  own message.
 - Numbers may have an exponent, as in 3e-8, and are converted and compared exactly up to 15
   significant digits.
 - A p-value has four places, or more if rounding would show 0 or cross the significance level. A

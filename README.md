@@ -46,6 +46,9 @@ A UTF-8 CSV file, or `-` for standard input. Its rows and columns can be in any 
   first written.
 - Any other column is refused unless you pass `--ignore-column NAME`, because it might flag
   nondetects, which would then be read as detected.
+- Below the header, a cell that holds a line break is a mistake in the file, even a note in an
+  ignored column, since stray quotes such as ditto marks could otherwise swallow a sample. The
+  message gives the row's first line. Remove the stray quote or the line break.
 
 ## A laboratory's export
 An export can be read as it comes. This is examples/export.csv:
@@ -274,6 +277,8 @@ Only tested:
   lists of skipped results and the wording of reasons. The whole report is compared with a plain
   model's, on generated files and options whose names are respelled in all the ways above, with and
   without skipped rows. Refusals and exit codes have examples.
+- That every line below the header that isn't blank is read as one sample, or stops the run. That's
+  tried on generated files with stray quotes, bad dates and mixed line ends.
 - That the report is the same whichever way nondetects and units are written. The generated exports
   mix those ways. That converting a unit is exact is tried on numbers of up to 15 digits.
 - The p-value and the variance. They're compared with a trial of every order up to 7 dates. The

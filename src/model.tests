@@ -235,7 +235,7 @@ pub fn file(rows: [Row], format: Format, edit rng: random.Rng) -> Text {
       row.date(),
       row.outcome(),
       names[2],
-      "<99\nsee log",
+      "<99, see log",
     ]
     if format is not :plain {
       var power = 0
@@ -255,7 +255,8 @@ pub fn file(rows: [Row], format: Format, edit rng: random.Rng) -> Text {
       cells.push(respell(name, edit rng))
     }
 
-    lines.push(cells)
+    // Only the header and the options may have a line break in a name.
+    lines.push(cells.map(cell => cell.replace("\n", "\t")))
     if rng.below(20) == 0 { lines.push(List.filled(header.size, "")) }
   }
 

@@ -1,11 +1,9 @@
 // Reports on one well that was sampled once a year, and has these results. A slash joins results
 // from one date.
-fn report_on(results: Str, alpha: Alpha = 0.05, well: Str = "A") -> Text {
+fn report_on(results: Str, alpha: Alpha = 0.05) -> Text {
   var file = "well,contaminant,date,result\n"
   for year, outcomes in results.words().list() {
-    for outcome in outcomes.split('/') {
-      file.add("\"{well}\",lead,{2000 + year}-01-01,{outcome}\n")
-    }
+    for outcome in outcomes.split('/') { file.add("A,lead,{2000 + year}-01-01,{outcome}\n") }
   }
 
   write(sample_file.parse(file), limits.parse(["lead=15"]), alpha)
@@ -127,7 +125,9 @@ test "a rounded p-value stays on its side of the significance level" {
 }
 
 test "a name can't add a line to the report, or control the terminal" {
-  text = report_on("1", well: "A\nB\u{1b}[2J")
+  var all = sample_file.parse("well,contaminant,date,result\nA,lead,2020-01-01,1")
+  all[0].well = "A\nB\u{1b}[2J"
+  text = write(all, limits.parse(["lead=15"]), 0.05)
   expect not text.contains("\nB") and not text.contains("\u{1b}")
 }
 

@@ -237,13 +237,37 @@ data Row { well: Text, contaminant: Text, unit: Text?, sample: Sample, is_skippe
 // csv.named_reader would refuse a blank row that isn't as wide as the header.
 type Sheet { reader: csv.Reader, names: List<Text> = [] }
 
-// Moves to the next row that isn't blank. Spreadsheets leave rows of commas.
-fn Sheet.next(edit self) -> Bool {
-  while @reader.next() {
-    if not @reader.row.all(each => each.is_blank() or names.is_empty(each)) { return true }
-  }
+// Spreadsheets leave rows of commas.
+fn Sheet.is_row_blank(self) -> Bool {
+  @reader.row.all(each => each.is_blank() or names.is_empty(each))
+}
 
-  false
+fn Sheet.read_header(edit self) {
+  while @names.is_empty() and @reader.next() {
+    if not @is_row_blank() { @names = @reader.row.map(name => names.key(name)) }
+  }
+}
+
+const line_breaks = ascii_set("\r\n")
+
+// Moves to the next row that isn't blank. A row has to be one line, since two stray quotes, such as
+// ditto marks, make one valid cell of all the samples between them.
+fn Sheet.next(edit self) -> Bool {
+  loop {
+    has_row = @reader.next() catch e {
+      // An error on a later line means that a cell ran on to there, which is the first mistake.
+      if e.line > @reader.line { fail broken_row(self) }
+      fail e
+    }
+
+    if not has_row { return false }
+    if @reader.row.any(each => each.find_in(line_breaks) is not none) { fail broken_row(self) }
+    if not @is_row_blank() { return true }
+  }
+}
+
+fn broken_row(sheet: Sheet) -> Invalid {
+  invalid(sheet, "a cell holds a line break: remove the stray quote or the line break")
 }
 
 fn read_rows(
@@ -253,17 +277,13 @@ fn read_rows(
   to_skip: SkippedTypes,
 ) -> List<Row> {
   var sheet = Sheet { reader: csv.reader(text, ',') }
-  if sheet.next() { sheet.names = sheet.reader.row.map(name => names.key(name)) }
+  sheet.read_header()
 
   reads_types = not to_skip.is_empty()
   check_header(sheet, ignored_columns, reads_types)
 
   var rows = List<Row>(), wells = Spellings {}, contaminants = Spellings {}, first_units = Units {}
   while sheet.next() {
-    if sheet.reader.row.any(each => holds_a_row(each, sheet.names.size)) {
-      fail invalid(sheet, "a quoted cell runs on into another sample's line: look for a stray \"")
-    }
-
     if sheet.reader.row.size != sheet.names.size {
       fail invalid(sheet, "a row has a different number of cells than the header")
     }
@@ -281,18 +301,6 @@ fn read_rows(
   }
 
   rows
-}
-
-const cell_ends = ascii_set(",\n")
-
-// Two stray quotes in one column, such as ditto marks, make one cell of all that's between them.
-// That's valid CSV and as wide as the header, but the cell has swallowed at least a whole row's
-// commas, line break and date. A note that merely has several lines doesn't look like that.
-fn holds_a_row(text: Str, columns: Size) -> Bool {
-  if not text.has('\n') { return false }
-
-  pieces = text.split_in(cell_ends)
-  pieces.size > columns and pieces.any(piece => time.Date.parse(unicode.trim(piece)) is not none)
 }
 
 fn check_header(sheet: Sheet, ignored_columns: [Text], reads_types: Bool) {

@@ -29,8 +29,8 @@ test "a row with only one cell filled in isn't blank" {
     .starts_with("2: ")
 }
 
-fn refusal(text: [u8]) -> Text {
-  _ = parse(text) catch Invalid(e) { return "{e.line}: {e.problem}" }
+fn refusal(text: [u8], ignored_columns: [Text] = []) -> Text {
+  _ = parse(text, ignored_columns) catch Invalid(e) { return "{e.line}: {e.problem}" }
   "accepted"
 }
 
@@ -145,15 +145,38 @@ test "however a file is mistyped, each line that isn't blank is one sample or st
   expect accepted >= 1000
 }
 
-test "a note may have several lines, commas and dates, unless it looks like a row" {
-  note = each(
+const noted_row = "well,contaminant,date,result,note\nA,lead,2020-01-01,1,"
+const line_break = "a cell holds a line break: remove the stray quote or the line break"
+
+test "a note may have commas, dates and quotes, but not several lines" {
+  note = each("Copied from A,lead,2020-01-01,1,dry", `2"" casing`)
+  expect refusal(noted_row + "\"{note}\"\n", ["note"]) == "accepted"
+
+  broken = each(
     "Resampled on\n2020-03-01",
     "Cold, wet, windy.\nPump failed, so bailed, purged, and sampled on 2020-01-01",
-    "Copied from A,lead,2020-01-01,1,dry",
+    "dry\r\n",
+    "cloudy\rresampled",
   )
 
-  text = "well,contaminant,date,result,note\nA,lead,2020-01-01,1,\"{note}\"\n"
-  expect parse(text, ["note"]).size == 1
+  expect refusal(noted_row + "\"{broken}\"\n", ["note"]) == "2: {line_break}"
+}
+
+test "a line break is its row's first mistake, even if the row is blank or isn't valid CSV" {
+  row = each(
+    concat(["\"\n\",,,"]),
+    concat(["\"A\nB\",lead"]),
+    concat(["A,lead,2020-01-01,\"1\n\""]),
+    concat(["\",lead,2020-01-01,1\nA,\"1,1-DCE\",2020-01-01,1"]),
+    concat(["\"A\n", [0xe9], "\",lead,2020-01-01,1"]),
+  )
+
+  expect refusal(concat([header, "A,lead,2019-01-01,1\n\n", row])) == "4: {line_break}"
+}
+
+test "a heading may have a line break" {
+  text = "well,contaminant,date,result,\"detection\nlimit\"\nA,lead,2020-01-01,ND,2"
+  expect parse(text)[0].samples[0].reported == :below(2.0)
 }
 
 test "refuses text that isn't UTF-8" {
