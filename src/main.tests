@@ -952,6 +952,25 @@ test "ditto marks stop the run, and so does a note of two lines" with scenarios 
   })
 }
 
+test "an unflagged number below its own detection limit stops the run" with scenarios {
+  input = """
+    well,contaminant,date,result,qualifier,detection limit
+    MW-1,benzene,2011-04-15,2,,2
+    MW-1,benzene,2012-04-15,1,J,2
+    MW-1,benzene,2013-04-15,1,R,2
+    MW-1,benzene,2014-04-15,1,U,2
+    MW-1,benzene,2015-04-15,5,,10
+    """
+
+  message =
+    `line 6: "5" is below its detection limit: flag it U for a nondetect, ` + "or J for an estimate"
+  with_tool(() => {
+    expect run_command("- {options}", input: input) == refused(1, message)
+    expect run_command("- {options} --qualifier D=none", input: input.replace(",,", ",D,"))
+      == refused(1, message)
+  })
+}
+
 // Changes one byte of a valid input, or truncates the input there.
 test "damaged input doesn't hang or crash the program" (position: u16, new_byte: u8?) {
   var input = copy samples.bytes
