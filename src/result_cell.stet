@@ -21,6 +21,11 @@ pub fn read(text: Str, qualifier: Meaning, detection_limit: Concentration?) -> R
   // Any other result is what it would be with no qualifier and no detection limit.
   claim if succeeds and not is_nondetect { result == (reading.parse(text) else :unknown) }
 
+  // Nothing passes as a plain measurement that its own row says couldn't have been measured.
+  claim if succeeds and result is :detected(value) and detection_limit is some(limit) {
+    value >= limit or qualifier is :estimated | :rejected
+  }
+
   if qualifier is :rejected and text.is_empty() { return :unknown }
 
   is_flagged = qualifier is :nondetect
