@@ -25,7 +25,8 @@ None.
    are one name everywhere.
 10. The same samples give the same counts and verdicts, whichever way their nondetects and units are
     written.
-11. A result flagged as a nondetect is never treated as detected.
+11. A result flagged as a nondetect is never treated as detected. Nor is an unflagged number below its
+    own detection limit, which stops the run.
 12. Every rejected result is listed, and its number never changes a count or a verdict.
 13. A skipped row's number never changes a trend's figures or verdict.
 14. Without `--skip-type`, the `sample type` column is like any other unknown column.

@@ -89,7 +89,7 @@ their cells may be empty. A detection limit is a number above 0, in its row's un
 |-|-|
 | `U`, `UJ` | A nondetect. Its result may also be empty or 0, which gives no number. |
 | `J` | Estimated. It's marked if it's over the limit, and counts like any other result unless it's below a nondetect's detection limit (see Method). |
-| `R` | Rejected. Its result may be empty, and is otherwise read as if it had no qualifier. |
+| `R` | Rejected. Its result may be empty or below its `detection limit`, and is otherwise read as if it had no qualifier. |
 
 Any other code is a mistake in the file, unless `--qualifier CODE=MEANING` reads it as `U`, `J`, `R`
 or `none`. Repeat that for each code. A code can't be empty, built in or given twice.
@@ -97,7 +97,9 @@ or `none`. Repeat that for each code. A code can't be empty, built in or given t
 **Nondetects.** A row is a nondetect if it's flagged so, or if its result begins with `<` or is
 `ND`, in any case. Its detection limit is the higher of the result's number and the `detection
 limit` cell, since some exports put half the limit in the result. Having neither is a mistake in the
-file. On a detected row, that cell changes nothing.
+file. So is a plain number that's strictly below its own `detection limit` cell, with no qualifier
+or one read as `none`, since it may be a nondetect: flag it `U` or `J`. Otherwise that cell changes
+nothing on a detected row.
 
 **Rejected results** are listed and count in Samples, but never as nondetect, over or inconclusive,
 and neither trend test uses them. An empty one shows as `no result`, first on its date. The table
@@ -238,8 +240,9 @@ speak of a p-value, that's the one that the program computes. That it's right is
 
 Proved about rows and limits:
 - A result is a nondetect exactly when it's flagged or written as one, and its detection limit is
-  then the higher of its two numbers. Converting its unit never makes it detected. Finding the
-  cells, the numbers and a qualifier's meaning is only tested.
+  then the higher of its two numbers. Converting its unit never makes it detected. A number
+  below its own detection limit is never read as detected, unless it's estimated or rejected.
+  Finding the cells, the numbers and a qualifier's meaning is only tested.
 - Each row goes under its own well and contaminant, once, as remaining or as skipped. Telling from
   its type whether a row is skipped is only tested.
 - The over, inconclusive and rejected lists have exactly the results described above, oldest first,

@@ -162,7 +162,11 @@ fn Row.export(self, power: Int, edit rng: random.Rng) -> (Text, Text, Text) {
   if @value == 0 { return ("", code, any_limit) }
 
   whole = "{@value}e{power}"
-  if @is_detected { return (whole, code, any_limit) }
+  if @is_detected {
+    may_be_below = @is_estimated or @is_rejected
+    limit = if may_be_below { any_limit } else { pick(["", "0.0000001", whole], edit rng) }
+    return (whole, code, limit)
+  }
 
   half = "{5 * @value}e{power - 1}"
   var ways: List<(Text, Text)> = [

@@ -2,7 +2,7 @@
 import ./qualifiers { Meaning }
 import ./reading { Concentration, Reading }
 
-pub type Mistake = empty | unreadable | no_detection_limit
+pub type Mistake = empty | unreadable | no_detection_limit | below_detection_limit
 
 pub fn read(text: Str, qualifier: Meaning, detection_limit: Concentration?) -> Reading {
   // A result that's flagged as a nondetect, or written as one, is never treated as detected.
@@ -26,6 +26,15 @@ pub fn read(text: Str, qualifier: Meaning, detection_limit: Concentration?) -> R
     value >= limit or qualifier is :estimated | :rejected
   }
 
+  // No other result is refused for that.
+  claim if fails Mistake.below_detection_limit {
+    qualifier is :plain
+      and not is_nondetect
+      and number is some(value)
+      and detection_limit is some(limit)
+      and value < limit
+  }
+
   if qualifier is :rejected and text.is_empty() { return :unknown }
 
   is_flagged = qualifier is :nondetect
@@ -38,6 +47,8 @@ pub fn read(text: Str, qualifier: Meaning, detection_limit: Concentration?) -> R
   written = reading.parse(text) else fail Mistake.unreadable
   match written {
     :detected(number) if is_flagged => nondetect(number, detection_limit)
+    :detected(value) if qualifier is :plain and detection_limit is some(limit) and value < limit =>
+      fail Mistake.below_detection_limit
     :below(number) => nondetect(number, detection_limit)
     :detected(_) | :unknown => written
   }

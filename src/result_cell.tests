@@ -11,8 +11,14 @@ test "ND needs a detection limit" {
   expect read(text, each(Meaning.all), none) fails :no_detection_limit
 }
 
-test "a detection limit changes nothing about a detected result" {
-  expect read("5", unflagged(), each<Concentration?>(none, 1.0, 5.0, 10.0)) == :detected(5.0)
+test "a detection limit changes nothing about a detected result that reaches it" {
+  expect read("5", unflagged(), each<Concentration?>(none, 1.0, 5.0)) == :detected(5.0)
+}
+
+test "a number below its detection limit needs a qualifier" {
+  limit: Concentration = each(5.00000000000001, 10.0)
+  expect read("5", each(Meaning.estimated, :rejected), limit) == :detected(5.0)
+  expect read("5", :plain, limit) fails :below_detection_limit
 }
 
 test "a detection limit doesn't make up for a result that can't be read" {

@@ -362,6 +362,8 @@ fn explain(mistake: result_cell.Mistake, outcome: Str) -> Text {
       + "< and its detection limit, as in <0.5"
     :no_detection_limit => "\"{outcome}\" isn't a result by itself: a nondetect needs its "
       + "detection limit, as in <0.5 or in a \"detection limit\" column"
+    :below_detection_limit => "\"{outcome}\" is below its detection limit: flag it U for a "
+      + "nondetect, or J for an estimate"
   }
 }
 

@@ -55,7 +55,7 @@ test "refuses a bad row, and gives its line" {
 
 test "reads the detection limit column, even if it's named as one to ignore" {
   text = "well,contaminant,date,result,Detection  Limit\n"
-    + ["ND,2", "<1, 4 ", "<3,", "5,9"].map(cells => "A,lead,2020-01-01,{cells}\n").join("")
+    + ["ND,2", "<1, 4 ", "<3,", "5,4"].map(cells => "A,lead,2020-01-01,{cells}\n").join("")
   all = parse(text, [each("note", "detection limit")])
   expect all[0].samples.map(sample => sample.reported.text()) == ["<2", "<4", "<3", "5"]
 }
