@@ -971,6 +971,84 @@ test "an unflagged number below its own detection limit stops the run" with scen
   })
 }
 
+test "skipping a well's last years doesn't leave it with no trend found" with scenarios {
+  input = """
+    well,contaminant,date,result,sample type
+    MW-1,benzene,2011-04-15,2,N
+    MW-1,benzene,2012-04-15,3,N
+    MW-1,benzene,2013-04-15,2,N
+    MW-1,benzene,2014-04-15,1,N
+    MW-1,benzene,2015-04-15,3,N
+    MW-1,benzene,2016-04-15,2,N
+    MW-1,benzene,2017-04-15,1,N
+    MW-1,benzene,2018-04-15,2,N
+    MW-1,benzene,2019-04-15,100,DL
+    MW-1,benzene,2020-04-15,200,DL
+    MW-1,benzene,2021-04-15,400,DL
+    MW-1,benzene,2022-04-15,800,DL
+    MW-1,benzene,2023-04-15,900,DL
+    MW-1,benzene,2024-04-15,950,DL
+    MW-2,benzene,2011-04-15,2,N
+    MW-2,benzene,2012-04-15,3,N
+    MW-2,benzene,2013-04-15,2,N
+    MW-2,benzene,2014-04-15,1,N
+    MW-2,benzene,2015-04-15,3,N
+    MW-2,benzene,2016-04-15,2,N
+    MW-2,benzene,2017-04-15,1,N
+    MW-2,benzene,2018-04-15,2,N
+    MW-2,benzene,2019-04-15,2,DL
+    MW-2,benzene,2020-04-15,3,DL
+    MW-3,benzene,2011-04-15,2,N
+    MW-3,benzene,2012-04-15,3,N
+    MW-3,benzene,2013-04-15,2,N
+    MW-3,benzene,2014-04-15,1,N
+    MW-3,benzene,2015-04-15,3,N
+    MW-3,benzene,2016-04-15,2,N
+    MW-3,benzene,2017-04-15,1,N
+    MW-3,benzene,2018-04-15,2,N
+    MW-3,benzene,2019-04-15,<50,N
+    MW-3,benzene,2020-04-15,100,DL
+    MW-3,benzene,2021-04-15,200,DL
+    """
+
+  stdout = """
+    Mann-Kendall trend test, two-sided, at significance level 0.05
+    Rows skipped by sample type: 10
+
+    Well  Contaminant  Limit  Samples  Nondetects  Over  Inconclusive  Trend
+    MW-1  benzene       1000        8           0     0             0  insufficient data
+    MW-2  benzene       1000        8           0     0             0  no trend found
+    MW-3  benzene       1000        9           1     0             0  insufficient data
+
+    MW-1, benzene (limit 1000)
+      Every result is within the limit.
+      Trend: insufficient data, as recent dates have only skipped rows
+        Dates: 8 from 2011-04-15 to 2018-04-15, 8 usable, 8 detected
+        Pairs: 7 rising, 13 falling, 8 tied, 0 uncertain
+        Score: -6, variance 54.67, p = 0.5143 (exact)
+
+    MW-2, benzene (limit 1000)
+      Every result is within the limit.
+      Trend: no trend found
+        Dates: 8 from 2011-04-15 to 2018-04-15, 8 usable, 8 detected
+        Pairs: 7 rising, 13 falling, 8 tied, 0 uncertain
+        Score: -6, variance 54.67, p = 0.5143 (exact)
+
+    MW-3, benzene (limit 1000)
+      Every result is within the limit.
+      Trend: insufficient data, as recent dates have only skipped rows
+        Dates: 9 from 2011-04-15 to 2019-04-15, 8 usable, 8 detected
+        Pairs: 7 rising, 13 falling, 8 tied, 8 uncertain
+        Score: -6, variance 54.67, p = 0.5143 (exact)
+
+    """
+
+  arguments = "- --alpha 0.05 --limit benzene=1000 --skip-type DL"
+  with_tool(() => {
+    expect run_command(arguments, input: input) == CommandResult { stdout }
+  })
+}
+
 // Changes one byte of a valid input, or truncates the input there.
 test "damaged input doesn't hang or crash the program" (position: u16, new_byte: u8?) {
   var input = copy samples.bytes
