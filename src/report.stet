@@ -18,6 +18,11 @@ fn Entry.new(series: Series, limit: Limit, alpha: Alpha) -> Entry {
   claim identical(result.review, review.of(series.samples, limit, alpha))
   claim result.skipped.are_those_of(series.skipped, limit)
 
+  // Skipping never leaves a well with no trend found on the strength of old results alone.
+  claim if result.review.verdict is :no_trend {
+    review.has_recent_usable_sample(series.samples, review.dates_of(series.skipped))
+  }
+
   // Skipping never hides water that may really be over the limit, or a rejected result.
   claim every sample in series.skipped {
     every truth: F64 {
@@ -144,7 +149,7 @@ fn result_text(sample: Sample) -> Text {
 fn trend_details(entry: Entry, alpha: Alpha) -> Text {
   reviewed = entry.review
   samples = entry.series.samples
-  dates = samples.map(sample => sample.date)
+  dates = review.dates_of(samples)
   (some(first), some(last)) = (dates.min(), dates.max()) else panic("a sample remains")
   period = "from {first} to {last}"
 

@@ -53,7 +53,7 @@ pub fn of(samples: [Sample], limit: Limit, alpha: Alpha) -> Review {
   }
 
   // Nor is a well with nothing usable on its last three dates.
-  claim if result.verdict is :no_trend { has_recent_usable_sample(samples) }
+  claim if result.verdict is :no_trend { has_recent_usable_sample(samples, []) }
 
   // A rise or a fall needs two samples, from different dates, that are certainly in that order.
   claim if result.verdict is :increasing { has_certain_rise(samples) }
@@ -218,6 +218,8 @@ fn one_per_date(in_order: [Sample], end: End) -> List<Sample> {
   picked
 }
 
+pub fn dates_of(samples: [Sample]) -> List<time.Date> { samples.map(sample => sample.date) }
+
 fn readings_of(samples: [Sample]) -> List<Reading> {
   claim result.size == samples.size
   claim every at, sample in samples { result[at] == sample.reading() }
@@ -379,18 +381,23 @@ spec fn detected_dates(samples: [Sample]) -> Int {
   count_dates(samples.filter(sample => sample.reading() is :detected(_)))
 }
 
-spec fn has_recent_usable_sample(samples: [Sample]) -> Bool {
+pub spec fn has_recent_usable_sample(samples: [Sample], skipped: [time.Date]) -> Bool {
   opaque
   readings = samples.map(sample => sample.reading())
   any sample in samples {
-    trend.is_usable(sample.reading(), readings) and not has_three_dates_after(sample.day(), samples)
+    trend.is_usable(sample.reading(), readings) and is_recent(sample.day(), samples, skipped)
   }
 }
 
-spec fn has_three_dates_after(day: Int, samples: [Sample]) -> Bool {
-  any first in samples {
-    any second in samples {
-      any third in samples { day < first.day() < second.day() < third.day() }
+// Whether it's among a well's last three dates, counting those that have only skipped rows.
+spec fn is_recent(day: Int, samples: [Sample], skipped: [time.Date]) -> Bool {
+  not has_three_after(day, samples.map(each => each.day()) + skipped.map(each => each.day_number()))
+}
+
+spec fn has_three_after(day: Int, days: [Int]) -> Bool {
+  any first in days {
+    any second in days {
+      any third in days { day < first < second < third }
     }
   }
 }

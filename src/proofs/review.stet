@@ -77,13 +77,13 @@ proof fn recent_dates_are_real(picked: [Sample], samples: [Sample]) {
   spec tested = picked.map(kept => kept.reading())
   claim every at in 0..tested.size {
     if at >= tested.size - 3 and trend.is_usable(tested[at], tested) {
-      has_recent_usable_sample(samples)
+      has_recent_usable_sample(samples, [])
     }
   }
 
   usable_results_are_real(picked, samples)
   prove every at in 0..picked.size {
-    if at >= picked.size - 3 { not has_three_dates_after(picked[at].day(), samples) }
+    if at >= picked.size - 3 { is_recent(picked[at].day(), samples, []) }
   }
 }
 
