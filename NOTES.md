@@ -20,7 +20,8 @@ None.
    line below the header that isn't blank is read as one sample, or stops the run.
 7. A well whose results lean upward is never "no trend found" when no order of them could have shown
    a trend. That goes for each date's highest results and for its lowest, each by itself.
-8. A well with nothing usable on its last three dates is never "no trend found".
+8. A well with nothing usable on its last three dates is never "no trend found". A date with only
+   skipped rows counts as one of them, and isn't usable.
 9. Names that differ only in case, or in the spacing and invisible characters that README.md lists,
    are one name everywhere.
 10. The same samples give the same counts and verdicts, whichever way their nondetects and units are
@@ -47,7 +48,6 @@ None.
   It's also a wrong option if a result would be too large or too small to hold in that unit.
 - A mistake in the header or in a row comes before a missing `sample type` column. Skipping every
   row is a mistake on line 1, which comes after those, but before a limit's unit or a missing limit.
-- A date with only skipped rows isn't one of a well's dates, so it's not among the last 3 of rule 8.
 - Case never counts in a name. Co (cobalt) and CO are one contaminant, and mBq/L and MBq/L one unit.
 - A rise in only the highest results is "insufficient data", with the rise shown in the details. A
   date with 3 and <50 counts as <50 in both tests, so its 3 is unused.

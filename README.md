@@ -148,6 +148,8 @@ reports:
 - The table's counts, the dates and the trend tests are those of the remaining rows. A well and
   contaminant with none remaining has no line in the table. The order and spelling of names still go
   by the whole file.
+- A date with only skipped rows still counts among the last 3, so skipping a well's last years can't
+  leave it as `no trend found` (see Verdicts).
 - A row with an empty type is never skipped. A type may be given twice, or match no row.
 - Skipped rows are checked like the others, and their contaminants need limits. Skipping every row is
   a mistake in the file.
@@ -223,12 +225,16 @@ comparing only dates with equally many samples would hide them.
 | Verdict | Needs |
 |-|-|
 | `INCREASING`, `decreasing` | 4 usable dates, 2 of them detected, and p at or below `--alpha` |
-| `no trend found` | 8 usable dates, 2 of them detected, p above `--alpha`, no more than half of the pairs uncertain, enough data that a steady rise would have been significant, and a usable date among the last 3 |
+| `no trend found` | 8 usable dates, 2 of them detected, p above `--alpha`, no more than half of the pairs uncertain, enough data that a steady rise would have been significant, and recent data, as below |
 | `insufficient data` | Anything else, such as only nondetects, or highest and lowest results that disagree. The details give the reason. |
 
 That steady rise has any equal results nudged apart, so eight equal results are `no trend found`.
 But if the score is above 0, some order of the same results must also be significant with their ties
 left tied. So six of 1 and then 4, 4 are `insufficient data` at 0.05.
+
+**Recent data.** `no trend found` needs a usable date among the last 3, and then again when the dates
+with only skipped rows are counted, as unusable. Each test has to meet that by itself. It only turns
+`no trend found` into `insufficient data`, and changes no figures.
 
 No well is ever called stable: `no trend found` only says that this test found none.
 
@@ -267,9 +273,9 @@ Proved about trends, which use only the remaining rows:
   real ones do. For those, that changing detection limits make no trend is only tested.
 - A test finds a rise or a fall exactly when it has more pairs in that direction, at least 4 usable
   and 2 detected dates, and a p-value at or below the significance level.
-- A test finds no trend only with at least 8 usable and 2 detected dates, a usable date among the
-  last 3, at most half of the pairs uncertain, and a p-value that isn't significant. With all that,
-  it finds no trend unless it reports that even a steady rise wouldn't be significant.
+- A test finds no trend only with at least 8 usable and 2 detected dates, recent data as Method
+  describes it, at most half of the pairs uncertain, and a p-value that isn't significant. With all
+  that, it finds no trend unless it reports that even a steady rise wouldn't be significant.
 - With more rises than falls, a test finds no trend only if turning every fall into a rise would
   make the p-value significant.
 - Several samples from one date never count as more than one date toward those minimums.

@@ -355,7 +355,8 @@ pub fn report(rows: [Row]) -> (List<List<Text>>, Text) {
       }
 
       cutoff = cutoff_of(own)
-      reviewed = review.of(own.map(row => row.sample(cutoff)), F64(limit), 0.05)
+      skipped = all.filter(row => row.is_skipped).map(row => row.sample(none).date)
+      reviewed = review.of(own.map(row => row.sample(cutoff)), F64(limit), 0.05, skipped)
       summary.push([
         wells[well],
         contaminants[contaminant],
@@ -448,6 +449,7 @@ fn reason(verdict: Verdict, own: [Row]) -> Str {
     }
     :alpha_out_of_reach => ", as even a steady rise would not be significant at this level"
     :nothing_recent => ", as none of the last 3 dates is usable"
+    :recent_skipped => ", as recent dates have only skipped rows"
     :ends_disagree => ", as each date's highest and lowest results give different verdicts"
   }
 }

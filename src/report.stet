@@ -14,8 +14,11 @@ pub data MissingLimits { contaminants: List<Text> }
 data Entry { series: read Series, limit: Limit, review: Review, skipped: Lists }
 
 fn Entry.new(series: Series, limit: Limit, alpha: Alpha) -> Entry {
-  // No skipped row has a part in a trend's figures or verdict.
-  claim identical(result.review, review.of(series.samples, limit, alpha))
+  // Only a skipped row's date has any part in a trend's verdict.
+  claim identical(
+    result.review,
+    review.of(series.samples, limit, alpha, review.dates_of(series.skipped)),
+  )
   claim result.skipped.are_those_of(series.skipped, limit)
 
   // Skipping never leaves a well with no trend found on the strength of old results alone.
@@ -37,7 +40,7 @@ fn Entry.new(series: Series, limit: Limit, alpha: Alpha) -> Entry {
   Entry {
     series,
     limit,
-    review: review.of(series.samples, limit, alpha),
+    review: review.of(series.samples, limit, alpha, review.dates_of(series.skipped)),
     skipped: review.against_limit(series.skipped, limit),
   }
 }
@@ -200,6 +203,7 @@ fn explain(shortage: Shortage, samples: [Sample]) -> Text {
     :mostly_uncertain => "nondetects hide the order of most pairs"
     :alpha_out_of_reach => "even a steady rise would not be significant at this level"
     :nothing_recent => "none of the last {trend.recent_dates} dates is usable"
+    :recent_skipped => "recent dates have only skipped rows"
     :ends_disagree => "each date's highest and lowest results give different verdicts"
   }
 }

@@ -28,8 +28,8 @@ pub data Review {
   verdict: Verdict,
 }
 
-// The samples may be in any order.
-pub fn of(samples: [Sample], limit: Limit, alpha: Alpha) -> Review {
+// The samples may be in any order, and so may the dates of the rows that were skipped.
+pub fn of(samples: [Sample], limit: Limit, alpha: Alpha, skipped: [time.Date] = []) -> Review {
   claim result.lists.are_those_of(samples, limit)
 
   // Changing detection limits alone never produce a trend: there's none if one unchanging
@@ -53,7 +53,7 @@ pub fn of(samples: [Sample], limit: Limit, alpha: Alpha) -> Review {
   }
 
   // Nor is a well with nothing usable on its last three dates.
-  claim if result.verdict is :no_trend { has_recent_usable_sample(samples, []) }
+  claim if result.verdict is :no_trend { has_recent_usable_sample(samples, skipped) }
 
   // A rise or a fall needs two samples, from different dates, that are certainly in that order.
   claim if result.verdict is :increasing { has_certain_rise(samples) }
@@ -62,8 +62,9 @@ pub fn of(samples: [Sample], limit: Limit, alpha: Alpha) -> Review {
   // A well gets a verdict exactly when its lowest and its highest results both give it.
   claim identical(result.cutoff, cutoff_of(samples))
   spec sorted = censor(by_date_and_rank(samples), result.cutoff)
-  claim identical(result.lowest, trend.assess(readings_of(one_per_date(sorted, :lowest)), alpha))
-  claim identical(result.highest, trend.assess(readings_of(one_per_date(sorted, :highest)), alpha))
+  spec days = recent_days(samples, skipped)
+  claim identical(result.lowest, trend_of(one_per_date(sorted, :lowest), days, alpha))
+  claim identical(result.highest, trend_of(one_per_date(sorted, :highest), days, alpha))
   claim every verdict: Verdict {
     verdict is :insufficient(_)
       or (result.verdict == verdict)
@@ -71,27 +72,26 @@ pub fn of(samples: [Sample], limit: Limit, alpha: Alpha) -> Review {
   }
 
   in_order = by_date_and_rank(samples)
+  lists = lists_of(in_order, limit)
+  prove lists.are_those_of(samples, limit)
+
   cutoff = cutoff_of(samples)
   counted = censor(in_order, cutoff)
   lows = one_per_date(counted, :lowest)
   highs = one_per_date(counted, :highest)
-  highest = trend.assess(readings_of(highs), alpha)
-  lowest = if lows == highs { highest } else { trend.assess(readings_of(lows), alpha) }
-  prove if lows == highs { identical(readings_of(lows), readings_of(highs)) }
+  recent = recent_days(samples, skipped)
+  highest = trend_of(highs, recent, alpha)
+  lowest = if lows == highs { highest } else { trend_of(lows, recent, alpha) }
+  prove if lows == highs { identical(lows, highs) }
   prove are_backed_by(highs, samples)
   proof counted_dates_are_real(highs, samples)
-  proof recent_dates_are_real(highs, samples)
+  proof recent_dates_are_real(highs, recent, samples, skipped)
   proof counted_changes_are_real(highs, samples)
   proof a_steady_end_has_no_changes(lows, :lowest, counted, samples)
   proof a_steady_end_has_no_changes(highs, :highest, counted, samples)
+  proof unchanging_water_is_steady(samples)
 
-  Review {
-    lists: lists_of(in_order, limit),
-    cutoff,
-    lowest,
-    highest,
-    verdict: agreed(lowest.verdict, highest.verdict),
-  }
+  Review { lists, cutoff, lowest, highest, verdict: agreed(lowest.verdict, highest.verdict) }
 }
 
 // Checks samples against the limit, with no trend test. They may be in any order.
@@ -218,6 +218,64 @@ fn one_per_date(in_order: [Sample], end: End) -> List<Sample> {
   picked
 }
 
+// Returns the day numbers of a well's last three dates.
+fn recent_days(samples: [Sample], skipped: [time.Date]) -> List<Int> {
+  claim every sample in samples {
+    result.has(sample.day()) == is_recent(sample.day(), samples, skipped)
+  }
+
+  latest(samples.map(sample => sample.date.day_number()) + skipped.map(date => date.day_number()))
+}
+
+fn latest(days: [Int]) -> List<Int> {
+  claim every day in days { result.has(day) == not has_three_after(day, days) }
+
+  var different = days.sorted()
+  different.dedup()
+  prove every at in 0..different.size - 3 {
+    different[at] < different[at + 1] < different[at + 2] < different[at + 3]
+      and has_three_after(different[at], days)
+  }
+
+  different.last_items(trend.recent_dates)
+}
+
+fn readings_on(days: [Int], samples: [Sample]) -> List<Reading> {
+  claim every sample in samples {
+    if days.has(sample.day()) { result.has(sample.reading()) }
+  }
+
+  claim every each in result {
+    any sample in samples { days.has(sample.day()) and sample.reading() == each }
+  }
+
+  readings_of(samples.filter(sample => days.has(sample.date.day_number())))
+}
+
+// Runs one of the two tests, on one sample for each date.
+fn trend_of(picked: [Sample], recent: [Int], alpha: Alpha) -> Trend {
+  // The recent dates change no figure, and no verdict but "no trend".
+  spec plain = trend.assess(readings_of(picked), alpha)
+  claim identical(result, Trend { ..plain, verdict: result.verdict })
+  claim result.verdict == plain.verdict
+    or plain.verdict is :no_trend and result.verdict is :insufficient(_)
+
+  spec tested = picked.map(kept => kept.reading())
+  spec usable = tested.count(each => trend.is_usable(each, tested))
+  spec detected = tested.count(each => each is :detected(_))
+  claim match result.verdict {
+    :no_trend => usable >= 8 and detected >= 2 and has_usable_on(recent, picked)
+    :increasing => usable >= 4 and detected >= 2 and counts_a_rise(picked)
+    :decreasing => usable >= 4 and detected >= 2 and counts_a_fall(picked)
+    :insufficient(_) => true
+  }
+
+  readings = readings_of(picked)
+  prove identical(readings, tested)
+  found = trend.assess(readings, alpha)
+  Trend { ..found, verdict: trend.confirm(found.verdict, readings_on(recent, picked), readings) }
+}
+
 pub fn dates_of(samples: [Sample]) -> List<time.Date> { samples.map(sample => sample.date) }
 
 fn readings_of(samples: [Sample]) -> List<Reading> {
@@ -236,13 +294,20 @@ fn agreed(lowest: Verdict, highest: Verdict) -> Verdict {
 
 // A rejected result's number never changes a count or a verdict. Nor does a qualifier that leaves
 // a sample's reading as it was, except that an estimate can change the trend.
-pub proof fn only_dates_and_readings_count(a: [Sample], b: [Sample], limit: Limit, alpha: Alpha) {
+pub proof fn only_dates_and_readings_count(
+  a: [Sample],
+  b: [Sample],
+  limit: Limit,
+  alpha: Alpha,
+  skipped: [time.Date],
+) {
   require a.size == b.size
   require every at in 0..a.size {
     a[at].day() == b[at].day() and identical(a[at].reading(), b[at].reading())
   }
 
-  claim if of(a, limit, alpha) returns first and of(b, limit, alpha) returns second {
+  claim if of(a, limit, alpha, skipped) returns first
+      and of(b, limit, alpha, skipped) returns second {
     first.lists.over.size == second.lists.over.size
       and first.lists.inconclusive.size == second.lists.inconclusive.size
       and first.lists.rejected.size == second.lists.rejected.size
@@ -250,8 +315,8 @@ pub proof fn only_dates_and_readings_count(a: [Sample], b: [Sample], limit: Limi
 
   spec has_same_estimates = every at in 0..a.size { identical(a[at].estimate(), b[at].estimate()) }
   claim if has_same_estimates
-      and of(a, limit, alpha) returns first
-      and of(b, limit, alpha) returns second {
+      and of(a, limit, alpha, skipped) returns first
+      and of(b, limit, alpha, skipped) returns second {
     identical(first.cutoff, second.cutoff)
       and identical(first.lowest, second.lowest)
       and identical(first.highest, second.highest)
@@ -260,8 +325,9 @@ pub proof fn only_dates_and_readings_count(a: [Sample], b: [Sample], limit: Limi
 
   the_same_readings_give_the_same_counts(a, b, limit)
   if has_same_estimates { the_same_estimates_give_the_same_cutoff(a, b) }
-  alike_samples_give_the_same_readings(a, b, cutoff_of(a), :lowest)
-  alike_samples_give_the_same_readings(a, b, cutoff_of(a), :highest)
+  the_same_dates_are_recent(a, b, skipped)
+  alike_samples_give_the_same_picks(a, b, cutoff_of(a), :lowest)
+  alike_samples_give_the_same_picks(a, b, cutoff_of(a), :highest)
 }
 
 // The terms that the claims use.
@@ -403,6 +469,7 @@ spec fn has_three_after(day: Int, days: [Int]) -> Bool {
 }
 
 spec fn has_certain_rise(samples: [Sample]) -> Bool {
+  opaque
   any earlier in samples {
     any later in samples {
       earlier.day() < later.day() and earlier.reading().is_certainly_below(later.reading())
@@ -411,6 +478,7 @@ spec fn has_certain_rise(samples: [Sample]) -> Bool {
 }
 
 spec fn has_certain_fall(samples: [Sample]) -> Bool {
+  opaque
   any earlier in samples {
     any later in samples {
       earlier.day() < later.day() and later.reading().is_certainly_below(earlier.reading())

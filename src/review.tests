@@ -74,6 +74,26 @@ test "steady lowest results don't hide rising highest ones behind no trend" {
   expect review.verdict == :insufficient(:ends_disagree)
 }
 
+fn days(numbers: [Int]) -> List<time.Date> { numbers.map(day => on_day(day, :unknown).date) }
+
+test "a skipped row's date counts once among the last three, wherever it falls" {
+  steady = on_days([1, 2, 3, 4, 5, 6, 7, 10], "2 3 2 1 3 2 1 2")
+  expect of(steady, 9.0, 0.05, days([12, 8, 11, 10, 12, 9, 11])).verdict == :no_trend
+  expect of(steady, 9.0, 0.05, days([13, 1, 11, 12])).verdict == :insufficient(:recent_skipped)
+  expect of(steady + on_days([12, 13], "<50 ?"), 9.0, 0.05, days([11])).verdict
+    == :insufficient(:recent_skipped)
+}
+
+test "skipped last dates leave a rise, and any other shortage is given first" {
+  (results, verdict) = each(
+    ("1 2 3 4 5 6 7 8", Verdict.increasing),
+    ("2 3 2 1 3 2 1", Verdict.insufficient(:too_few_for_no_trend)),
+    ("2 3 2 1 3 2 1 2 <50 <50 <50", Verdict.insufficient(:nothing_recent)),
+  )
+
+  expect of(in_groups(results.words().list()), 9.0, 0.05, days([20, 21, 22])).verdict == verdict
+}
+
 fn estimate(sample: Sample) -> Sample { Sample { ..sample, qualifier: :estimated } }
 
 test "the cutoff is the highest detected estimate that's strictly below a nondetect's limit" {

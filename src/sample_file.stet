@@ -187,6 +187,37 @@ pub proof fn skipped_results_change_no_samples(a: [Row], b: [Row], first: Series
   the_same_rows_remain(a, b, first)
 }
 
+// Nor do their results change the dates that it has skipped rows on.
+pub proof fn skipped_results_change_no_dates(a: [Row], b: [Row], first: Series, second: Series) {
+  require differ_only_in_results(a, b)
+  require first.well == second.well and first.contaminant == second.contaminant
+  require first.has_its_rows(a), second.has_its_rows(b)
+  claim identical(first.skipped.map(each => each.date), second.skipped.map(each => each.date))
+
+  the_same_rows_are_skipped(a, b, first)
+}
+
+spec fn differ_only_in_results(a: [Row], b: [Row]) -> Bool {
+  a.size == b.size and every at in 0..a.size {
+    a[at].well == b[at].well
+      and a[at].contaminant == b[at].contaminant
+      and a[at].sample.date == b[at].sample.date
+      and a[at].is_skipped == b[at].is_skipped
+  }
+}
+
+proof fn the_same_rows_are_skipped(a: [Row], b: [Row], series: Series) {
+  require differ_only_in_results(a, b)
+  claim differ_only_in_results(
+    a.filter(row => series.is_for(row)).filter(row => row.is_skipped),
+    b.filter(row => series.is_for(row)).filter(row => row.is_skipped),
+  )
+
+  if a.size > 0 {
+    the_same_rows_are_skipped(a[..a.size - 1], b[..b.size - 1], series)
+  }
+}
+
 proof fn the_same_rows_remain(a: [Row], b: [Row], series: Series) {
   require differ_only_where_skipped(a, b)
   claim identical(

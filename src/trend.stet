@@ -22,6 +22,7 @@ pub type Shortage =
   | mostly_uncertain
   | alpha_out_of_reach  // Even a steady rise in the detected results wouldn't be significant.
   | nothing_recent      // None of the latest dates is usable.
+  | recent_skipped      // None is, once the dates with only skipped rows count too.
   | ends_disagree       // Each date's lowest result gives one verdict, and its highest another.
 
 pub data Trend {
@@ -107,6 +108,19 @@ pub fn assess(readings: [Reading], alpha: Alpha) -> Trend {
     chance: likelihood,
     verdict,
   }
+}
+
+// Withdraws "no trend" unless the recent readings, which are among the others, support it. They're
+// those from a well's latest dates, counting the dates that have only skipped rows.
+pub fn confirm(verdict: Verdict, recent: [Reading], readings: [Reading]) -> Verdict {
+  claim if verdict is :no_trend and not recent.any(each => is_usable(each, readings)) {
+    result is :insufficient(:recent_skipped)
+  } else {
+    result == verdict
+  }
+
+  if verdict is not :no_trend { return verdict }
+  if count_usable(recent, readings) == 0 { :insufficient(:recent_skipped) } else { :no_trend }
 }
 
 // What README.md calls usable: detected, or a nondetect whose detection limit some result reaches.

@@ -68,36 +68,44 @@ proof fn counted_dates_are_real(picked: [Sample], samples: [Sample]) {
   )
 }
 
-proof fn recent_dates_are_real(picked: [Sample], samples: [Sample]) {
-  require has_rising_dates(picked), are_backed_by(picked, samples)
+spec fn has_usable_on(days: [Int], picked: [Sample]) -> Bool {
+  opaque
+  tested = picked.map(kept => kept.reading())
+  any kept in picked {
+    days.has(kept.day()) and trend.is_usable(kept.reading(), tested)
+  }
+}
+
+proof fn recent_dates_are_real(
+  picked: [Sample],
+  recent: [Int],
+  samples: [Sample],
+  skipped: [time.Date],
+) {
+  require are_backed_by(picked, samples)
   require every sample in samples {
-    any kept in picked { kept.day() == sample.day() }
+    recent.has(sample.day()) == is_recent(sample.day(), samples, skipped)
   }
 
-  spec tested = picked.map(kept => kept.reading())
-  claim every at in 0..tested.size {
-    if at >= tested.size - 3 and trend.is_usable(tested[at], tested) {
-      has_recent_usable_sample(samples, [])
-    }
-  }
+  claim if has_usable_on(recent, picked) { has_recent_usable_sample(samples, skipped) }
 
   usable_results_are_real(picked, samples)
-  prove every at in 0..picked.size {
-    if at >= picked.size - 3 { is_recent(picked[at].day(), samples, []) }
-  }
+}
+
+spec fn counts_a_rise(picked: [Sample]) -> Bool {
+  opaque
+  any at in 0..picked.size { pairs.rises_to(picked.map(kept => kept.reading()), at) > 0 }
+}
+
+spec fn counts_a_fall(picked: [Sample]) -> Bool {
+  opaque
+  any at in 0..picked.size { pairs.falls_to(picked.map(kept => kept.reading()), at) > 0 }
 }
 
 proof fn counted_changes_are_real(picked: [Sample], samples: [Sample]) {
   require has_rising_dates(picked), are_backed_by(picked, samples)
-
-  spec tested = picked.map(kept => kept.reading())
-  claim every at in 0..tested.size {
-    if pairs.rises_to(tested, at) > 0 { has_certain_rise(samples) }
-  }
-
-  claim every at in 0..tested.size {
-    if pairs.falls_to(tested, at) > 0 { has_certain_fall(samples) }
-  }
+  claim if counts_a_rise(picked) { has_certain_rise(samples) }
+  claim if counts_a_fall(picked) { has_certain_fall(samples) }
 }
 
 proof fn a_steady_end_has_no_changes(
@@ -110,11 +118,7 @@ proof fn a_steady_end_has_no_changes(
   require every kept in picked { counted.has(kept) and fits_end(kept, end, counted) }
 
   spec tested = picked.map(kept => kept.reading())
-  claim if could_be_steady(end, samples) {
-    every at in 0..tested.size {
-      pairs.rises_to(tested, at) == 0 and pairs.falls_to(tested, at) == 0
-    }
-  }
+  claim if could_be_steady(end, samples) { not counts_a_rise(picked) and not counts_a_fall(picked) }
 
   blurring_keeps_an_end_steady(end, counted, samples)
   prove if could_be_steady(end, counted) {
@@ -131,6 +135,31 @@ proof fn blurring_keeps_an_end_steady(end: End, counted: [Sample], samples: [Sam
       if could_be_end(truth, end, day, samples) { could_be_end(truth, end, day, counted) }
     }
   }
+}
+
+spec fn could_be_unchanging(samples: [Sample]) -> Bool {
+  opaque
+  any truth: F64 { samples.all(sample => sample.reading().allows(truth)) }
+}
+
+proof fn unchanging_water_is_steady(samples: [Sample]) {
+  claim if could_be_unchanging(samples) { could_be_steady(:highest, samples) }
+
+  prove every truth: F64 {
+    if samples.all(sample => sample.reading().allows(truth)) {
+      every sample in samples { could_be_end(truth, :highest, sample.day(), samples) }
+    }
+  }
+}
+
+proof fn the_same_dates_are_recent(a: [Sample], b: [Sample], skipped: [time.Date]) {
+  require a.size == b.size, every at in 0..a.size { a[at].day() == b[at].day() }
+  claim identical(recent_days(a, skipped), recent_days(b, skipped))
+
+  prove identical(
+    a.map(sample => sample.date.day_number()),
+    b.map(sample => sample.date.day_number()),
+  )
 }
 
 spec fn has_each_like(samples: [Sample], others: [Sample]) -> Bool {
@@ -156,14 +185,14 @@ proof fn the_same_estimates_give_the_same_cutoff(a: [Sample], b: [Sample]) {
   claim identical(cutoff_of(a), cutoff_of(b))
 }
 
-proof fn alike_samples_give_the_same_readings(a: [Sample], b: [Sample], cutoff: Cutoff?, end: End) {
+proof fn alike_samples_give_the_same_picks(a: [Sample], b: [Sample], cutoff: Cutoff?, end: End) {
   require has_each_like(a, b), has_each_like(b, a)
 
   spec counted_a = censor(by_date_and_rank(a), cutoff)
   spec counted_b = censor(by_date_and_rank(b), cutoff)
   spec first = one_per_date(counted_a, end)
   spec second = one_per_date(counted_b, end)
-  claim identical(readings_of(first), readings_of(second))
+  claim identical(first, second)
 
   censoring_keeps_samples_alike(by_date_and_rank(a), by_date_and_rank(b), cutoff)
   censoring_keeps_samples_alike(by_date_and_rank(b), by_date_and_rank(a), cutoff)
@@ -188,7 +217,9 @@ proof fn picks_are_alike(first: [Sample], a: [Sample], second: [Sample], b: [Sam
 
 proof fn alike_dates_line_up(a: [Sample], b: [Sample]) {
   require has_rising_dates(a), has_rising_dates(b), has_each_like(a, b), has_each_like(b, a)
-  claim a.size == b.size and every at in 0..a.size { identical(a[at].reading(), b[at].reading()) }
+  claim a.size == b.size and every at in 0..a.size {
+    a[at].day() == b[at].day() and identical(a[at].reading(), b[at].reading())
+  }
 
   if a.size > 0 and b.size > 0 {
     prove a[a.size - 1].day() == b[b.size - 1].day()
