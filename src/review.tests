@@ -156,6 +156,47 @@ test "the limit check alone gives the lists of a whole review" (taken: List<(Day
   expect against_limit(samples, 3.0) == of(samples, 3.0, 0.3).lists
 }
 
+// Draws a record with no trend, which may have spikes, estimates and several samples on a date.
+fn draw_record(dates: Size, edit rng: random.Rng) -> List<Sample> {
+  (tenths_spikes, tenths_estimated, most_on_a_date) = (rng.below(6), rng.below(3), 1 + rng.below(4))
+  var samples = List<Sample>()
+  for day in 1..=dates {
+    base = if rng.below(10) < tenths_spikes { 100 } else { 1 }
+    for _ in 0..=rng.below(most_on_a_date) {
+      sample = on_day(day, :detected(F64(base + rng.below(9))))
+      samples.push(if rng.below(10) < tenths_estimated { estimate(sample) } else { sample })
+    }
+  }
+
+  samples
+}
+
+test "a well whose last three dates couldn't have seen most of its results has no reassurance" {
+  var rng = random.new(2027), reassuring_before = 0, reassuring_after = 0
+  for _ in 0..3000 {
+    dates = 8 + rng.below(20)
+    var samples = draw_record(dates, edit rng), skipped = List<time.Date>()
+    if of(samples, 1000.0, 0.05).verdict is :no_trend { reassuring_before += 1 }
+
+    middle =
+      samples.map(sample => sample.reported.rank().0).sorted_by(value => value)[samples.size / 2]
+    for day in dates + 1..=dates + 3 {
+      for _ in 0..=rng.below(2) {
+        match rng.below(4) {
+          0 => skipped.append(days([day]))
+          1 => samples.push(reject(on_day(day, :detected(2.0))))
+          else => samples.push(on_day(day, :below(middle + F64(1 + rng.below(50)))))
+        }
+      }
+    }
+
+    if of(samples, 1000.0, 0.05, skipped).verdict is :no_trend { reassuring_after += 1 }
+  }
+
+  expect reassuring_before >= 1500
+  expect reassuring_after == 0
+}
+
 type Schedule = always_two | second_added | second_dropped | grows | irregular | busy_middle
 
 fn Schedule.samples_on_date(self, progress: F64, edit rng: random.Rng) -> Int {
