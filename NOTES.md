@@ -1,7 +1,11 @@
 # Notes
 
 ## Open questions about the spec
-None.
+- Which results are "most of its detected results" in rule 8? Each test counts one for each date, and
+  none up to the cutoff for estimates, so both can pass while the recent limits are above most of the
+  well's. An example is six `J` results of 1 or 2 among five of 100, and then `<50` three times. For
+  now the safer reading wins: every remaining detected result counts too, so that well is
+  "insufficient data". To go by the tests alone, drop the last `confirm` in `review.of`.
 
 ## Rules that must always hold
 1. A change of detection limit is never taken for a trend. Two results count as a rise or a fall
@@ -20,8 +24,8 @@ None.
    line below the header that isn't blank is read as one sample, or stops the run.
 7. A well whose results lean upward is never "no trend found" when no order of them could have shown
    a trend. That goes for each date's highest results and for its lowest, each by itself.
-8. A well with nothing usable on its last three dates is never "no trend found". A date with only
-   skipped rows counts as one of them, and isn't usable.
+8. A well is never "no trend found" when its last three dates have nothing usable, or only skipped
+   rows, rejected results, or nondetects above most of its detected results.
 9. Names that differ only in case, or in the spacing and invisible characters that README.md lists,
    are one name everywhere.
 10. The same samples give the same counts and verdicts, whichever way their nondetects and units are
@@ -51,8 +55,7 @@ None.
 - Case never counts in a name. Co (cobalt) and CO are one contaminant, and mBq/L and MBq/L one unit.
 - A rise in only the highest results is "insufficient data", with the rise shown in the details. A
   date with 3 and <50 counts as <50 in both tests, so its 3 is unused.
-- A test gives "none of the last 3 dates is usable" as its reason only if it has no other. If both
-  tests have too little data, the well's reason is that of the highest results.
+- If both tests have too little data, the well's reason is that of the highest results.
 - The reason about uncertain pairs is "nondetects or rejected results hide the order of most pairs"
   if one of the dates has only rejected results, once skipped rows are left out. Otherwise it's
   "nondetects hide the order of most pairs".

@@ -232,9 +232,17 @@ That steady rise has any equal results nudged apart, so eight equal results are 
 But if the score is above 0, some order of the same results must also be significant with their ties
 left tied. So six of 1 and then 4, 4 are `insufficient data` at 0.05.
 
-**Recent data.** `no trend found` needs a usable date among the last 3, and then again when the dates
-with only skipped rows are counted, as unusable. Each test has to meet that by itself. It only turns
-`no trend found` into `insufficient data`, and changes no figures.
+**Recent data.** After its other needs, `no trend found` has these, in this order and in each test by
+itself. They only turn it into `insufficient data`, and change no figures.
+
+| One of the last 3 dates must be | Or the reason is |
+|-|-|
+| usable | `none of the last 3 dates is usable` |
+| usable, when dates with only skipped rows are counted, as unusable | `recent dates have only skipped rows` |
+| detected, or certainly below at least half of the test's detected results, with those dates counted again | `recent detection limits are above most detected results` |
+
+If both tests find no trend, the last need must also be met by the well's remaining results as they
+were reported, which include all of a date's samples and those up to the cutoff.
 
 No well is ever called stable: `no trend found` only says that this test found none.
 
@@ -264,7 +272,9 @@ Proved about trends, which use only the remaining rows:
 - Of those, one test gets each date's highest result and the other its lowest, as Method describes,
   oldest first. Whatever the nondetects hide, that result fits the true highest or lowest
   concentration of the date's unrejected samples.
-- A well's verdict is a rise, a fall or `no trend found` exactly when both tests give it.
+- A well's verdict is a rise, a fall or `no trend found` exactly when both tests give it, with one
+  exception. It's never `no trend found` when its last 3 dates have only skipped rows, rejected
+  results, or nondetects above most of its remaining detected results.
 - One result counts as below another exactly when that order is certain. The counts of rising,
   falling, tied and uncertain pairs, and of usable and detected dates, are as Method defines them.
 - If one unchanging concentration could have given all of a well's results, no rise or fall is

@@ -450,6 +450,7 @@ fn reason(verdict: Verdict, own: [Row]) -> Str {
     :alpha_out_of_reach => ", as even a steady rise would not be significant at this level"
     :nothing_recent => ", as none of the last 3 dates is usable"
     :recent_skipped => ", as recent dates have only skipped rows"
+    :recent_limits_high => ", as recent detection limits are above most detected results"
     :ends_disagree => ", as each date's highest and lowest results give different verdicts"
   }
 }

@@ -35,6 +35,10 @@ pub fn Reading.text(self) -> Text {
   }
 }
 
+pub fn Reading.detection_limit(self) -> Concentration? {
+  if self is :below(bound) { bound } else { none }
+}
+
 pub fn Reading.is_certainly_below(self, other: Reading) -> Bool {
   // The true concentrations are in this order, whatever they were.
   claim every low: F64 {

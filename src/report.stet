@@ -204,6 +204,7 @@ fn explain(shortage: Shortage, samples: [Sample]) -> Text {
     :alpha_out_of_reach => "even a steady rise would not be significant at this level"
     :nothing_recent => "none of the last {trend.recent_dates} dates is usable"
     :recent_skipped => "recent dates have only skipped rows"
+    :recent_limits_high => "recent detection limits are above most detected results"
     :ends_disagree => "each date's highest and lowest results give different verdicts"
   }
 }

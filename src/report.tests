@@ -64,7 +64,7 @@ test "finding no trend takes a usable date among the last three" {
 
     """)
 
-  recent = each("<50 <50", "<3 <50 <50", "<50 2 <50", "<50 <50 <1", "<50/<60 <50/<60")
+  recent = each("<50 <50", "<2.2 <50 <50", "<50 2 <50", "<50 <50 <1", "<50/<60 <50/<60")
   expect report_on(measured + recent).contains("Trend: no trend found\n")
 }
 
@@ -74,6 +74,17 @@ test "each date's highest results and its lowest need recent data, each by thems
   expect text.contains("Trend: insufficient data, as each date's highest and lowest results give")
   expect text.contains("highest result shows neither a rise nor a fall:\n")
   expect text.contains("lowest result tells too little, as none of the last 3 dates is usable:\n")
+}
+
+test "a recent nondetect has to be below half of the detected results, in each test by itself" {
+  reason = "as recent detection limits are above most detected results"
+  expect report_on(measured + each("<3 <50 <50", "<50 <2.3 <50"))
+    .contains("Trend: insufficient data, {reason}\n")
+
+  text = report_on(measured + "<3/4 <50 <50")
+  expect text.contains("Trend: insufficient data, as each date's highest and lowest results give")
+  expect text.contains("highest result shows neither a rise nor a fall:\n")
+  expect text.contains("lowest result tells too little, {reason}:\n")
 }
 
 test "old data still shows a rise or a fall, and any other shortage is given first" {

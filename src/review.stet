@@ -59,7 +59,9 @@ pub fn of(samples: [Sample], limit: Limit, alpha: Alpha, skipped: [time.Date] = 
   claim if result.verdict is :increasing { has_certain_rise(samples) }
   claim if result.verdict is :decreasing { has_certain_fall(samples) }
 
-  // A well gets a verdict exactly when its lowest and its highest results both give it.
+  // A well gets a verdict exactly when its lowest and its highest results both give it. But it
+  // never has no trend if its last three dates have only skipped rows, rejected results, or
+  // nondetects above most of its detected results.
   claim identical(result.cutoff, cutoff_of(samples))
   spec sorted = censor(by_date_and_rank(samples), result.cutoff)
   spec days = recent_days(samples, skipped)
@@ -68,7 +70,9 @@ pub fn of(samples: [Sample], limit: Limit, alpha: Alpha, skipped: [time.Date] = 
   claim every verdict: Verdict {
     verdict is :insufficient(_)
       or (result.verdict == verdict)
-        == (result.lowest.verdict == verdict and result.highest.verdict == verdict)
+        == (result.lowest.verdict == verdict
+          and result.highest.verdict == verdict
+          and (verdict is not :no_trend or has_recent_sensitive_sample(samples, skipped)))
   }
 
   in_order = by_date_and_rank(samples)
@@ -86,12 +90,16 @@ pub fn of(samples: [Sample], limit: Limit, alpha: Alpha, skipped: [time.Date] = 
   prove are_backed_by(highs, samples)
   proof counted_dates_are_real(highs, samples)
   proof recent_dates_are_real(highs, recent, samples, skipped)
+  proof recent_limits_are_real(recent, samples, skipped)
   proof counted_changes_are_real(highs, samples)
   proof a_steady_end_has_no_changes(lows, :lowest, counted, samples)
   proof a_steady_end_has_no_changes(highs, :highest, counted, samples)
   proof unchanging_water_is_steady(samples)
 
-  Review { lists, cutoff, lowest, highest, verdict: agreed(lowest.verdict, highest.verdict) }
+  // Neither test counts every detected result, so the recent detection limits could pass both and
+  // still be above most of the well's.
+  of_both = agreed(lowest.verdict, highest.verdict)
+  Review { lists, cutoff, lowest, highest, verdict: confirm(of_both, recent, samples) }
 }
 
 // Checks samples against the limit, with no trend test. They may be in any order.
@@ -147,14 +155,10 @@ fn cutoff_of(samples: [Sample]) -> Cutoff? {
     }
   }
 
-  limits = samples.filter_map(sample => sample.detection_limit())
+  limits = samples.filter_map(sample => sample.reading().detection_limit())
   highest_limit = try limits.max_by(limit => limit)
   estimates = samples.filter_map(sample => sample.estimate())
   Cutoff(try estimates.filter(value => value < highest_limit).max_by(value => value))
-}
-
-fn Sample.detection_limit(self) -> Concentration? {
-  if @reading() is :below(bound) { bound } else { none }
 }
 
 fn Sample.estimate(self) -> Concentration? {
@@ -252,13 +256,26 @@ fn readings_on(days: [Int], samples: [Sample]) -> List<Reading> {
   readings_of(samples.filter(sample => days.has(sample.date.day_number())))
 }
 
+fn confirm(verdict: Verdict, recent: [Int], samples: [Sample]) -> Verdict {
+  claim if verdict is :no_trend and not has_sensitive_on(recent, samples) {
+    result is :insufficient(_)
+  } else {
+    result == verdict
+  }
+
+  claim if result is :no_trend { has_usable_on(recent, samples) }
+
+  readings = readings_of(samples)
+  prove identical(readings, samples.map(sample => sample.reading()))
+  trend.confirm(verdict, readings_on(recent, samples), readings)
+}
+
 // Runs one of the two tests, on one sample for each date.
 fn trend_of(picked: [Sample], recent: [Int], alpha: Alpha) -> Trend {
-  // The recent dates change no figure, and no verdict but "no trend".
+  // The recent dates change no figure.
   spec plain = trend.assess(readings_of(picked), alpha)
   claim identical(result, Trend { ..plain, verdict: result.verdict })
-  claim result.verdict == plain.verdict
-    or plain.verdict is :no_trend and result.verdict is :insufficient(_)
+  claim result.verdict == confirm(plain.verdict, recent, picked)
 
   spec tested = picked.map(kept => kept.reading())
   spec usable = tested.count(each => trend.is_usable(each, tested))
@@ -273,7 +290,7 @@ fn trend_of(picked: [Sample], recent: [Int], alpha: Alpha) -> Trend {
   readings = readings_of(picked)
   prove identical(readings, tested)
   found = trend.assess(readings, alpha)
-  Trend { ..found, verdict: trend.confirm(found.verdict, readings_on(recent, picked), readings) }
+  Trend { ..found, verdict: confirm(found.verdict, recent, picked) }
 }
 
 pub fn dates_of(samples: [Sample]) -> List<time.Date> { samples.map(sample => sample.date) }
@@ -326,6 +343,8 @@ pub proof fn only_dates_and_readings_count(
   the_same_readings_give_the_same_counts(a, b, limit)
   if has_same_estimates { the_same_estimates_give_the_same_cutoff(a, b) }
   the_same_dates_are_recent(a, b, skipped)
+  the_same_readings_are_recent(a, b, recent_days(a, skipped))
+  prove identical(readings_of(a), readings_of(b))
   alike_samples_give_the_same_picks(a, b, cutoff_of(a), :lowest)
   alike_samples_give_the_same_picks(a, b, cutoff_of(a), :highest)
 }
@@ -452,6 +471,14 @@ pub spec fn has_recent_usable_sample(samples: [Sample], skipped: [time.Date]) ->
   readings = samples.map(sample => sample.reading())
   any sample in samples {
     trend.is_usable(sample.reading(), readings) and is_recent(sample.day(), samples, skipped)
+  }
+}
+
+spec fn has_recent_sensitive_sample(samples: [Sample], skipped: [time.Date]) -> Bool {
+  opaque
+  readings = samples.map(sample => sample.reading())
+  any sample in samples {
+    trend.is_sensitive(sample.reading(), readings) and is_recent(sample.day(), samples, skipped)
   }
 }
 

@@ -84,6 +84,22 @@ test "a skipped row's date counts once among the last three, wherever it falls" 
     == :insufficient(:recent_skipped)
 }
 
+test "the date with a low detection limit has to be among the last three, skipped ones included" {
+  samples = in_groups("1 2 100 3 2 4 3 5 <1 <50".words().list())
+  expect of(samples, 1000.0, 0.05, days([11])).verdict == :no_trend
+  expect of(samples, 1000.0, 0.05, days([11, 12])).verdict == :insufficient(:recent_limits_high)
+  expect of(samples, 1000.0, 0.05, days([11, 12, 13])).verdict == :insufficient(:recent_skipped)
+}
+
+test "results that the tests don't count as detected still count against recent limits" {
+  blind = on_days([21, 22, 23], "<50 <50 <50")
+  duplicates = in_groups(["1 2", "100", "100", "1 2", "100", "1 2", "1 2", "100"])
+  estimates = in_groups("1 100 2 100 1 100 2 100 1 100 2".words().list()).map(estimate)
+  review = of(each(duplicates, estimates) + blind, 1000.0, 0.05)
+  expect review.lowest.verdict == :no_trend and review.highest.verdict == :no_trend
+  expect review.verdict == :insufficient(:recent_limits_high)
+}
+
 test "skipped last dates leave a rise, and any other shortage is given first" {
   (results, verdict) = each(
     ("1 2 3 4 5 6 7 8", Verdict.increasing),

@@ -23,6 +23,7 @@ pub type Shortage =
   | alpha_out_of_reach  // Even a steady rise in the detected results wouldn't be significant.
   | nothing_recent      // None of the latest dates is usable.
   | recent_skipped      // None is, once the dates with only skipped rows count too.
+  | recent_limits_high  // Those dates have only nondetects above most detected results.
   | ends_disagree       // Each date's lowest result gives one verdict, and its highest another.
 
 pub data Trend {
@@ -113,14 +114,36 @@ pub fn assess(readings: [Reading], alpha: Alpha) -> Trend {
 // Withdraws "no trend" unless the recent readings, which are among the others, support it. They're
 // those from a well's latest dates, counting the dates that have only skipped rows.
 pub fn confirm(verdict: Verdict, recent: [Reading], readings: [Reading]) -> Verdict {
-  claim if verdict is :no_trend and not recent.any(each => is_usable(each, readings)) {
-    result is :insufficient(:recent_skipped)
-  } else {
+  claim if verdict is not :no_trend {
     result == verdict
+  } else if not recent.any(each => is_usable(each, readings)) {
+    result is :insufficient(:recent_skipped)
+  } else if not recent.any(each => is_sensitive(each, readings)) {
+    result is :insufficient(:recent_limits_high)
+  } else {
+    result is :no_trend
   }
 
-  if verdict is not :no_trend { return verdict }
-  if count_usable(recent, readings) == 0 { :insufficient(:recent_skipped) } else { :no_trend }
+  if verdict is not :no_trend or recent.any(each => each is :detected(_)) { return verdict }
+
+  // The lowest detection limit is below the most results.
+  limits = recent.filter_map(each => each.detection_limit())
+  lowest = limits.min_by(limit => limit) else return :insufficient(:recent_skipped)
+  above = readings.count(each => Reading.below(lowest).is_certainly_below(each))
+  if above == 0 {
+    :insufficient(:recent_skipped)
+  } else if 2 * above < count_detected(readings) {
+    :insufficient(:recent_limits_high)
+  } else {
+    :no_trend
+  }
+}
+
+// Detected, or certainly below some detected results, which are at least half of them.
+pub spec fn is_sensitive(reading: Reading, readings: [Reading]) -> Bool {
+  :below(bound) = reading else return reading is :detected(_)
+  above = readings.count(each => each is :detected(value) and value >= bound)
+  above > 0 and 2 * above >= readings.count(each => each is :detected(_))
 }
 
 // What README.md calls usable: detected, or a nondetect whose detection limit some result reaches.

@@ -92,6 +92,22 @@ proof fn recent_dates_are_real(
   usable_results_are_real(picked, samples)
 }
 
+spec fn has_sensitive_on(days: [Int], samples: [Sample]) -> Bool {
+  opaque
+  readings = samples.map(sample => sample.reading())
+  any sample in samples {
+    days.has(sample.day()) and trend.is_sensitive(sample.reading(), readings)
+  }
+}
+
+proof fn recent_limits_are_real(recent: [Int], samples: [Sample], skipped: [time.Date]) {
+  require every sample in samples {
+    recent.has(sample.day()) == is_recent(sample.day(), samples, skipped)
+  }
+
+  claim has_sensitive_on(recent, samples) == has_recent_sensitive_sample(samples, skipped)
+}
+
 spec fn counts_a_rise(picked: [Sample]) -> Bool {
   opaque
   any at in 0..picked.size { pairs.rises_to(picked.map(kept => kept.reading()), at) > 0 }
@@ -162,6 +178,28 @@ proof fn the_same_dates_are_recent(a: [Sample], b: [Sample], skipped: [time.Date
   )
 }
 
+spec fn line_up(a: [Sample], b: [Sample]) -> Bool {
+  a.size == b.size and every at in 0..a.size {
+    a[at].day() == b[at].day() and identical(a[at].reading(), b[at].reading())
+  }
+}
+
+proof fn the_same_readings_are_recent(a: [Sample], b: [Sample], days: [Int]) {
+  require line_up(a, b)
+  claim identical(readings_on(days, a), readings_on(days, b))
+
+  those_on_some_days_line_up(a, b, days)
+}
+
+proof fn those_on_some_days_line_up(a: [Sample], b: [Sample], days: [Int]) {
+  require line_up(a, b)
+  claim line_up(a.filter(each => days.has(each.day())), b.filter(each => days.has(each.day())))
+
+  if a.size > 0 {
+    those_on_some_days_line_up(a[..a.size - 1], b[..b.size - 1], days)
+  }
+}
+
 spec fn has_each_like(samples: [Sample], others: [Sample]) -> Bool {
   every other in others {
     any sample in samples {
@@ -217,9 +255,7 @@ proof fn picks_are_alike(first: [Sample], a: [Sample], second: [Sample], b: [Sam
 
 proof fn alike_dates_line_up(a: [Sample], b: [Sample]) {
   require has_rising_dates(a), has_rising_dates(b), has_each_like(a, b), has_each_like(b, a)
-  claim a.size == b.size and every at in 0..a.size {
-    a[at].day() == b[at].day() and identical(a[at].reading(), b[at].reading())
-  }
+  claim line_up(a, b)
 
   if a.size > 0 and b.size > 0 {
     prove a[a.size - 1].day() == b[b.size - 1].day()
