@@ -1,5 +1,5 @@
 #!/bin/sh
-# Runs the built program, $PROGRAM, on many wells, on two exports of them and on one long record.
+# Runs the built program, $PROGRAM, on many wells, on two exports of them and on two large wells.
 set -eu
 
 # 5,000 wells, each sampled in 100 years. Every tenth one rises, and the others stay at 3 while the
@@ -53,3 +53,15 @@ awk 'BEGIN {
 "$PROGRAM" long.csv --alpha 0.05 --limit lead=15 > out
 grep -qF 'Pairs: 50798160 rising, 0 falling, 0 tied, 0 uncertain' out
 grep -qF 'p < 0.0001 (normal approximation)' out
+
+# One well with 25,000 samples on each of 12 dates. The first date has estimates, the third a spike,
+# and the last two only nondetects, after which comes a date that's skipped.
+awk 'BEGIN {
+  print "well,contaminant,date,result,qualifier,sample type"
+  split("0.5,J 2, 100, 3, 2, 4, 3, 5, 1, 2, 50,U 50,U", results, " ")
+  for (n = 0; n < 300000; n++) print "A,lead," 2001 + n % 12 "-06-01," results[1 + n % 12] ",N"
+  print "A,lead,2013-06-01,2,,DL"
+}' > blind.csv
+"$PROGRAM" blind.csv --alpha 0.05 --limit lead=1000 --skip-type DL > out
+grep -qF 'insufficient data, as recent detection limits are above most detected results' out
+grep -qF 'Results up to 0.5 count as nondetects' out
