@@ -184,7 +184,7 @@ among a well and contaminant's remaining, unrejected rows. If there is one, the 
 result up to and including it, flagged or not, as a nondetect with a limit just above it. That goes
 for all that follows, and the details end by saying so. The table's counts and the listed results
 don't change. **This can miss a real rise,** since nothing that happens up to the cutoff is seen:
-`<10`, 1, 2, 4, `8 J` is `insufficient data`.
+`<10`, 1, 2, 4, 6, `8 J` is `insufficient data`, and without the `J` it would be `INCREASING`.
 
 **Samples from one date** are each checked against the limit, but count once in the trend. Taking
 more samples raises a date's highest result and lowers its lowest, so neither can be trusted alone.

@@ -1,4 +1,6 @@
 # Reviews
+Bugs 1 to 3 have since been mended. So have three of the points for the owner: the old spike, the
+unflagged result below its own detection limit, and `--skip-type` hiding a well's last years.
 
 ## 2027-01-06, of 5003a62
 Two bugs. Every run below has `--alpha 0.05 --limit benzene=5` unless it says otherwise.
