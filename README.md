@@ -148,8 +148,8 @@ reports:
 - The table's counts, the dates and the trend tests are those of the remaining rows. A well and
   contaminant with none remaining has no line in the table. The order and spelling of names still go
   by the whole file.
-- A date with only skipped rows still counts among the last 3, so skipping a well's last years can't
-  leave it as `no trend found` (see Verdicts).
+- A date with only skipped rows still counts among the last 3, so a well whose last 3 are all
+  skipped is never `no trend found` (see Verdicts).
 - A row with an empty type is never skipped. A type may be given twice, or match no row.
 - Skipped rows are checked like the others, and their contaminants need limits. Skipping every row is
   a mistake in the file.
@@ -269,7 +269,7 @@ Proved about rows and limits:
 Proved about trends, which use only the remaining rows:
 - The cutoff is the estimate that Method describes. Each result up to it becomes a nondetect that's
   certainly below just the detected results above the cutoff, and no other result changes.
-- Of those, one test gets each date's highest result and the other its lowest, as Method describes,
+- Then one test gets each date's highest result and the other its lowest, as Method describes,
   oldest first. Whatever the nondetects hide, that result fits the true highest or lowest
   concentration of the date's unrejected samples.
 - A well's verdict is a rise, a fall or `no trend found` exactly when both tests give it, with one

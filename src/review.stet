@@ -105,6 +105,9 @@ pub fn of(samples: [Sample], limit: Limit, alpha: Alpha, skipped: [time.Date] = 
 // Checks samples against the limit, with no trend test. They may be in any order.
 pub fn against_limit(samples: [Sample], limit: Limit) -> Lists {
   claim result.are_those_of(samples, limit)
+  claim every sample in samples {
+    if sample.qualifier is :rejected { result.rejected.has(sample) }
+  }
 
   lists_of(by_date_and_rank(samples), limit)
 }
@@ -162,6 +165,8 @@ fn cutoff_of(samples: [Sample]) -> Cutoff? {
 }
 
 fn Sample.estimate(self) -> Concentration? {
+  claim (result is not none) == (@qualifier is :estimated and @reading() is :detected(_))
+
   if @qualifier is :estimated and @reported is :detected(value) { value } else { none }
 }
 
@@ -256,6 +261,7 @@ fn readings_on(days: [Int], samples: [Sample]) -> List<Reading> {
   readings_of(samples.filter(sample => days.has(sample.date.day_number())))
 }
 
+// Withdraws "no trend" unless the samples from the recent days support it.
 fn confirm(verdict: Verdict, recent: [Int], samples: [Sample]) -> Verdict {
   claim if verdict is :no_trend and not has_sensitive_on(recent, samples) {
     result is :insufficient(_)
