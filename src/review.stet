@@ -109,6 +109,10 @@ pub fn against_limit(samples: [Sample], limit: Limit) -> Lists {
     if sample.qualifier is :rejected { result.rejected.has(sample) }
   }
 
+  claim every sample in samples {
+    result.has(sample) or standing.of(sample.reading(), limit) is :within
+  }
+
   lists_of(by_date_and_rank(samples), limit)
 }
 
