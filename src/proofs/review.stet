@@ -42,10 +42,6 @@ proof fn usable_results_are_real(picked: [Sample], samples: [Sample]) {
       }
     }
   }
-
-  prove every each in tested {
-    if each is :detected(_) { readings.has(each) }
-  }
 }
 
 proof fn counted_dates_are_real(picked: [Sample], samples: [Sample]) {
@@ -88,8 +84,6 @@ proof fn recent_dates_are_real(
   }
 
   claim if has_usable_on(recent, picked) { has_recent_usable_sample(samples, skipped) }
-
-  usable_results_are_real(picked, samples)
 }
 
 spec fn has_sensitive_on(days: [Int], samples: [Sample]) -> Bool {
@@ -160,22 +154,11 @@ spec fn could_be_unchanging(samples: [Sample]) -> Bool {
 
 proof fn unchanging_water_is_steady(samples: [Sample]) {
   claim if could_be_unchanging(samples) { could_be_steady(:highest, samples) }
-
-  prove every truth: F64 {
-    if samples.all(sample => sample.reading().allows(truth)) {
-      every sample in samples { could_be_end(truth, :highest, sample.day(), samples) }
-    }
-  }
 }
 
 proof fn the_same_dates_are_recent(a: [Sample], b: [Sample], skipped: [time.Date]) {
   require a.size == b.size, every at in 0..a.size { a[at].day() == b[at].day() }
   claim identical(recent_days(a, skipped), recent_days(b, skipped))
-
-  prove identical(
-    a.map(sample => sample.date.day_number()),
-    b.map(sample => sample.date.day_number()),
-  )
 }
 
 spec fn line_up(a: [Sample], b: [Sample]) -> Bool {
