@@ -47,6 +47,14 @@ fn with_tool(scene: fn()) {
   scenarios.run(main, autostart: false, files: [("in", samples)], scene)
 }
 
+// Runs the tool once, with this as its standard input. It has to succeed and print just this
+// report.
+fn expect_report(arguments: Str, input: Str, stdout: Str) {
+  with_tool(() => {
+    expect run_command(arguments, input: input) == CommandResult { stdout }
+  })
+}
+
 fn refused(exit_code: u8, message: Str) -> CommandResult {
   CommandResult { exit_code, stderr: "welltrend: {message}\n" }
 }
@@ -157,32 +165,29 @@ test "names that look the same are one well and one contaminant, in an option to
   ]
 
   input = "well,contaminant,date,result\n" + rows.join("\n")
-  with_tool(() => {
-    run = run_command("- --alpha 0.05 --limit vinyl\u{a0}chloride=7", input: input)
-    expect run == CommandResult {
-      stdout: """
-        Mann-Kendall trend test, two-sided, at significance level 0.05
+  stdout = """
+    Mann-Kendall trend test, two-sided, at significance level 0.05
 
-        Well  Contaminant     Limit  Samples  Nondetects  Over  Inconclusive  Trend
-        MW 1  vinyl chloride      7        8           0     1             0  INCREASING
-        MW1   vinyl chloride      7        1           0     0             0  insufficient data
+    Well  Contaminant     Limit  Samples  Nondetects  Over  Inconclusive  Trend
+    MW 1  vinyl chloride      7        8           0     1             0  INCREASING
+    MW1   vinyl chloride      7        1           0     0             0  insufficient data
 
-        MW 1, vinyl chloride (limit 7)
-          OVER THE LIMIT:
-            2022-04-15  8
-          Trend: INCREASING
-            Dates: 8 from 2015-04-15 to 2022-04-15, 8 usable, 8 detected
-            Pairs: 28 rising, 0 falling, 0 tied, 0 uncertain
-            Score: 28, variance 65.33, p < 0.0001 (exact)
+    MW 1, vinyl chloride (limit 7)
+      OVER THE LIMIT:
+        2022-04-15  8
+      Trend: INCREASING
+        Dates: 8 from 2015-04-15 to 2022-04-15, 8 usable, 8 detected
+        Pairs: 28 rising, 0 falling, 0 tied, 0 uncertain
+        Score: 28, variance 65.33, p < 0.0001 (exact)
 
-        MW1, vinyl chloride (limit 7)
-          Every result is within the limit.
-          Trend: insufficient data, as the test needs 4 usable dates, 2 detected
-            Dates: 1 from 2022-04-15 to 2022-04-15, 1 usable, 1 detected
+    MW1, vinyl chloride (limit 7)
+      Every result is within the limit.
+      Trend: insufficient data, as the test needs 4 usable dates, 2 detected
+        Dates: 1 from 2022-04-15 to 2022-04-15, 1 usable, 1 detected
 
-        """,
-    }
-  })
+    """
+
+  expect_report("- --alpha 0.05 --limit vinyl\u{a0}chloride=7", input, stdout)
 }
 
 test "a mistake in the file stops the run, with no report" with scenarios {
@@ -263,10 +268,7 @@ test "reads flagged nondetects and estimates, though told to ignore the column" 
 
     """
 
-  arguments = "- --alpha 0.05 --limit benzene=5 --ignore-column qualifier"
-  with_tool(() => {
-    expect run_command(arguments, input: input) == CommandResult { stdout }
-  })
+  expect_report("- --alpha 0.05 --limit benzene=5 --ignore-column qualifier", input, stdout)
 }
 
 test "an unknown qualifier is refused until an option gives its meaning" with scenarios {
@@ -365,10 +367,7 @@ test "lists and counts rejected results, and uses none of them" with scenarios {
 
     """
 
-  arguments = "- --alpha 0.05 --limit benzene=5"
-  with_tool(() => {
-    expect run_command(arguments, input: input) == CommandResult { stdout }
-  })
+  expect_report("- --alpha 0.05 --limit benzene=5", input, stdout)
 }
 
 test "says when rejected results help to hide the order of most pairs" with scenarios {
@@ -407,9 +406,7 @@ test "says when rejected results help to hide the order of most pairs" with scen
 
     """
 
-  with_tool(() => {
-    expect run_command("- --alpha 0.05 --limit lead=15", input: input) == CommandResult { stdout }
-  })
+  expect_report("- --alpha 0.05 --limit lead=15", input, stdout)
 }
 
 test "compares and shows results in the unit of their limit" with scenarios {
@@ -452,10 +449,7 @@ test "compares and shows results in the unit of their limit" with scenarios {
 
     """
 
-  arguments = "- --alpha 0.05 --limit benzene=4.1ug/L --limit lead=15"
-  with_tool(() => {
-    expect run_command(arguments, input: input) == CommandResult { stdout }
-  })
+  expect_report("- --alpha 0.05 --limit benzene=4.1ug/L --limit lead=15", input, stdout)
 }
 
 test "reads a laboratory's own codes along with its units" with scenarios {
@@ -495,9 +489,7 @@ test "reads a laboratory's own codes along with its units" with scenarios {
     """
 
   arguments = "- --alpha 0.05 --limit 'arsenic=0.01 mg/L' --limit radium=5pCi/L --qualifier B=J --qualifier D=none --qualifier ub=U"
-  with_tool(() => {
-    expect run_command(arguments, input: input) == CommandResult { stdout }
-  })
+  expect_report(arguments, input, stdout)
 }
 
 // Runs the tool on one result from each of several wells. Each comes with its unit, as in "2,ug/L".
@@ -648,9 +640,7 @@ test "types match as names do, and a well with no remaining rows gets no line" w
 
   arguments = "- --alpha 0.05 --limit benzene=5ug/L --skip-type 'field dup' --skip-type tb "
     + "--skip-type TB --ignore-column 'sample type'"
-  with_tool(() => {
-    expect run_command(arguments, input: input) == CommandResult { stdout }
-  })
+  expect_report(arguments, input, stdout)
 }
 
 const regular_rows = """
@@ -678,9 +668,7 @@ test "says so if no row was skipped" with scenarios {
 
     """
 
-  with_tool(() => {
-    expect run_command(skip_fd, input: regular_rows) == CommandResult { stdout }
-  })
+  expect_report(skip_fd, regular_rows, stdout)
 }
 
 test "a skipped row is still listed if it's over the limit, inconclusive or rejected"
@@ -738,9 +726,7 @@ test "a skipped row is still listed if it's over the limit, inconclusive or reje
 
     """
 
-  with_tool(() => {
-    expect run_command(skip_fd, input: input) == CommandResult { stdout }
-  })
+  expect_report(skip_fd, input, stdout)
 }
 
 test "skipped rows are still checked, and need a limit that fits them" with scenarios {
@@ -858,10 +844,7 @@ test "a change of reporting limit isn't a trend, even with estimates below it" w
 
     """
 
-  arguments = "- --alpha 0.05 --limit benzene=5"
-  with_tool(() => {
-    expect run_command(arguments, input: input) == CommandResult { stdout }
-  })
+  expect_report("- --alpha 0.05 --limit benzene=5", input, stdout)
 }
 
 test "only remaining, unrejected rows decide which results count as nondetects" with scenarios {
@@ -905,9 +888,7 @@ test "only remaining, unrejected rows decide which results count as nondetects" 
     """
 
   arguments = "- --alpha 0.05 --limit benzene=100ug/L --qualifier B=J --skip-type DL"
-  with_tool(() => {
-    expect run_command(arguments, input: input) == CommandResult { stdout }
-  })
+  expect_report(arguments, input, stdout)
 }
 
 test "README.md's example export shows a rise" with scenarios {
@@ -1043,10 +1024,7 @@ test "skipping a well's last years doesn't leave it with no trend found" with sc
 
     """
 
-  arguments = "- --alpha 0.05 --limit benzene=1000 --skip-type DL"
-  with_tool(() => {
-    expect run_command(arguments, input: input) == CommandResult { stdout }
-  })
+  expect_report("- --alpha 0.05 --limit benzene=1000 --skip-type DL", input, stdout)
 }
 
 test "one old spike doesn't make years of high detection limits reassuring" with scenarios {
@@ -1136,31 +1114,28 @@ test "one old spike doesn't make years of high detection limits reassuring" with
 
     """
 
-  arguments = "- --alpha 0.05 --limit benzene=1000"
-  with_tool(() => {
-    expect run_command(arguments, input: input) == CommandResult { stdout }
+  expect_report("- --alpha 0.05 --limit benzene=1000", input, stdout)
+}
+
+// Changes one byte of a valid input, or truncates the input there. A report will do, and so will a
+// refusal.
+fn check_damaged(valid: [u8], position: u16, new_byte: u8?, given: [Text], meanings: [Text] = []) {
+  var input = copy valid
+  index = Int(position) % input.size
+  if new_byte is some(byte) { input[index] = byte } else { input.truncate(index) }
+  allowed = limits.parse(given)
+  codes = qualifiers.parse(meanings)
+  _ = tasks.isolated(limits: tasks.Limits { cpu: :total(1s), memory: 1 << 28 }, () => {
+    report.write(sample_file.parse(input, [], codes, allowed), allowed, 0.05).size catch _ { 0 }
   })
 }
 
-// Changes one byte of a valid input, or truncates the input there.
 test "damaged input doesn't hang or crash the program" (position: u16, new_byte: u8?) {
-  var input = copy samples.bytes
-  index = Int(position) % input.size
-  if new_byte is some(byte) { input[index] = byte } else { input.truncate(index) }
-  allowed = limits.parse(["lead=15", "benzene=5"])
-  _ = tasks.isolated(
-    limits: tasks.Limits { cpu: :total(1s), memory: 1 << 28 },
-    () => report.write(sample_file.parse(input), allowed, 0.05).size catch _ { 0 },
-  )
+  check_damaged(samples, position, new_byte, ["lead=15", "benzene=5"])
 }
 
 test "a damaged export doesn't crash the program" (position: u16, new_byte: u8?) {
-  var input = copy example_export
-  index = Int(position) % input.size
-  if new_byte is some(byte) { input[index] = byte } else { input.truncate(index) }
-  allowed = limits.parse(["benzene=5ug/L"])
-  codes = qualifiers.parse(["B=J"])
-  _ = report.write(sample_file.parse(input, [], codes, allowed), allowed, 0.05).size catch _ { 0 }
+  check_damaged(example_export, position, new_byte, ["benzene=5ug/L"], ["B=J"])
 }
 
 test "a reader that goes away ends the tool with 141" with scenarios {
