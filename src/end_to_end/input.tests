@@ -1,0 +1,93 @@
+// How the file is read, and the mistakes in it that stop the run.
+import server/scenarios { CommandResult, run_command }
+import ../main { expect_report, expected, options, refused, samples, with_tool }
+
+test "names that look the same are one well and one contaminant, in an option too" with scenarios {
+  rows = [
+    "MW 1,vinyl chloride,2015-04-15,1",
+    "MW\u{a0}1,vinyl\u{a0}chloride,2016-04-15,2",
+    "MW 1\u{200b},Vinyl  Chloride,2017-04-15,3",
+    "mw  1,vinyl chlo\u{ad}ride,2018-04-15,4",
+    "\u{feff}MW 1,vinyl chloride,2019-04-15,5",
+    "MW\t1,vinyl\u{a0}chloride,2020-04-15,6",
+    "M\u{ad}W \u{2060} 1,Vinyl  Chloride,2021-04-15,7",
+    "\u{200e}MW\u{202f}1\u{200f},vinyl chlo\u{ad}ride,2022-04-15,8",
+    "MW1,vinyl chloride,2022-04-15,1",
+  ]
+
+  input = "well,contaminant,date,result\n" + rows.join("\n")
+  stdout = """
+    Mann-Kendall trend test, two-sided, at significance level 0.05
+
+    Well  Contaminant     Limit  Samples  Nondetects  Over  Inconclusive  Trend
+    MW 1  vinyl chloride      7        8           0     1             0  INCREASING
+    MW1   vinyl chloride      7        1           0     0             0  insufficient data
+
+    MW 1, vinyl chloride (limit 7)
+      OVER THE LIMIT:
+        2022-04-15  8
+      Trend: INCREASING
+        Dates: 8 from 2015-04-15 to 2022-04-15, 8 usable, 8 detected
+        Pairs: 28 rising, 0 falling, 0 tied, 0 uncertain
+        Score: 28, variance 65.33, p < 0.0001 (exact)
+
+    MW1, vinyl chloride (limit 7)
+      Every result is within the limit.
+      Trend: insufficient data, as the test needs 4 usable dates, 2 detected
+        Dates: 1 from 2022-04-15 to 2022-04-15, 1 usable, 1 detected
+
+    """
+
+  expect_report("- --alpha 0.05 --limit vinyl\u{a0}chloride=7", input, stdout)
+}
+
+test "a mistake in the file stops the run, with no report" with scenarios {
+  with_tool(() => {
+    expect run_command("- {options}", input: samples + "\nMW-2,benzene,2021-01-01,")
+      == refused(1, "line 9: the result is empty")
+  })
+}
+
+test "an extra column is refused until it's named as one to ignore" with scenarios {
+  input = samples.lines().map(line => "{line},Lab\n").join("")
+  with_tool(() => {
+    run = run_command("- {options} --ignore-column notes", input: input)
+    expect run.exit_code == 1 and run.stderr.contains(`pass --ignore-column "lab"`)
+    expect run_command("- {options} --ignore-column LAB", input: input)
+      == CommandResult { stdout: expected }
+  })
+}
+
+test "ditto marks stop the run, and so does a note of two lines" with scenarios {
+  ditto_columns = """
+    well,contaminant,date,result,lab,method,sampler
+    MW-1,benzene,2020-04-15,1,Acme,8260,JS
+    MW-1,benzene,2021-04-15,2,",","
+    MW-1,benzene,2022-04-15,60,",","
+    """
+
+  mistyped_date = """
+    well,contaminant,date,result,lab
+    MW-1,benzene,2020-04-15,1,Acme
+    MW-1,benzene,2021-04-15,2,"
+    MW-1,benzene,2022-4-15,60,"
+    """
+
+  note = """
+    well,contaminant,date,result,note
+    MW-1,benzene,2020-04-15,1,"bottles 1, 2"
+    MW-1,benzene,2021-04-15,2,"2"" casing"
+    MW-1,benzene,2022-04-15,3,"cloudy
+    resampled"
+    MW-1,benzene,2023-04-15,4,
+    """
+
+  ignored = ["lab", "method", "sampler", "note"].map(name => "--ignore-column {name}").join(" ")
+  problem = "a cell holds a line break: remove the stray quote or the line break"
+  with_tool(() => {
+    for (input, line) in [(ditto_columns, 3), (mistyped_date, 3), (note, 4)] {
+      expect run_command("- {options} {ignored}", input: input)
+        == refused(1, "line {line}: {problem}")
+    }
+  })
+}
