@@ -208,3 +208,43 @@ test "says when rejected results help to hide the order of most pairs" with scen
 
   expect_report("- --alpha 0.05 --limit lead=15", input, stdout)
 }
+
+test "a date's results are listed by rank, and equal ones in the order of their rows"
+    with scenarios {
+  input = """
+    well,contaminant,date,result,unit,qualifier
+    MW-1,lead,2023-04-15,0.04,mg/L,R
+    MW-1,lead,2023-04-15,<40,ug/L,R
+    MW-1,lead,2023-04-15,,mg/L,R
+    MW-1,lead,2023-04-15,2,ug/L,R
+    MW-1,lead,2024-04-15,18,ug/L,J
+    MW-1,lead,2024-04-15,0.018,mg/L,
+    MW-1,lead,2022-04-15,18,ug/L,
+    MW-1,lead,2022-04-15,18,ug/L,J
+
+    """
+
+  stdout = """
+    Mann-Kendall trend test, two-sided, at significance level 0.05
+
+    Well  Contaminant    Limit  Samples  Nondetects  Over  Inconclusive  Rejected  Trend
+    MW-1  lead         15 ug/L        8           0     4             0         4  insufficient data
+
+    MW-1, lead (limit 15 ug/L)
+      OVER THE LIMIT:
+        2022-04-15  18
+        2022-04-15  18 (estimated)
+        2024-04-15  18 (estimated)
+        2024-04-15  18
+      Rejected, and not used:
+        2023-04-15  no result
+        2023-04-15  2
+        2023-04-15  <40
+        2023-04-15  40
+      Trend: insufficient data, as the test needs 4 usable dates, 2 detected
+        Dates: 3 from 2022-04-15 to 2024-04-15, 2 usable, 2 detected
+
+    """
+
+  expect_report("- --alpha 0.05 --limit lead=15ug/L", input, stdout)
+}

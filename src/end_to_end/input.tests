@@ -91,3 +91,113 @@ test "ditto marks stop the run, and so does a note of two lines" with scenarios 
     }
   })
 }
+
+test "a long record on standard input is tested by the normal approximation" with scenarios {
+  input = """
+    well,contaminant,date,result
+    MW-1,benzene,1999-04-15,31
+    MW-1,benzene,2000-04-15,22
+    MW-1,benzene,2001-04-15,27
+    MW-1,benzene,2002-04-15,<20
+    MW-1,benzene,2003-04-15,35
+    MW-1,benzene,2004-04-15,18
+    MW-1,benzene,2005-04-15,24
+    MW-1,benzene,2006-04-15,29
+    MW-1,benzene,2007-04-15,14
+    MW-1,benzene,2008-04-15,22
+    MW-1,benzene,2009-04-15,<10
+    MW-1,benzene,2010-04-15,26
+    MW-1,benzene,2011-04-15,12
+    MW-1,benzene,2012-04-15,19
+    MW-1,benzene,2013-04-15,9
+    MW-1,benzene,2014-04-15,25
+    MW-1,benzene,2015-04-15,16
+    MW-1,benzene,2016-04-15,<5
+    MW-1,benzene,2017-04-15,21
+    MW-1,benzene,2018-04-15,11
+    MW-1,benzene,2019-04-15,28
+    MW-1,benzene,2020-04-15,7
+    MW-1,benzene,2021-04-15,17
+    MW-1,benzene,2022-04-15,13
+    MW-1,benzene,2023-04-15,23
+    MW-1,benzene,2024-04-15,8
+
+    """
+
+  stdout = """
+    Mann-Kendall trend test, two-sided, at significance level 0.05
+
+    Well  Contaminant  Limit  Samples  Nondetects  Over  Inconclusive  Trend
+    MW-1  benzene         30       26           3     2             0  decreasing
+
+    MW-1, benzene (limit 30)
+      OVER THE LIMIT:
+        1999-04-15  31
+        2003-04-15  35
+      Trend: decreasing
+        Dates: 26 from 1999-04-15 to 2024-04-15, 26 usable, 23 detected
+        Pairs: 104 rising, 203 falling, 1 tied, 17 uncertain
+        Score: -99, variance 1984.33, p = 0.0278 (normal approximation)
+
+    """
+
+  expect_report("- -a 0.05 -l benzene=30", input, stdout)
+}
+
+test "reports on a file as a spreadsheet saves it" with scenarios {
+  input = "\u{feff}Result, Date ,Contaminant,Well\r\n<3e-2,2023-04-15,\"1,1-DCE\",MW-1\r\n"
+    + ",,,\r\n\r\n2.5E-2,2024-02-29,\"1,1-DCE\",MW-1\r\n,\r\n"
+
+  stdout = """
+    Mann-Kendall trend test, two-sided, at significance level 0.05
+
+    Well  Contaminant  Limit  Samples  Nondetects  Over  Inconclusive  Trend
+    MW-1  1,1-DCE          0        2           1     1             1  insufficient data
+
+    MW-1, 1,1-DCE (limit 0)
+      OVER THE LIMIT:
+        2024-02-29  0.025
+      Inconclusive, as the detection limit is above the allowed limit:
+        2023-04-15  <0.03
+      Trend: insufficient data, as the test needs 4 usable dates, 2 detected
+        Dates: 2 from 2023-04-15 to 2024-02-29, 1 usable, 1 detected
+
+    """
+
+  expect_report("- --alpha 0.05 --limit 1,1-DCE=0 --limit zinc=5mg/L", input, stdout)
+}
+
+test "a mistake in a row comes before the options that don't fit the file" with scenarios {
+  input = """
+    well,contaminant,date,result
+    MW-1,lead,2023-04-15,4
+    MW-1,zinc,2023-04-15,4
+    MW-1,lead,2024-04-15,0
+
+    """
+
+  with_tool(() => {
+    expect run_command("- --alpha 0.05 --limit lead=15ug/L --skip-type FD", input: input)
+      == refused(
+        1,
+        `line 4: "0" isn't a result: write a number above 0, or for a nondetect, `
+          + "< and its detection limit, as in <0.5",
+      )
+  })
+}
+
+test "each contaminant with no limit is named once, as it was first written" with scenarios {
+  input = """
+    well,contaminant,date,result
+    MW-1,zinc,2024-04-15,4
+    MW-1,lead,2024-04-15,40
+    MW-2,arsenic,2024-04-15,2
+    MW-2,Zinc,2024-04-15,3
+
+    """
+
+  with_tool(() => {
+    expect run_command("- --alpha 0.05 --limit lead=15", input: input)
+      == refused(2, "no --limit was given for zinc; arsenic")
+  })
+}

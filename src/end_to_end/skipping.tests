@@ -221,3 +221,53 @@ test "skipping needs a type, its column and a row that remains" with scenarios {
       == refused(1, "line 1: every row below the header is skipped by its sample type")
   })
 }
+
+test "the rows of two skipped types are listed, even one with no result" with scenarios {
+  input = """
+    well,contaminant,date,result,qualifier,sample type
+    Blank,lead,2024-04-15,16,,EB
+    MW-1,lead,2024-04-15,14,,N
+    MW-1,lead,2024-04-15,15,,FD
+    MW-1,lead,2024-04-15,17,J,FD
+    MW-2,lead,2024-04-15,20,,N
+    MW-2,lead,2023-04-15,30,,FD
+    MW-2,lead,2023-04-15,,R,FD
+    MW-2,lead,2022-04-15,<20,J,FD
+
+    """
+
+  stdout = """
+    Mann-Kendall trend test, two-sided, at significance level 0.05
+    Rows skipped by sample type: 6
+    Of those, listed below but not counted in the table: 3 over the limit, 1 inconclusive, 1 rejected
+
+    Well  Contaminant  Limit  Samples  Nondetects  Over  Inconclusive  Trend
+    MW-1  lead            15        1           0     0             0  insufficient data
+    MW-2  lead            15        1           0     1             0  insufficient data
+
+    Blank, lead (limit 15)
+      OVER THE LIMIT:
+        2024-04-15  16 (skipped)
+      Every row was skipped, so there's no trend test.
+
+    MW-1, lead (limit 15)
+      OVER THE LIMIT:
+        2024-04-15  17 (estimated) (skipped)
+      Trend: insufficient data, as the test needs 4 usable dates, 2 detected
+        Dates: 1 from 2024-04-15 to 2024-04-15, 1 usable, 1 detected
+
+    MW-2, lead (limit 15)
+      OVER THE LIMIT:
+        2024-04-15  20
+        2023-04-15  30 (skipped)
+      Inconclusive, as the detection limit is above the allowed limit:
+        2022-04-15  <20 (skipped)
+      Rejected, and not used:
+        2023-04-15  no result (skipped)
+      Trend: insufficient data, as the test needs 4 usable dates, 2 detected
+        Dates: 1 from 2024-04-15 to 2024-04-15, 1 usable, 1 detected
+
+    """
+
+  expect_report("- --alpha 0.05 --limit lead=15 --skip-type FD --skip-type EB", input, stdout)
+}
