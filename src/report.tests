@@ -1,12 +1,16 @@
 // Reports on one well that was sampled once a year, and has these results. A slash joins results
-// from one date.
-fn report_on(results: Str, alpha: Alpha = 0.05) -> Text {
-  var file = "well,contaminant,date,result\n"
+// from one date. Any last rows are whole lines, which end with a qualifier.
+fn report_on(results: Str, alpha: Alpha = 0.05, last_rows: Str = "") -> Text {
+  var file = "well,contaminant,date,result,qualifier\n"
   for year, outcomes in results.words().list() {
-    for outcome in outcomes.split('/') { file.add("A,lead,{2000 + year}-01-01,{outcome}\n") }
+    for outcome in outcomes.split('/') { file.add("A,lead,{2000 + year}-01-01,{outcome},\n") }
   }
 
-  write(sample_file.parse(file), limits.parse(["lead=15"]), alpha)
+  report_of(sample_file.parse(file + last_rows), alpha)
+}
+
+fn report_of(all: [Series], alpha: Alpha = 0.05) -> Text {
+  write(all, limits.parse(["lead=15", "zinc=15"]), alpha)
 }
 
 test "words each verdict, and says why the data is insufficient" {
@@ -107,12 +111,7 @@ test "rejected results are part of the reason only if a date has nothing else" {
     ("B,lead,1999-01-01,7,R\nA,zinc,1999-01-01,7,R\n", "nondetects"),
   )
 
-  var file = "well,contaminant,date,result,qualifier\n"
-  for year, outcomes in (measured + ending.repeat(4)).words().list() {
-    for outcome in outcomes.split('/') { file.add("A,lead,{2000 + year}-01-01,{outcome},\n") }
-  }
-
-  text = write(sample_file.parse(file + last_rows), limits.parse(["lead=15", "zinc=15"]), 0.05)
+  text = report_on(measured + ending.repeat(4), last_rows: last_rows)
   start = if is_split { "lowest result tells too little" } else { "Trend: insufficient data" }
   expect text.contains("{start}, as {cause} hide the order of most pairs")
 }
@@ -124,7 +123,7 @@ test "a well with an inconclusive result isn't called within its limit" {
 test "only a result that's over the limit is marked as estimated" {
   file = "well,contaminant,date,result,qualifier\n"
     + ["16,J", "<17,J", "18,UJ", "19,"].map(cells => "A,lead,2020-01-01,{cells}\n").join("")
-  text = write(sample_file.parse(file), limits.parse(["lead=15"]), 0.05)
+  text = report_of(sample_file.parse(file))
   expect text.contains("  16 (estimated)\n") and text.count("estimated") == 1
 }
 
@@ -138,11 +137,11 @@ test "a rounded p-value stays on its side of the significance level" {
 test "a name can't add a line to the report, or control the terminal" {
   var all = sample_file.parse("well,contaminant,date,result\nA,lead,2020-01-01,1")
   all[0].well = "A\nB\u{1b}[2J"
-  text = write(all, limits.parse(["lead=15"]), 0.05)
+  text = report_of(all)
   expect not text.contains("\nB") and not text.contains("\u{1b}")
 }
 
 test "shows a limit in the unit of the results" {
   all = sample_file.parse("well,contaminant,date,result,unit\nA,lead,2020-01-01,1,ug/L")
-  expect write(all, limits.parse(["lead=15"]), 0.05).count("15 ug/L") == 2
+  expect report_of(all).count("15 ug/L") == 2
 }

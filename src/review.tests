@@ -213,6 +213,16 @@ test "a well whose last three dates couldn't have seen most of its results has n
   expect reassuring_after == 0
 }
 
+// Draws this many wells, the same ones on every run, and returns their verdicts.
+fn verdicts(wells: Size, draw: fn(edit random.Rng) -> List<Sample>) -> List<Verdict> {
+  var rng = random.new(2027)
+  List.filled_by(wells, _ => of(draw(edit rng), 1000.0, 0.05).verdict)
+}
+
+fn count_alarms(wells: Size, draw: fn(edit random.Rng) -> List<Sample>) -> Size {
+  verdicts(wells, draw).count(verdict => verdict is :increasing | :decreasing)
+}
+
 type Schedule = always_two | second_added | second_dropped | grows | irregular | busy_middle
 
 fn Schedule.samples_on_date(self, progress: F64, edit rng: random.Rng) -> Int {
@@ -226,36 +236,30 @@ fn Schedule.samples_on_date(self, progress: F64, edit rng: random.Rng) -> Int {
   }
 }
 
-// Counts the verdicts that pass the test among 1,000 wells. Their true concentrations are spread
-// evenly over a range of 100, which moves up by `rise` from the first date to the last.
-fn count_wells(
-  schedule: Schedule,
+// Draws a well whose true concentrations are spread evenly over a range of 100, which moves up by
+// `rise` from the first date to the last.
+fn Schedule.draw_well(
+  self,
   laboratory: Laboratory,
   dates: Size,
   rise: F64,
-  is_counted: fn(Verdict) -> Bool,
-) -> Int {
-  var rng = random.new(2027), wells = 0
-  for _ in 0..1000 {
-    var samples = List<Sample>()
-    for day in 0..dates {
-      progress = F64(day) / F64(dates)
-      for _ in 0..schedule.samples_on_date(progress, edit rng) {
-        truth = F64(1 + rng.below(100)) + rise * progress
-        samples.push(on_day(day + 1, laboratory.measure(truth, progress)))
-      }
+  edit rng: random.Rng,
+) -> List<Sample> {
+  var samples = List<Sample>()
+  for day in 0..dates {
+    progress = F64(day) / F64(dates)
+    for _ in 0..@samples_on_date(progress, edit rng) {
+      truth = F64(1 + rng.below(100)) + rise * progress
+      samples.push(on_day(day + 1, laboratory.measure(truth, progress)))
     }
-
-    if is_counted(of(samples, 1000.0, 0.05).verdict) { wells += 1 }
   }
 
-  wells
+  samples
 }
 
 test "noisy wells with no trend raise few false alarms, however many samples a date has" {
-  alarms = count_wells(each(Schedule.all), each(Laboratory.all), each(12, 30), 0.0, verdict => {
-    verdict is :increasing | :decreasing
-  })
+  (schedule, laboratory, dates) = (each(Schedule.all), each(Laboratory.all), each(12, 30))
+  alarms = count_alarms(1000, (edit rng) => schedule.draw_well(laboratory, dates, 0.0, edit rng))
 
   // One well in twenty is 50, and the standard error of that count is 7.
   expect alarms <= 70
@@ -275,8 +279,7 @@ test "noisy wells with no trend raise few false alarms when a date's detection l
   history = mixed_limits[each(0..mixed_limits.size)]
   periods = if each(false, true) { history.reversed() } else { history }
   dates = 240
-  var rng = random.new(2027), alarms = 0
-  for _ in 0..200 {
+  alarms = count_alarms(200, (edit rng) => {
     var samples = List<Sample>()
     for at in 0..dates {
       date = time.Date.of(2000 + at / 12, 1 + at % 12, 1) else panic("the first of a month")
@@ -287,8 +290,8 @@ test "noisy wells with no trend raise few false alarms when a date's detection l
       }
     }
 
-    if of(samples, 1000.0, 0.05).verdict is :increasing | :decreasing { alarms += 1 }
-  }
+    samples
+  })
 
   // One well in twenty is 10, and the standard error of that count is 3.
   expect alarms <= 19
@@ -325,8 +328,7 @@ test "noisy wells with no trend raise few false alarms with estimates below a ch
   (dates, samples_on_a_date) = each((20, 1), (80, 1), (40, 2))
   is_sensitivity_fixed = each(true, false)
   is_falling = each(false, true)
-  var rng = random.new(2027), alarms = 0
-  for _ in 0..1000 {
+  alarms = count_alarms(1000, (edit rng) => {
     var periods = draw_practices(is_sensitivity_fixed, edit rng), samples = List<Sample>()
     if is_falling { periods.reverse() }
     for at in 0..dates {
@@ -336,14 +338,15 @@ test "noisy wells with no trend raise few false alarms with estimates below a ch
       }
     }
 
-    if of(samples, 1000.0, 0.05).verdict is :increasing | :decreasing { alarms += 1 }
-  }
+    samples
+  })
 
   // One well in twenty is 50, and the standard error of that count is 7.
   expect alarms <= 70
 }
 
 test "a real rise is still found when dates have several samples" {
-  found = count_wells(each(Schedule.all), :unchanged, 30, 150.0, verdict => verdict is :increasing)
-  expect found >= 950
+  schedule = each(Schedule.all)
+  found = verdicts(1000, (edit rng) => schedule.draw_well(:unchanged, 30, 150.0, edit rng))
+  expect found.count(verdict => verdict is :increasing) >= 950
 }
