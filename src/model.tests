@@ -3,7 +3,8 @@
 import random
 import shlex
 import time
-import ./review { Sample }
+import ./review
+import ./sample { Sample }
 import ./trend { Trend, Verdict }
 
 const wells: List<Text> = ["MW-1", "MW-10", "Öst, \"deep\""]

@@ -1,8 +1,10 @@
 // Reviews every series, and lays out the report.
 import printf
 import unicode
+import ./limit_check { Lists }
 import ./limits { Limits }
-import ./review { Lists, Review, Sample }
+import ./review { Review }
+import ./sample { Sample, dates_of }
 import ./sample_file { Series }
 import ./standing { Limit }
 import ./trend { Alpha, Shortage, Trend, Verdict }
@@ -15,15 +17,12 @@ data Entry { series: read Series, limit: Limit, review: Review, skipped: Lists }
 
 fn Entry.new(series: Series, limit: Limit, alpha: Alpha) -> Entry {
   // Only a skipped row's date has any part in a trend's verdict.
-  claim identical(
-    result.review,
-    review.of(series.samples, limit, alpha, review.dates_of(series.skipped)),
-  )
+  claim identical(result.review, review.of(series.samples, limit, alpha, dates_of(series.skipped)))
   claim result.skipped.are_those_of(series.skipped, limit)
 
   // Skipping never leaves a well with no trend found on the strength of old results alone.
   claim if result.review.verdict is :no_trend {
-    review.has_recent_usable_sample(series.samples, review.dates_of(series.skipped))
+    review.has_recent_usable_sample(series.samples, dates_of(series.skipped))
   }
 
   // Skipping never hides water that may really be over the limit, or a rejected result.
@@ -40,8 +39,8 @@ fn Entry.new(series: Series, limit: Limit, alpha: Alpha) -> Entry {
   Entry {
     series,
     limit,
-    review: review.of(series.samples, limit, alpha, review.dates_of(series.skipped)),
-    skipped: review.against_limit(series.skipped, limit),
+    review: review.of(series.samples, limit, alpha, dates_of(series.skipped)),
+    skipped: limit_check.of(series.skipped, limit),
   }
 }
 
@@ -152,7 +151,7 @@ fn result_text(sample: Sample) -> Text {
 fn trend_details(entry: Entry, alpha: Alpha) -> Text {
   reviewed = entry.review
   samples = entry.series.samples
-  dates = review.dates_of(samples)
+  dates = dates_of(samples)
   (some(first), some(last)) = (dates.min(), dates.max()) else panic("a sample remains")
   period = "from {first} to {last}"
 

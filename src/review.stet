@@ -2,23 +2,12 @@
 part proofs/review
 
 import time
+import ./limit_check { Lists }
 import ./pairs
-import ./qualifiers { Meaning }
-import ./reading { Concentration, Cutoff, Reading }
-import ./standing { Limit, Standing }
+import ./reading { Cutoff, Reading }
+import ./sample { Sample }
+import ./standing { Limit }
 import ./trend { Alpha, Trend, Verdict }
-
-pub data Sample { date: time.Date, reported: Reading, qualifier: Meaning = :plain }
-
-// What the counts and the trend go by. A rejected result's number is only ever shown.
-pub fn Sample.reading(self) -> Reading {
-  claim if @qualifier is :rejected { result is :unknown } else { identical(result, @reported) }
-
-  if @qualifier is :rejected { :unknown } else { @reported }
-}
-
-// The results that don't pass as within the limit. Each list has the oldest first.
-pub data Lists { over: List<Sample>, inconclusive: List<Sample>, rejected: List<Sample> }
 
 pub data Review {
   lists: Lists,
@@ -75,12 +64,9 @@ pub fn of(samples: [Sample], limit: Limit, alpha: Alpha, skipped: [time.Date] = 
           and (verdict is not :no_trend or has_recent_sensitive_sample(samples, skipped)))
   }
 
-  in_order = by_date_and_rank(samples)
-  lists = lists_of(in_order, limit)
-  prove lists.are_those_of(samples, limit)
-
+  lists = limit_check.of(samples, limit)
   cutoff = cutoff_of(samples)
-  counted = censor(in_order, cutoff)
+  counted = censor(by_date_and_rank(samples), cutoff)
   lows = one_per_date(counted, :lowest)
   highs = one_per_date(counted, :highest)
   recent = recent_days(samples, skipped)
@@ -102,46 +88,11 @@ pub fn of(samples: [Sample], limit: Limit, alpha: Alpha, skipped: [time.Date] = 
   Review { lists, cutoff, lowest, highest, verdict: confirm(of_both, recent, samples) }
 }
 
-// Checks samples against the limit, with no trend test. They may be in any order.
-pub fn against_limit(samples: [Sample], limit: Limit) -> Lists {
-  claim result.are_those_of(samples, limit)
-  claim every sample in samples {
-    if sample.qualifier is :rejected { result.rejected.has(sample) }
-  }
-
-  claim every sample in samples {
-    result.has(sample) or standing.of(sample.reading(), limit) is :within
-  }
-
-  lists_of(by_date_and_rank(samples), limit)
-}
-
-fn lists_of(in_order: [Sample], limit: Limit) -> Lists {
-  Lists {
-    over: with_standing(in_order, limit, :over),
-    inconclusive: with_standing(in_order, limit, :inconclusive),
-    rejected: as_reported(with_standing(in_order, limit, :unknown)),
-  }
-}
-
 fn by_date_and_rank(samples: [Sample]) -> List<Sample> {
   claim is_permutation(result, samples)
   claim is_oldest_first(result) and is_each_date_ranked(result)
 
   samples.sorted_by(sample => (sample.date.day_number(), sample.reading().rank()))
-}
-
-// Puts each date's rejected results in the order that they'd have if they counted.
-fn as_reported(rejected: [Sample]) -> List<Sample> {
-  claim is_permutation(result, rejected) and is_oldest_first(result)
-
-  rejected.sorted_by(sample => (sample.date.day_number(), sample.reported.rank()))
-}
-
-fn with_standing(samples: [Sample], limit: Limit, wanted: Standing) -> List<Sample> {
-  claim if is_oldest_first(samples) { is_oldest_first(result) }
-
-  samples.filter(sample => standing.of(sample.reading(), limit) == wanted)
 }
 
 // A laboratory that estimates 2 below its limit of 5 writes <5 only for water that's lower still.
@@ -166,12 +117,6 @@ fn cutoff_of(samples: [Sample]) -> Cutoff? {
   highest_limit = try limits.max_by(limit => limit)
   estimates = samples.filter_map(sample => sample.estimate())
   Cutoff(try estimates.filter(value => value < highest_limit).max_by(value => value))
-}
-
-fn Sample.estimate(self) -> Concentration? {
-  claim (result is not none) == (@qualifier is :estimated and @reading() is :detected(_))
-
-  if @qualifier is :estimated and @reported is :detected(value) { value } else { none }
 }
 
 // Returns the samples as the trend counts them.
@@ -303,8 +248,6 @@ fn trend_of(picked: [Sample], recent: [Int], alpha: Alpha) -> Trend {
   Trend { ..found, verdict: confirm(found.verdict, recent, picked) }
 }
 
-pub fn dates_of(samples: [Sample]) -> List<time.Date> { samples.map(sample => sample.date) }
-
 fn readings_of(samples: [Sample]) -> List<Reading> {
   claim result.size == samples.size
   claim every at, sample in samples { result[at] == sample.reading() }
@@ -360,25 +303,6 @@ pub proof fn only_dates_and_readings_count(
 }
 
 // The terms that the claims use.
-
-spec fn Sample.day(self) -> Int { @date.day_number() }
-
-// A sample is listed as many times as it was given, or not at all.
-pub spec fn Lists.are_those_of(self, samples: [Sample], limit: Limit) -> Bool {
-  over = samples.filter(sample => sample.reading() is :detected(value) and value > limit)
-  inconclusive = samples.filter(sample => sample.reading() is :below(bound) and bound > limit)
-  rejected = samples.filter(sample => sample.reading() is :unknown)
-  is_permutation(@over, over)
-    and is_oldest_first(@over)
-    and is_permutation(@inconclusive, inconclusive)
-    and is_oldest_first(@inconclusive)
-    and is_permutation(@rejected, rejected)
-    and is_oldest_first(@rejected)
-}
-
-pub spec fn Lists.has(self, sample: Sample) -> Bool {
-  @over.has(sample) or @inconclusive.has(sample) or @rejected.has(sample)
-}
 
 spec fn is_estimate_below_a_limit(sample: Sample, samples: [Sample]) -> Bool {
   sample.qualifier is :estimated

@@ -1,5 +1,6 @@
 import random
 import ./helpers { Laboratory, Small, or_unknown, series }
+import ./qualifiers { Meaning }
 
 fn on_day(day: Int, reading: Reading) -> Sample {
   Sample { date: time.Date.of(2020, 1, day) else panic("a day in January"), reported: reading }
@@ -169,7 +170,7 @@ test "a rejected result's number changes nothing but its own line" (
 
 test "the limit check alone gives the lists of a whole review" (taken: List<(Day, Small?)>) {
   samples = taken.map(((day, small)) => on_day(day, or_unknown(small)))
-  expect against_limit(samples, 3.0) == of(samples, 3.0, 0.3).lists
+  expect limit_check.of(samples, 3.0) == of(samples, 3.0, 0.3).lists
 }
 
 // Draws a record with no trend, which may have spikes, estimates and several samples on a date.

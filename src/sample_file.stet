@@ -7,7 +7,7 @@ import ./names
 import ./qualifiers { Meaning, Qualifiers }
 import ./reading { Concentration, Reading }
 import ./result_cell
-import ./review { Sample }
+import ./sample { Sample }
 import ./sample_types { SkippedTypes }
 import ./units
 
