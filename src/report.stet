@@ -20,11 +20,6 @@ fn Entry.new(series: Series, limit: Limit, alpha: Alpha) -> Entry {
   claim identical(result.review, review.of(series.samples, limit, alpha, dates_of(series.skipped)))
   claim result.skipped.are_those_of(series.skipped, limit)
 
-  // Skipping never leaves a well with no trend found on the strength of old results alone.
-  claim if result.review.verdict is :no_trend {
-    review.has_recent_usable_sample(series.samples, dates_of(series.skipped))
-  }
-
   // Skipping never hides water that may really be over the limit, or a rejected result.
   claim every sample in series.skipped {
     every truth: F64 {

@@ -4,6 +4,10 @@ part proofs/review
 import time
 import ./limit_check { Lists }
 import ./pairs
+import ./point {
+  Point, by_date_and_rank, is_each_date_ranked, is_no_higher, is_oldest_first, points_of,
+  readings_of,
+}
 import ./reading { Cutoff, Reading }
 import ./sample { Sample }
 import ./standing { Limit }
@@ -30,30 +34,31 @@ pub fn of(samples: [Sample], limit: Limit, alpha: Alpha, skipped: [time.Date] = 
   }
 
   // Nor is there one if every date's lowest concentration could have been the same, or its highest.
-  claim if could_be_steady(:lowest, samples) or could_be_steady(:highest, samples) {
+  spec all = points_of(samples)
+  claim if could_be_steady(:lowest, all) or could_be_steady(:highest, all) {
     result.verdict is not :increasing | :decreasing
   }
 
   // Too little usable data is never presented as a stable well, however many samples share a date.
   claim match result.verdict {
-    :no_trend => usable_dates(samples) >= 8 and detected_dates(samples) >= 2
-    :increasing | :decreasing => usable_dates(samples) >= 4 and detected_dates(samples) >= 2
+    :no_trend => usable_dates(all) >= 8 and detected_dates(all) >= 2
+    :increasing | :decreasing => usable_dates(all) >= 4 and detected_dates(all) >= 2
     :insufficient(_) => true
   }
 
   // Nor is a well with nothing usable on its last three dates.
-  claim if result.verdict is :no_trend { has_recent_usable_sample(samples, skipped) }
+  claim if result.verdict is :no_trend { has_recent_usable_sample(all, skipped) }
 
   // A rise or a fall needs two samples, from different dates, that are certainly in that order.
-  claim if result.verdict is :increasing { has_certain_rise(samples) }
-  claim if result.verdict is :decreasing { has_certain_fall(samples) }
+  claim if result.verdict is :increasing { has_certain_rise(all) }
+  claim if result.verdict is :decreasing { has_certain_fall(all) }
 
   // A well gets a verdict exactly when its lowest and its highest results both give it. But it
   // never has no trend if its last three dates have only skipped rows, rejected results, or
   // nondetects above most of its detected results.
   claim identical(result.cutoff, cutoff_of(samples))
-  spec sorted = censor(by_date_and_rank(samples), result.cutoff)
-  spec days = recent_days(samples, skipped)
+  spec sorted = censor(by_date_and_rank(all), result.cutoff)
+  spec days = recent_days(all, skipped)
   claim identical(result.lowest, trend_of(one_per_date(sorted, :lowest), days, alpha))
   claim identical(result.highest, trend_of(one_per_date(sorted, :highest), days, alpha))
   claim every verdict: Verdict {
@@ -61,38 +66,32 @@ pub fn of(samples: [Sample], limit: Limit, alpha: Alpha, skipped: [time.Date] = 
       or (result.verdict == verdict)
         == (result.lowest.verdict == verdict
           and result.highest.verdict == verdict
-          and (verdict is not :no_trend or has_recent_sensitive_sample(samples, skipped)))
+          and (verdict is not :no_trend or has_recent_sensitive_sample(all, skipped)))
   }
 
   lists = limit_check.of(samples, limit)
   cutoff = cutoff_of(samples)
-  counted = censor(by_date_and_rank(samples), cutoff)
+  points = points_of(samples)
+  counted = censor(by_date_and_rank(points), cutoff)
   lows = one_per_date(counted, :lowest)
   highs = one_per_date(counted, :highest)
-  recent = recent_days(samples, skipped)
+  recent = recent_days(points, skipped)
   highest = trend_of(highs, recent, alpha)
   lowest = if lows == highs { highest } else { trend_of(lows, recent, alpha) }
   prove if lows == highs { identical(lows, highs) }
-  prove are_backed_by(highs, samples)
-  proof counted_dates_are_real(highs, samples)
-  proof recent_dates_are_real(highs, recent, samples, skipped)
-  proof recent_limits_are_real(recent, samples, skipped)
-  proof counted_changes_are_real(highs, samples)
-  proof a_steady_end_has_no_changes(lows, :lowest, counted, samples)
-  proof a_steady_end_has_no_changes(highs, :highest, counted, samples)
-  proof unchanging_water_is_steady(samples)
+  prove are_backed_by(highs, points)
+  proof counted_dates_are_real(highs, points)
+  proof recent_dates_are_real(highs, recent, points, skipped)
+  proof recent_limits_are_real(recent, points, skipped)
+  proof counted_changes_are_real(highs, points)
+  proof a_steady_end_has_no_changes(lows, :lowest, counted, points)
+  proof a_steady_end_has_no_changes(highs, :highest, counted, points)
+  proof unchanging_water_is_steady(points)
 
   // Neither test counts every detected result, so the recent detection limits could pass both and
   // still be above most of the well's.
   of_both = agreed(lowest.verdict, highest.verdict)
-  Review { lists, cutoff, lowest, highest, verdict: confirm(of_both, recent, samples) }
-}
-
-fn by_date_and_rank(samples: [Sample]) -> List<Sample> {
-  claim is_permutation(result, samples)
-  claim is_oldest_first(result) and is_each_date_ranked(result)
-
-  samples.sorted_by(sample => (sample.date.day_number(), sample.reading().rank()))
+  Review { lists, cutoff, lowest, highest, verdict: confirm(of_both, recent, points) }
 }
 
 // A laboratory that estimates 2 below its limit of 5 writes <5 only for water that's lower still.
@@ -119,23 +118,22 @@ fn cutoff_of(samples: [Sample]) -> Cutoff? {
   Cutoff(try estimates.filter(value => value < highest_limit).max_by(value => value))
 }
 
-// Returns the samples as the trend counts them.
-fn censor(samples: [Sample], cutoff: Cutoff?) -> List<Sample> {
-  claim result.size == samples.size and every at, sample in samples {
-    result[at].date == sample.date
-      and identical(result[at].reading(), sample.reading().censored(cutoff))
+// Counts every result up to the cutoff as a nondetect.
+fn censor(points: [Point], cutoff: Cutoff?) -> List<Point> {
+  claim result.size == points.size and every at, point in points {
+    result[at].day == point.day and identical(result[at].reading, point.reading.censored(cutoff))
   }
 
-  claim is_blurred_copy(result, samples)
-  claim if is_oldest_first(samples) { is_oldest_first(result) }
-  claim if is_each_date_ranked(samples) { is_each_date_ranked(result) }
+  claim is_blurred_copy(result, points)
+  claim if is_oldest_first(points) { is_oldest_first(result) }
+  claim if is_each_date_ranked(points) { is_each_date_ranked(result) }
 
-  samples.map(sample => Sample { date: sample.date, reported: sample.reading().censored(cutoff) })
+  points.map(point => Point { ..point, reading: point.reading.censored(cutoff) })
 }
 
 type End = lowest | highest
 
-// Samples from one date have no order in time, and duplicates aren't separate evidence. So a test
+// Points from one date have no order in time, and duplicates aren't separate evidence. So a test
 // gets one reading for each date, which is the first or the last by rank.
 //
 // But a nondetect could be below any other result, so a date that has one has no known lowest. It
@@ -143,33 +141,33 @@ type End = lowest | highest
 // on that date more readily than a higher one, which on a long record looks like a trend.
 //
 // An unknown reading ranks first, and is kept only if its date has nothing else.
-fn one_per_date(in_order: [Sample], end: End) -> List<Sample> {
+fn one_per_date(in_order: [Point], end: End) -> List<Point> {
   proved require is_oldest_first(in_order), is_each_date_ranked(in_order)
   claim has_rising_dates(result)
   claim every kept in result { in_order.has(kept) }
 
   // No date is left out, and none of its samples is a better choice than the one that's kept.
-  claim every sample in in_order {
-    any kept in result { stands_for(kept, sample, end) }
+  claim every point in in_order {
+    any kept in result { stands_for(kept, point, end) }
   }
 
   // The result that's kept fits whatever its date's lowest or highest concentration really was. So
   // a rise or a fall between two of them is a real one.
   claim every kept in result { fits_end(kept, end, in_order) }
 
-  var picked = List<Sample>()
-  for at, sample in in_order {
+  var picked = List<Point>()
+  for at, point in in_order {
     invariant every kept in picked { in_order[..at].has(kept) }
     invariant every done in 0..at {
       any kept in picked { stands_for(kept, in_order[done], end) }
     }
 
-    if picked.last()?.date.day_number() != sample.date.day_number() {
-      picked.push(sample)
+    if picked.last()?.day != point.day {
+      picked.push(point)
     } else if end is :highest
-        or sample.reading() is :below(_)
-        or picked[picked.size - 1].reading() is :unknown {
-      picked[picked.size - 1] = sample
+        or point.reading is :below(_)
+        or picked[picked.size - 1].reading is :unknown {
+      picked[picked.size - 1] = point
     }
   }
 
@@ -177,12 +175,12 @@ fn one_per_date(in_order: [Sample], end: End) -> List<Sample> {
 }
 
 // Returns the day numbers of a well's last three dates.
-fn recent_days(samples: [Sample], skipped: [time.Date]) -> List<Int> {
-  claim every sample in samples {
-    result.has(sample.day()) == is_recent(sample.day(), samples, skipped)
+fn recent_days(points: [Point], skipped: [time.Date]) -> List<Int> {
+  claim every point in points {
+    result.has(point.day) == is_recent(point.day, points, skipped)
   }
 
-  latest(samples.map(sample => sample.date.day_number()) + skipped.map(date => date.day_number()))
+  latest(points.map(point => point.day) + skipped.map(date => date.day_number()))
 }
 
 fn latest(days: [Int]) -> List<Int> {
@@ -198,41 +196,41 @@ fn latest(days: [Int]) -> List<Int> {
   different.last_items(trend.recent_dates)
 }
 
-fn readings_on(days: [Int], samples: [Sample]) -> List<Reading> {
-  claim every sample in samples {
-    if days.has(sample.day()) { result.has(sample.reading()) }
+fn readings_on(days: [Int], points: [Point]) -> List<Reading> {
+  claim every point in points {
+    if days.has(point.day) { result.has(point.reading) }
   }
 
   claim every each in result {
-    any sample in samples { days.has(sample.day()) and sample.reading() == each }
+    any point in points { days.has(point.day) and point.reading == each }
   }
 
-  readings_of(samples.filter(sample => days.has(sample.date.day_number())))
+  readings_of(points.filter(point => days.has(point.day)))
 }
 
 // Withdraws "no trend" unless the samples from the recent days support it.
-fn confirm(verdict: Verdict, recent: [Int], samples: [Sample]) -> Verdict {
-  claim if verdict is :no_trend and not has_sensitive_on(recent, samples) {
+fn confirm(verdict: Verdict, recent: [Int], points: [Point]) -> Verdict {
+  claim if verdict is :no_trend and not has_sensitive_on(recent, points) {
     result is :insufficient(_)
   } else {
     result == verdict
   }
 
-  claim if result is :no_trend { has_usable_on(recent, samples) }
+  claim if result is :no_trend { has_usable_on(recent, points) }
 
-  readings = readings_of(samples)
-  prove identical(readings, samples.map(sample => sample.reading()))
-  trend.confirm(verdict, readings_on(recent, samples), readings)
+  readings = readings_of(points)
+  prove identical(readings, points.map(point => point.reading))
+  trend.confirm(verdict, readings_on(recent, points), readings)
 }
 
 // Runs one of the two tests, on one sample for each date.
-fn trend_of(picked: [Sample], recent: [Int], alpha: Alpha) -> Trend {
+fn trend_of(picked: [Point], recent: [Int], alpha: Alpha) -> Trend {
   // The recent dates change no figure.
   spec plain = trend.assess(readings_of(picked), alpha)
   claim identical(result, Trend { ..plain, verdict: result.verdict })
   claim result.verdict == confirm(plain.verdict, recent, picked)
 
-  spec tested = picked.map(kept => kept.reading())
+  spec tested = picked.map(kept => kept.reading)
   spec usable = tested.count(each => trend.is_usable(each, tested))
   spec detected = tested.count(each => each is :detected(_))
   claim match result.verdict {
@@ -246,13 +244,6 @@ fn trend_of(picked: [Sample], recent: [Int], alpha: Alpha) -> Trend {
   prove identical(readings, tested)
   found = trend.assess(readings, alpha)
   Trend { ..found, verdict: confirm(found.verdict, recent, picked) }
-}
-
-fn readings_of(samples: [Sample]) -> List<Reading> {
-  claim result.size == samples.size
-  claim every at, sample in samples { result[at] == sample.reading() }
-
-  samples.map(sample => sample.reading())
 }
 
 // Taking more samples on a date raises its highest result and lowers its lowest, though the water
@@ -295,11 +286,7 @@ pub proof fn only_dates_and_readings_count(
 
   the_same_readings_give_the_same_counts(a, b, limit)
   if has_same_estimates { the_same_estimates_give_the_same_cutoff(a, b) }
-  the_same_dates_are_recent(a, b, skipped)
-  the_same_readings_are_recent(a, b, recent_days(a, skipped))
-  prove identical(readings_of(a), readings_of(b))
-  alike_samples_give_the_same_picks(a, b, cutoff_of(a), :lowest)
-  alike_samples_give_the_same_picks(a, b, cutoff_of(a), :highest)
+  prove identical(points_of(a), points_of(b))
 }
 
 // The terms that the claims use.
@@ -310,41 +297,15 @@ spec fn is_estimate_below_a_limit(sample: Sample, samples: [Sample]) -> Bool {
     and any other in samples { other.reading() is :below(bound) and value < bound }
 }
 
-spec fn is_oldest_first(samples: [Sample]) -> Bool {
-  every later in 0..samples.size {
-    every earlier in 0..later { samples[earlier].day() <= samples[later].day() }
+spec fn has_rising_dates(points: [Point]) -> Bool {
+  every later in 0..points.size {
+    every earlier in 0..later { points[earlier].day < points[later].day }
   }
 }
 
-spec fn has_rising_dates(samples: [Sample]) -> Bool {
-  every later in 0..samples.size {
-    every earlier in 0..later { samples[earlier].day() < samples[later].day() }
-  }
-}
-
-spec fn is_each_date_ranked(samples: [Sample]) -> Bool {
-  every later in 0..samples.size {
-    every earlier in 0..later {
-      samples[earlier].day() != samples[later].day()
-        or is_no_higher(samples[earlier].reading(), samples[later].reading())
-    }
-  }
-}
-
-// Results rank by their number, with <5 just under 5.
-spec fn is_no_higher(a: Reading, b: Reading) -> Bool {
-  match (a, b) {
-    (:unknown, _) => true
-    (_, :unknown) => false
-    (:detected(first), :below(second)) => first < second
-    (:detected(first), :detected(second)) => first <= second
-    (:below(first), :detected(second) | :below(second)) => first <= second
-  }
-}
-
-spec fn stands_for(kept: Sample, sample: Sample, end: End) -> Bool {
-  kept.day() == sample.day() and match end {
-    :lowest => match (kept.reading(), sample.reading()) {
+spec fn stands_for(kept: Point, point: Point, end: End) -> Bool {
+  kept.day == point.day and match end {
+    :lowest => match (kept.reading, point.reading) {
       (_, :unknown) => true
       (:unknown, _) => false
       (:detected(value), :detected(other)) => value <= other
@@ -352,21 +313,21 @@ spec fn stands_for(kept: Sample, sample: Sample, end: End) -> Bool {
       (:below(_), :detected(_)) => true
       (:below(bound), :below(other)) => bound >= other
     }
-    :highest => is_no_higher(sample.reading(), kept.reading())
+    :highest => is_no_higher(point.reading, kept.reading)
   }
 }
 
 // Whether this could be the lowest, or the highest, of the true concentrations on that day: one
 // sample could have had it, and no sample has to be beyond it. Unknown readings are left out,
 // unless the day has nothing else.
-spec fn could_be_end(truth: F64, end: End, day: Int, samples: [Sample]) -> Bool {
-  is_blank = every sample in samples { sample.day() != day or sample.reading() is :unknown }
-  is_possible = any sample in samples {
-    sample.day() == day and sample.reading() is not :unknown and sample.reading().allows(truth)
+spec fn could_be_end(truth: F64, end: End, day: Int, points: [Point]) -> Bool {
+  is_blank = every point in points { point.day != day or point.reading is :unknown }
+  is_possible = any point in points {
+    point.day == day and point.reading is not :unknown and point.reading.allows(truth)
   }
 
-  (is_blank or is_possible) and every sample in samples {
-    sample.day() != day or match (end, sample.reading()) {
+  (is_blank or is_possible) and every point in points {
+    point.day != day or match (end, point.reading) {
       (:lowest, :detected(value)) => truth <= value
       (:lowest, :below(bound)) => truth < bound
       (:highest, :detected(value)) => value <= truth
@@ -375,50 +336,50 @@ spec fn could_be_end(truth: F64, end: End, day: Int, samples: [Sample]) -> Bool 
   }
 }
 
-spec fn could_be_steady(end: End, samples: [Sample]) -> Bool {
+spec fn could_be_steady(end: End, points: [Point]) -> Bool {
   opaque
   any truth: F64 {
-    every sample in samples { could_be_end(truth, end, sample.day(), samples) }
+    every point in points { could_be_end(truth, end, point.day, points) }
   }
 }
 
-spec fn fits_end(kept: Sample, end: End, samples: [Sample]) -> Bool {
+spec fn fits_end(kept: Point, end: End, points: [Point]) -> Bool {
   opaque
   every truth: F64 {
-    if could_be_end(truth, end, kept.day(), samples) { kept.reading().allows(truth) }
+    if could_be_end(truth, end, kept.day, points) { kept.reading.allows(truth) }
   }
 }
 
-spec fn count_dates(samples: [Sample]) -> Int { Set.of(samples.map(sample => sample.day())).size }
+spec fn count_dates(points: [Point]) -> Int { Set.of(points.map(point => point.day)).size }
 
-spec fn usable_dates(samples: [Sample]) -> Int {
-  readings = samples.map(sample => sample.reading())
-  count_dates(samples.filter(sample => trend.is_usable(sample.reading(), readings)))
+spec fn usable_dates(points: [Point]) -> Int {
+  readings = points.map(point => point.reading)
+  count_dates(points.filter(point => trend.is_usable(point.reading, readings)))
 }
 
-spec fn detected_dates(samples: [Sample]) -> Int {
-  count_dates(samples.filter(sample => sample.reading() is :detected(_)))
+spec fn detected_dates(points: [Point]) -> Int {
+  count_dates(points.filter(point => point.reading is :detected(_)))
 }
 
-pub spec fn has_recent_usable_sample(samples: [Sample], skipped: [time.Date]) -> Bool {
+pub spec fn has_recent_usable_sample(points: [Point], skipped: [time.Date]) -> Bool {
   opaque
-  readings = samples.map(sample => sample.reading())
-  any sample in samples {
-    trend.is_usable(sample.reading(), readings) and is_recent(sample.day(), samples, skipped)
+  readings = points.map(point => point.reading)
+  any point in points {
+    trend.is_usable(point.reading, readings) and is_recent(point.day, points, skipped)
   }
 }
 
-spec fn has_recent_sensitive_sample(samples: [Sample], skipped: [time.Date]) -> Bool {
+spec fn has_recent_sensitive_sample(points: [Point], skipped: [time.Date]) -> Bool {
   opaque
-  readings = samples.map(sample => sample.reading())
-  any sample in samples {
-    trend.is_sensitive(sample.reading(), readings) and is_recent(sample.day(), samples, skipped)
+  readings = points.map(point => point.reading)
+  any point in points {
+    trend.is_sensitive(point.reading, readings) and is_recent(point.day, points, skipped)
   }
 }
 
 // Whether it's among a well's last three dates, counting those that have only skipped rows.
-spec fn is_recent(day: Int, samples: [Sample], skipped: [time.Date]) -> Bool {
-  not has_three_after(day, samples.map(each => each.day()) + skipped.map(each => each.day_number()))
+spec fn is_recent(day: Int, points: [Point], skipped: [time.Date]) -> Bool {
+  not has_three_after(day, points.map(each => each.day) + skipped.map(each => each.day_number()))
 }
 
 spec fn has_three_after(day: Int, days: [Int]) -> Bool {
@@ -429,20 +390,20 @@ spec fn has_three_after(day: Int, days: [Int]) -> Bool {
   }
 }
 
-spec fn has_certain_rise(samples: [Sample]) -> Bool {
+spec fn has_certain_rise(points: [Point]) -> Bool {
   opaque
-  any earlier in samples {
-    any later in samples {
-      earlier.day() < later.day() and earlier.reading().is_certainly_below(later.reading())
+  any earlier in points {
+    any later in points {
+      earlier.day < later.day and earlier.reading.is_certainly_below(later.reading)
     }
   }
 }
 
-spec fn has_certain_fall(samples: [Sample]) -> Bool {
+spec fn has_certain_fall(points: [Point]) -> Bool {
   opaque
-  any earlier in samples {
-    any later in samples {
-      earlier.day() < later.day() and later.reading().is_certainly_below(earlier.reading())
+  any earlier in points {
+    any later in points {
+      earlier.day < later.day and later.reading.is_certainly_below(earlier.reading)
     }
   }
 }
