@@ -1,4 +1,6 @@
+import time
 import ./reading { Reading }
+import ./sample { Sample }
 
 // Reads results that are separated by spaces, as in "<1 2 3". A ? is an unknown one.
 pub fn series(text: Str) -> List<Reading> {
@@ -36,3 +38,26 @@ pub fn Laboratory.measure(self, truth: F64, progress: F64) -> Reading {
   limit = @detection_limit(progress)
   if truth < limit { :below(limit) } else { :detected(truth) }
 }
+
+pub fn on_day(day: Int, reading: Reading) -> Sample {
+  Sample { date: time.Date.of(2020, 1, day) else panic("a day in January"), reported: reading }
+}
+
+pub fn on_days(days: [Int], results: Str) -> List<Sample> {
+  readings = series(results)
+  List.filled_by(days.size, at => on_day(days[at], readings[at]))
+}
+
+// Gives each of the dates from 1 on the results in one of these groups.
+pub fn in_groups(groups: [Str]) -> List<Sample> {
+  var samples = List<Sample>()
+  for at, group in groups {
+    samples.append(series(group).map(reading => on_day(at + 1, reading)))
+  }
+
+  samples
+}
+
+pub fn reject(sample: Sample) -> Sample { Sample { ..sample, qualifier: :rejected } }
+
+pub fn estimate(sample: Sample) -> Sample { Sample { ..sample, qualifier: :estimated } }

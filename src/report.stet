@@ -3,6 +3,7 @@ import printf
 import unicode
 import ./limit_check { Lists }
 import ./limits { Limits }
+import ./recent
 import ./review { Review }
 import ./sample { Sample, dates_of }
 import ./sample_file { Series }
@@ -196,7 +197,7 @@ fn explain(shortage: Shortage, samples: [Sample]) -> Text {
       "nondetects or rejected results hide the order of most pairs"
     :mostly_uncertain => "nondetects hide the order of most pairs"
     :alpha_out_of_reach => "even a steady rise would not be significant at this level"
-    :nothing_recent => "none of the last {trend.recent_dates} dates is usable"
+    :nothing_recent => "none of the last {recent.dates} dates is usable"
     :recent_skipped => "recent dates have only skipped rows"
     :recent_limits_high => "recent detection limits are above most detected results"
     :ends_disagree => "each date's highest and lowest results give different verdicts"

@@ -9,6 +9,7 @@ import ./point {
   readings_of,
 }
 import ./reading { Cutoff, Reading }
+import ./recent
 import ./sample { Sample }
 import ./standing { Limit }
 import ./trend { Alpha, Trend, Verdict }
@@ -22,7 +23,12 @@ pub data Review {
 }
 
 // The samples may be in any order, and so may the dates of the rows that were skipped.
-pub fn of(samples: [Sample], limit: Limit, alpha: Alpha, skipped: [time.Date] = []) -> Review {
+pub fn of(
+  samples: [Sample],
+  limit: Limit,
+  alpha: Alpha,
+  skipped_dates: [time.Date] = [],
+) -> Review {
   claim result.lists.are_those_of(samples, limit)
 
   // Changing detection limits alone never produce a trend: there's none if one unchanging
@@ -47,7 +53,7 @@ pub fn of(samples: [Sample], limit: Limit, alpha: Alpha, skipped: [time.Date] = 
   }
 
   // Nor is a well with nothing usable on its last three dates.
-  claim if result.verdict is :no_trend { has_recent_usable_sample(all, skipped) }
+  claim if result.verdict is :no_trend { recent.has_usable(all, skipped_dates) }
 
   // A rise or a fall needs two samples, from different dates, that are certainly in that order.
   claim if result.verdict is :increasing { has_certain_rise(all) }
@@ -58,15 +64,14 @@ pub fn of(samples: [Sample], limit: Limit, alpha: Alpha, skipped: [time.Date] = 
   // nondetects above most of its detected results.
   claim identical(result.cutoff, cutoff_of(samples))
   spec sorted = censor(by_date_and_rank(all), result.cutoff)
-  spec days = recent_days(all, skipped)
-  claim identical(result.lowest, trend_of(one_per_date(sorted, :lowest), days, alpha))
-  claim identical(result.highest, trend_of(one_per_date(sorted, :highest), days, alpha))
+  claim identical(result.lowest, trend_of(one_per_date(sorted, :lowest), skipped_dates, alpha))
+  claim identical(result.highest, trend_of(one_per_date(sorted, :highest), skipped_dates, alpha))
   claim every verdict: Verdict {
     verdict is :insufficient(_)
       or (result.verdict == verdict)
         == (result.lowest.verdict == verdict
           and result.highest.verdict == verdict
-          and (verdict is not :no_trend or has_recent_sensitive_sample(all, skipped)))
+          and (verdict is not :no_trend or recent.has_sensitive(all, skipped_dates)))
   }
 
   lists = limit_check.of(samples, limit)
@@ -75,14 +80,11 @@ pub fn of(samples: [Sample], limit: Limit, alpha: Alpha, skipped: [time.Date] = 
   counted = censor(by_date_and_rank(points), cutoff)
   lows = one_per_date(counted, :lowest)
   highs = one_per_date(counted, :highest)
-  recent = recent_days(points, skipped)
-  highest = trend_of(highs, recent, alpha)
-  lowest = if lows == highs { highest } else { trend_of(lows, recent, alpha) }
+  highest = trend_of(highs, skipped_dates, alpha)
+  lowest = if lows == highs { highest } else { trend_of(lows, skipped_dates, alpha) }
   prove if lows == highs { identical(lows, highs) }
   prove are_backed_by(highs, points)
   proof counted_dates_are_real(highs, points)
-  proof recent_dates_are_real(highs, recent, points, skipped)
-  proof recent_limits_are_real(recent, points, skipped)
   proof counted_changes_are_real(highs, points)
   proof a_steady_end_has_no_changes(lows, :lowest, counted, points)
   proof a_steady_end_has_no_changes(highs, :highest, counted, points)
@@ -91,7 +93,7 @@ pub fn of(samples: [Sample], limit: Limit, alpha: Alpha, skipped: [time.Date] = 
   // Neither test counts every detected result, so the recent detection limits could pass both and
   // still be above most of the well's.
   of_both = agreed(lowest.verdict, highest.verdict)
-  Review { lists, cutoff, lowest, highest, verdict: confirm(of_both, recent, points) }
+  Review { lists, cutoff, lowest, highest, verdict: recent.confirm(of_both, points, skipped_dates) }
 }
 
 // A laboratory that estimates 2 below its limit of 5 writes <5 only for water that's lower still.
@@ -174,67 +176,18 @@ fn one_per_date(in_order: [Point], end: End) -> List<Point> {
   picked
 }
 
-// Returns the day numbers of a well's last three dates.
-fn recent_days(points: [Point], skipped: [time.Date]) -> List<Int> {
-  claim every point in points {
-    result.has(point.day) == is_recent(point.day, points, skipped)
-  }
-
-  latest(points.map(point => point.day) + skipped.map(date => date.day_number()))
-}
-
-fn latest(days: [Int]) -> List<Int> {
-  claim every day in days { result.has(day) == not has_three_after(day, days) }
-
-  var different = days.sorted()
-  different.dedup()
-  prove every at in 0..different.size - 3 {
-    different[at] < different[at + 1] < different[at + 2] < different[at + 3]
-      and has_three_after(different[at], days)
-  }
-
-  different.last_items(trend.recent_dates)
-}
-
-fn readings_on(days: [Int], points: [Point]) -> List<Reading> {
-  claim every point in points {
-    if days.has(point.day) { result.has(point.reading) }
-  }
-
-  claim every each in result {
-    any point in points { days.has(point.day) and point.reading == each }
-  }
-
-  readings_of(points.filter(point => days.has(point.day)))
-}
-
-// Withdraws "no trend" unless the samples from the recent days support it.
-fn confirm(verdict: Verdict, recent: [Int], points: [Point]) -> Verdict {
-  claim if verdict is :no_trend and not has_sensitive_on(recent, points) {
-    result is :insufficient(_)
-  } else {
-    result == verdict
-  }
-
-  claim if result is :no_trend { has_usable_on(recent, points) }
-
-  readings = readings_of(points)
-  prove identical(readings, points.map(point => point.reading))
-  trend.confirm(verdict, readings_on(recent, points), readings)
-}
-
 // Runs one of the two tests, on one sample for each date.
-fn trend_of(picked: [Point], recent: [Int], alpha: Alpha) -> Trend {
+fn trend_of(picked: [Point], skipped_dates: [time.Date], alpha: Alpha) -> Trend {
   // The recent dates change no figure.
   spec plain = trend.assess(readings_of(picked), alpha)
   claim identical(result, Trend { ..plain, verdict: result.verdict })
-  claim result.verdict == confirm(plain.verdict, recent, picked)
+  claim result.verdict == recent.confirm(plain.verdict, picked, skipped_dates)
 
   spec tested = picked.map(kept => kept.reading)
   spec usable = tested.count(each => trend.is_usable(each, tested))
   spec detected = tested.count(each => each is :detected(_))
   claim match result.verdict {
-    :no_trend => usable >= 8 and detected >= 2 and has_usable_on(recent, picked)
+    :no_trend => usable >= 8 and detected >= 2 and recent.has_usable(picked, skipped_dates)
     :increasing => usable >= 4 and detected >= 2 and counts_a_rise(picked)
     :decreasing => usable >= 4 and detected >= 2 and counts_a_fall(picked)
     :insufficient(_) => true
@@ -243,7 +196,7 @@ fn trend_of(picked: [Point], recent: [Int], alpha: Alpha) -> Trend {
   readings = readings_of(picked)
   prove identical(readings, tested)
   found = trend.assess(readings, alpha)
-  Trend { ..found, verdict: confirm(found.verdict, recent, picked) }
+  Trend { ..found, verdict: recent.confirm(found.verdict, picked, skipped_dates) }
 }
 
 // Taking more samples on a date raises its highest result and lowers its lowest, though the water
@@ -260,15 +213,15 @@ pub proof fn only_dates_and_readings_count(
   b: [Sample],
   limit: Limit,
   alpha: Alpha,
-  skipped: [time.Date],
+  skipped_dates: [time.Date],
 ) {
   require a.size == b.size
   require every at in 0..a.size {
     a[at].day() == b[at].day() and identical(a[at].reading(), b[at].reading())
   }
 
-  claim if of(a, limit, alpha, skipped) returns first
-      and of(b, limit, alpha, skipped) returns second {
+  claim if of(a, limit, alpha, skipped_dates) returns first
+      and of(b, limit, alpha, skipped_dates) returns second {
     first.lists.over.size == second.lists.over.size
       and first.lists.inconclusive.size == second.lists.inconclusive.size
       and first.lists.rejected.size == second.lists.rejected.size
@@ -276,8 +229,8 @@ pub proof fn only_dates_and_readings_count(
 
   spec has_same_estimates = every at in 0..a.size { identical(a[at].estimate(), b[at].estimate()) }
   claim if has_same_estimates
-      and of(a, limit, alpha, skipped) returns first
-      and of(b, limit, alpha, skipped) returns second {
+      and of(a, limit, alpha, skipped_dates) returns first
+      and of(b, limit, alpha, skipped_dates) returns second {
     identical(first.cutoff, second.cutoff)
       and identical(first.lowest, second.lowest)
       and identical(first.highest, second.highest)
@@ -359,35 +312,6 @@ spec fn usable_dates(points: [Point]) -> Int {
 
 spec fn detected_dates(points: [Point]) -> Int {
   count_dates(points.filter(point => point.reading is :detected(_)))
-}
-
-pub spec fn has_recent_usable_sample(points: [Point], skipped: [time.Date]) -> Bool {
-  opaque
-  readings = points.map(point => point.reading)
-  any point in points {
-    trend.is_usable(point.reading, readings) and is_recent(point.day, points, skipped)
-  }
-}
-
-spec fn has_recent_sensitive_sample(points: [Point], skipped: [time.Date]) -> Bool {
-  opaque
-  readings = points.map(point => point.reading)
-  any point in points {
-    trend.is_sensitive(point.reading, readings) and is_recent(point.day, points, skipped)
-  }
-}
-
-// Whether it's among a well's last three dates, counting those that have only skipped rows.
-spec fn is_recent(day: Int, points: [Point], skipped: [time.Date]) -> Bool {
-  not has_three_after(day, points.map(each => each.day) + skipped.map(each => each.day_number()))
-}
-
-spec fn has_three_after(day: Int, days: [Int]) -> Bool {
-  any first in days {
-    any second in days {
-      any third in days { day < first < second < third }
-    }
-  }
 }
 
 spec fn has_certain_rise(points: [Point]) -> Bool {

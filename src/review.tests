@@ -1,23 +1,12 @@
 import random
-import ./helpers { Laboratory, Small, or_unknown, series }
+import ./helpers { Laboratory, Small, estimate, in_groups, on_day, on_days, or_unknown, reject }
 import ./qualifiers { Meaning }
-
-fn on_day(day: Int, reading: Reading) -> Sample {
-  Sample { date: time.Date.of(2020, 1, day) else panic("a day in January"), reported: reading }
-}
-
-fn on_days(days: [Int], results: Str) -> List<Sample> {
-  readings = series(results)
-  List.filled_by(days.size, at => on_day(days[at], readings[at]))
-}
 
 test "lists every result that's over or inconclusive, oldest first, duplicates too" {
   review = of(on_days([4, 3, 2, 2, 2, 1, 5], "7 <10 6 6 <20 5 <5"), 5.0, 0.05)
   expect review.lists.over == on_days([2, 2, 4], "6 6 7")
   expect review.lists.inconclusive == on_days([2, 3], "<20 <10")
 }
-
-fn reject(sample: Sample) -> Sample { Sample { ..sample, qualifier: :rejected } }
 
 test "rejected results are listed apart, by date and then rank, with an empty one first" {
   rejected = on_days([2, 1, 1, 1, 1, 1], "? 9 <9 ? 2 9").map(reject)
@@ -34,16 +23,6 @@ test "many samples from a few dates are still too few" {
   review = of(on_days([1, 1, 1, 1, 2, 2, 2, 2, 3, 3], "1 2 3 4 5 6 7 8 9 10"), 5.0, 0.05)
   expect review.lowest.dates == 3 and review.highest.dates == 3
   expect review.verdict == :insufficient(:too_few_to_test)
-}
-
-// Gives each of the dates from 1 on the results in one of these groups.
-fn in_groups(groups: [Str]) -> List<Sample> {
-  var samples = List<Sample>()
-  for at, group in groups {
-    samples.append(series(group).map(reading => on_day(at + 1, reading)))
-  }
-
-  samples
 }
 
 test "starting or ceasing to take duplicates isn't a trend" {
@@ -75,44 +54,6 @@ test "steady lowest results don't hide rising highest ones behind no trend" {
   expect review.verdict == :insufficient(:ends_disagree)
 }
 
-fn days(numbers: [Int]) -> List<time.Date> { numbers.map(day => on_day(day, :unknown).date) }
-
-test "a skipped row's date counts once among the last three, wherever it falls" {
-  steady = on_days([1, 2, 3, 4, 5, 6, 7, 10], "2 3 2 1 3 2 1 2")
-  expect of(steady, 9.0, 0.05, days([12, 8, 11, 10, 12, 9, 11])).verdict == :no_trend
-  expect of(steady, 9.0, 0.05, days([13, 1, 11, 12])).verdict == :insufficient(:recent_skipped)
-  expect of(steady + on_days([12, 13], "<50 ?"), 9.0, 0.05, days([11])).verdict
-    == :insufficient(:recent_skipped)
-}
-
-test "the date with a low detection limit has to be among the last three, skipped ones included" {
-  samples = in_groups("1 2 100 3 2 4 3 5 <1 <50".words().list())
-  expect of(samples, 1000.0, 0.05, days([11])).verdict == :no_trend
-  expect of(samples, 1000.0, 0.05, days([11, 12])).verdict == :insufficient(:recent_limits_high)
-  expect of(samples, 1000.0, 0.05, days([11, 12, 13])).verdict == :insufficient(:recent_skipped)
-}
-
-test "results that the tests don't count as detected still count against recent limits" {
-  blind = on_days([21, 22, 23], "<50 <50 <50")
-  duplicates = in_groups(["1 2", "100", "100", "1 2", "100", "1 2", "1 2", "100"])
-  estimates = in_groups("1 100 2 100 1 100 2 100 1 100 2".words().list()).map(estimate)
-  review = of(each(duplicates, estimates) + blind, 1000.0, 0.05)
-  expect review.lowest.verdict == :no_trend and review.highest.verdict == :no_trend
-  expect review.verdict == :insufficient(:recent_limits_high)
-}
-
-test "skipped last dates leave a rise, and any other shortage is given first" {
-  (results, verdict) = each(
-    ("1 2 3 4 5 6 7 8", Verdict.increasing),
-    ("2 3 2 1 3 2 1", Verdict.insufficient(:too_few_for_no_trend)),
-    ("2 3 2 1 3 2 1 2 <50 <50 <50", Verdict.insufficient(:nothing_recent)),
-  )
-
-  expect of(in_groups(results.words().list()), 9.0, 0.05, days([20, 21, 22])).verdict == verdict
-}
-
-fn estimate(sample: Sample) -> Sample { Sample { ..sample, qualifier: :estimated } }
-
 test "the cutoff is the highest detected estimate that's strictly below a nondetect's limit" {
   estimates = on_days([1, 2, 3, 4], "3 1 5 <4").map(estimate)
   expect cutoff_of(estimates + on_days([5, 6], "<5 4.5")) == 3.0
@@ -125,6 +66,10 @@ test "the cutoff is the highest detected estimate that's strictly below a nondet
 test "a result at the cutoff is below the very next one, and its other pairs are uncertain" {
   samples = on_days([1], "2").map(estimate) + on_days([2, 3, 4, 5], "2 1 2.00000000000001 <5")
   expect of(samples, 9.0, 0.05).highest.pairs == pairs.Pairs { rises: 3, uncertain: 7 }
+}
+
+fn daily(readings: [Reading]) -> List<Point> {
+  List.filled_by(readings.size, day => Point { day, reading: readings[day] })
 }
 
 type Day = Int where 1 <= it <= 12
@@ -150,8 +95,8 @@ test "the trend is tested on each day's lowest result, and on its highest" (
   }
 
   review = of(taken.map(((day, small)) => on_day(day, or_unknown(small))), 3.0, 0.3)
-  expect review.lowest == trend.assess(lowest, 0.3)
-  expect review.highest == trend.assess(highest, 0.3)
+  expect review.lowest == trend_of(daily(lowest), [], 0.3)
+  expect review.highest == trend_of(daily(highest), [], 0.3)
 }
 
 test "a rejected result's number changes nothing but its own line" (
@@ -171,47 +116,6 @@ test "a rejected result's number changes nothing but its own line" (
 test "the limit check alone gives the lists of a whole review" (taken: List<(Day, Small?)>) {
   samples = taken.map(((day, small)) => on_day(day, or_unknown(small)))
   expect limit_check.of(samples, 3.0) == of(samples, 3.0, 0.3).lists
-}
-
-// Draws a record with no trend, which may have spikes, estimates and several samples on a date.
-fn draw_record(dates: Size, edit rng: random.Rng) -> List<Sample> {
-  (tenths_spikes, tenths_estimated, most_on_a_date) = (rng.below(6), rng.below(3), 1 + rng.below(4))
-  var samples = List<Sample>()
-  for day in 1..=dates {
-    base = if rng.below(10) < tenths_spikes { 100 } else { 1 }
-    for _ in 0..=rng.below(most_on_a_date) {
-      sample = on_day(day, :detected(F64(base + rng.below(9))))
-      samples.push(if rng.below(10) < tenths_estimated { estimate(sample) } else { sample })
-    }
-  }
-
-  samples
-}
-
-test "a well whose last three dates couldn't have seen most of its results has no reassurance" {
-  var rng = random.new(2027), reassuring_before = 0, reassuring_after = 0
-  for _ in 0..3000 {
-    dates = 8 + rng.below(20)
-    var samples = draw_record(dates, edit rng), skipped = List<time.Date>()
-    if of(samples, 1000.0, 0.05).verdict is :no_trend { reassuring_before += 1 }
-
-    middle =
-      samples.map(sample => sample.reported.rank().0).sorted_by(value => value)[samples.size / 2]
-    for day in dates + 1..=dates + 3 {
-      for _ in 0..=rng.below(2) {
-        match rng.below(4) {
-          0 => skipped.append(days([day]))
-          1 => samples.push(reject(on_day(day, :detected(2.0))))
-          else => samples.push(on_day(day, :below(middle + F64(1 + rng.below(50)))))
-        }
-      }
-    }
-
-    if of(samples, 1000.0, 0.05, skipped).verdict is :no_trend { reassuring_after += 1 }
-  }
-
-  expect reassuring_before >= 1500
-  expect reassuring_after == 0
 }
 
 // Draws this many wells, the same ones on every run, and returns their verdicts.

@@ -11,9 +11,6 @@ pub const min_detected_to_test = 2
 // Finding nothing reassures people, so it takes more data than finding a trend does.
 pub const min_usable_for_no_trend = 8
 
-// It also takes a usable date among this many of the latest.
-pub const recent_dates = 3
-
 pub type Verdict = increasing | decreasing | no_trend | insufficient(Shortage)
 
 pub type Shortage =
@@ -36,6 +33,7 @@ pub data Trend {
   verdict: Verdict,
 }
 
+// Its "no trend" isn't final, since that also needs recent data: see recent.stet.
 pub fn assess(readings: [Reading], alpha: Alpha) -> Trend {
   spec counts = result.pairs
   spec usable_dates = readings.count(each => is_usable(each, readings))
@@ -60,7 +58,7 @@ pub fn assess(readings: [Reading], alpha: Alpha) -> Trend {
   spec is_enough = usable_dates >= 8
     and detected_dates >= 2
     and 4 * pairs.uncertain_pairs(readings) <= readings.size * (readings.size - 1)
-  claim (result.verdict is :no_trend | :insufficient(:alpha_out_of_reach | :nothing_recent))
+  claim (result.verdict is :no_trend | :insufficient(:alpha_out_of_reach))
     == (is_enough and not is_significant)
 
   // Nor are results that lean upward, unless they'd be significant with each fall turned to a rise.
@@ -68,15 +66,7 @@ pub fn assess(readings: [Reading], alpha: Alpha) -> Trend {
     chance.of_score(counts.rises + counts.falls, chance.levels(readings)).p <= alpha
   }
 
-  // Nor is a well with nothing usable on its last three dates.
-  spec is_current = any at in 0..readings.size {
-    at >= readings.size - 3 and is_usable(readings[at], readings)
-  }
-
-  claim if result.verdict is :no_trend { is_current }
-  claim if result.verdict is :insufficient(:nothing_recent) { not is_current }
-
-  usable = count_usable(readings, readings)
+  usable = count_usable(readings)
   detected = count_detected(readings)
   compared = pairs.compare_all(readings)
   levels = chance.levels(readings)
@@ -94,8 +84,6 @@ pub fn assess(readings: [Reading], alpha: Alpha) -> Trend {
     :insufficient(:alpha_out_of_reach)
   } else if compared.score() > 0 and not could_be_significant(compared, levels, alpha) {
     :insufficient(:alpha_out_of_reach)
-  } else if count_usable(readings.last_items(recent_dates), readings) == 0 {
-    :insufficient(:nothing_recent)
   } else {
     :no_trend
   }
@@ -111,41 +99,6 @@ pub fn assess(readings: [Reading], alpha: Alpha) -> Trend {
   }
 }
 
-// Withdraws "no trend" unless the recent readings, which are among the others, support it. They're
-// those from a well's latest dates, counting the dates that have only skipped rows.
-pub fn confirm(verdict: Verdict, recent: [Reading], readings: [Reading]) -> Verdict {
-  claim if verdict is not :no_trend {
-    result == verdict
-  } else if not recent.any(each => is_usable(each, readings)) {
-    result is :insufficient(:recent_skipped)
-  } else if not recent.any(each => is_sensitive(each, readings)) {
-    result is :insufficient(:recent_limits_high)
-  } else {
-    result is :no_trend
-  }
-
-  if verdict is not :no_trend or recent.any(each => each is :detected(_)) { return verdict }
-
-  // The lowest detection limit is below the most results.
-  limits = recent.filter_map(each => each.detection_limit())
-  lowest = limits.min_by(limit => limit) else return :insufficient(:recent_skipped)
-  above = readings.count(each => Reading.below(lowest).is_certainly_below(each))
-  if above == 0 {
-    :insufficient(:recent_skipped)
-  } else if 2 * above < count_detected(readings) {
-    :insufficient(:recent_limits_high)
-  } else {
-    :no_trend
-  }
-}
-
-// Detected, or certainly below some detected results, which are at least half of them.
-pub spec fn is_sensitive(reading: Reading, readings: [Reading]) -> Bool {
-  :below(bound) = reading else return reading is :detected(_)
-  above = readings.count(each => each is :detected(value) and value >= bound)
-  above > 0 and 2 * above >= readings.count(each => each is :detected(_))
-}
-
 // What README.md calls usable: detected, or a nondetect whose detection limit some result reaches.
 pub spec fn is_usable(reading: Reading, readings: [Reading]) -> Bool {
   match reading {
@@ -155,13 +108,13 @@ pub spec fn is_usable(reading: Reading, readings: [Reading]) -> Bool {
   }
 }
 
-fn count_detected(readings: [Reading]) -> Size { readings.count(each => each is :detected(_)) }
+pub fn count_detected(readings: [Reading]) -> Size { readings.count(each => each is :detected(_)) }
 
 // A nondetect that isn't certainly below any other reading tells the test nothing.
-fn count_usable(counted: [Reading], readings: [Reading]) -> Size {
-  claim result == counted.count(each => is_usable(each, readings))
+fn count_usable(readings: [Reading]) -> Size {
+  claim result == readings.count(each => is_usable(each, readings))
 
-  counted.count(each => {
+  readings.count(each => {
     each is :detected(_) or readings.any(other => each.is_certainly_below(other))
   })
 }

@@ -35,7 +35,6 @@ test "finding no trend takes a known order or a tie in half of the pairs" {
   measured = "3 1 4 1 5 9 2 6 5 3 5 8 9 2 3 "  // These make 105 of the 210 pairs in 21 dates.
   expect verdict("<50 ".repeat(6) + measured) == :no_trend
   expect verdict("<50 ".repeat(7) + measured) == :insufficient(:mostly_uncertain)
-  expect verdict(measured + "<50 ".repeat(6)) == :insufficient(:nothing_recent)
   expect verdict(measured + "<50 ".repeat(7)) == :insufficient(:mostly_uncertain)
 }
 
@@ -47,10 +46,9 @@ test "an unknown reading is a date that isn't usable, and whose pairs are all un
   expect assess(results.map(helpers.or_unknown), 0.3) == assess(hidden, 0.3)
 }
 
-test "unknown readings can be the last three dates, or hide most pairs" {
+test "unknown readings can hide most pairs" {
   measured = "3 1 4 1 5 9 2 6 "
   expect verdict(each(measured + "? ?", "? ? ? " + measured)) == :no_trend
-  expect verdict(measured + "? ? ?") == :insufficient(:nothing_recent)
   expect verdict("? ? ? ? " + measured) == :insufficient(:mostly_uncertain)
   expect verdict("? 1 2 3", 0.9) == :insufficient(:too_few_to_test)
 }

@@ -64,42 +64,6 @@ proof fn counted_dates_are_real(picked: [Point], points: [Point]) {
   )
 }
 
-spec fn has_usable_on(days: [Int], picked: [Point]) -> Bool {
-  opaque
-  tested = picked.map(kept => kept.reading)
-  any kept in picked { days.has(kept.day) and trend.is_usable(kept.reading, tested) }
-}
-
-proof fn recent_dates_are_real(
-  picked: [Point],
-  recent: [Int],
-  points: [Point],
-  skipped: [time.Date],
-) {
-  require are_backed_by(picked, points)
-  require every point in points {
-    recent.has(point.day) == is_recent(point.day, points, skipped)
-  }
-
-  claim if has_usable_on(recent, picked) { has_recent_usable_sample(points, skipped) }
-}
-
-spec fn has_sensitive_on(days: [Int], points: [Point]) -> Bool {
-  opaque
-  readings = points.map(point => point.reading)
-  any point in points {
-    days.has(point.day) and trend.is_sensitive(point.reading, readings)
-  }
-}
-
-proof fn recent_limits_are_real(recent: [Int], points: [Point], skipped: [time.Date]) {
-  require every point in points {
-    recent.has(point.day) == is_recent(point.day, points, skipped)
-  }
-
-  claim has_sensitive_on(recent, points) == has_recent_sensitive_sample(points, skipped)
-}
-
 spec fn counts_a_rise(picked: [Point]) -> Bool {
   opaque
   any at in 0..picked.size { pairs.rises_to(picked.map(kept => kept.reading), at) > 0 }
