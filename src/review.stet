@@ -2,13 +2,12 @@
 part proofs/review
 
 import time
+import ./estimates { are_backed_by, censor, cutoff_of, is_blurred, is_blurred_copy }
 import ./limit_check { Lists }
 import ./pairs
-import ./point {
-  Point, by_date_and_rank, is_each_date_ranked, is_no_higher, is_oldest_first, points_of,
-  readings_of,
-}
-import ./reading { Cutoff, Reading }
+import ./picks { End, could_be_end, fits_end, has_rising_dates, one_per_date }
+import ./point { Point, by_date_and_rank, points_of, readings_of }
+import ./reading { Cutoff }
 import ./recent
 import ./sample { Sample }
 import ./standing { Limit }
@@ -96,86 +95,6 @@ pub fn of(
   Review { lists, cutoff, lowest, highest, verdict: recent.confirm(of_both, points, skipped_dates) }
 }
 
-// A laboratory that estimates 2 below its limit of 5 writes <5 only for water that's lower still.
-// Under a limit of 1, that water is certainly below the 2, but under 5 it isn't. So low results
-// would count in one part of the record and not in another, which looks like a trend.
-//
-// Returns the highest estimate that's below some nondetect's detection limit, if there is one.
-fn cutoff_of(samples: [Sample]) -> Cutoff? {
-  claim if result is some(cutoff) {
-    any sample in samples {
-      is_estimate_below_a_limit(sample, samples) and sample.reading() == :detected(cutoff)
-    }
-  }
-
-  claim every sample in samples {
-    if is_estimate_below_a_limit(sample, samples) and sample.reading() is :detected(value) {
-      result is some(cutoff) and value <= cutoff
-    }
-  }
-
-  limits = samples.filter_map(sample => sample.reading().detection_limit())
-  highest_limit = try limits.max_by(limit => limit)
-  estimates = samples.filter_map(sample => sample.estimate())
-  Cutoff(try estimates.filter(value => value < highest_limit).max_by(value => value))
-}
-
-// Counts every result up to the cutoff as a nondetect.
-fn censor(points: [Point], cutoff: Cutoff?) -> List<Point> {
-  claim result.size == points.size and every at, point in points {
-    result[at].day == point.day and identical(result[at].reading, point.reading.censored(cutoff))
-  }
-
-  claim is_blurred_copy(result, points)
-  claim if is_oldest_first(points) { is_oldest_first(result) }
-  claim if is_each_date_ranked(points) { is_each_date_ranked(result) }
-
-  points.map(point => Point { ..point, reading: point.reading.censored(cutoff) })
-}
-
-type End = lowest | highest
-
-// Points from one date have no order in time, and duplicates aren't separate evidence. So a test
-// gets one reading for each date, which is the first or the last by rank.
-//
-// But a nondetect could be below any other result, so a date that has one has no known lowest. It
-// gets its highest nondetect. A lower one would fit too, but then a low concentration would show
-// on that date more readily than a higher one, which on a long record looks like a trend.
-//
-// An unknown reading ranks first, and is kept only if its date has nothing else.
-fn one_per_date(in_order: [Point], end: End) -> List<Point> {
-  proved require is_oldest_first(in_order), is_each_date_ranked(in_order)
-  claim has_rising_dates(result)
-  claim every kept in result { in_order.has(kept) }
-
-  // No date is left out, and none of its samples is a better choice than the one that's kept.
-  claim every point in in_order {
-    any kept in result { stands_for(kept, point, end) }
-  }
-
-  // The result that's kept fits whatever its date's lowest or highest concentration really was. So
-  // a rise or a fall between two of them is a real one.
-  claim every kept in result { fits_end(kept, end, in_order) }
-
-  var picked = List<Point>()
-  for at, point in in_order {
-    invariant every kept in picked { in_order[..at].has(kept) }
-    invariant every done in 0..at {
-      any kept in picked { stands_for(kept, in_order[done], end) }
-    }
-
-    if picked.last()?.day != point.day {
-      picked.push(point)
-    } else if end is :highest
-        or point.reading is :below(_)
-        or picked[picked.size - 1].reading is :unknown {
-      picked[picked.size - 1] = point
-    }
-  }
-
-  picked
-}
-
 // Runs one of the two tests, on one sample for each date.
 fn trend_of(picked: [Point], skipped_dates: [time.Date], alpha: Alpha) -> Trend {
   // The recent dates change no figure.
@@ -244,62 +163,10 @@ pub proof fn only_dates_and_readings_count(
 
 // The terms that the claims use.
 
-spec fn is_estimate_below_a_limit(sample: Sample, samples: [Sample]) -> Bool {
-  sample.qualifier is :estimated
-    and sample.reading() is :detected(value)
-    and any other in samples { other.reading() is :below(bound) and value < bound }
-}
-
-spec fn has_rising_dates(points: [Point]) -> Bool {
-  every later in 0..points.size {
-    every earlier in 0..later { points[earlier].day < points[later].day }
-  }
-}
-
-spec fn stands_for(kept: Point, point: Point, end: End) -> Bool {
-  kept.day == point.day and match end {
-    :lowest => match (kept.reading, point.reading) {
-      (_, :unknown) => true
-      (:unknown, _) => false
-      (:detected(value), :detected(other)) => value <= other
-      (:detected(_), :below(_)) => false
-      (:below(_), :detected(_)) => true
-      (:below(bound), :below(other)) => bound >= other
-    }
-    :highest => is_no_higher(point.reading, kept.reading)
-  }
-}
-
-// Whether this could be the lowest, or the highest, of the true concentrations on that day: one
-// sample could have had it, and no sample has to be beyond it. Unknown readings are left out,
-// unless the day has nothing else.
-spec fn could_be_end(truth: F64, end: End, day: Int, points: [Point]) -> Bool {
-  is_blank = every point in points { point.day != day or point.reading is :unknown }
-  is_possible = any point in points {
-    point.day == day and point.reading is not :unknown and point.reading.allows(truth)
-  }
-
-  (is_blank or is_possible) and every point in points {
-    point.day != day or match (end, point.reading) {
-      (:lowest, :detected(value)) => truth <= value
-      (:lowest, :below(bound)) => truth < bound
-      (:highest, :detected(value)) => value <= truth
-      (:highest, :below(_)) | (_, :unknown) => true
-    }
-  }
-}
-
 spec fn could_be_steady(end: End, points: [Point]) -> Bool {
   opaque
   any truth: F64 {
     every point in points { could_be_end(truth, end, point.day, points) }
-  }
-}
-
-spec fn fits_end(kept: Point, end: End, points: [Point]) -> Bool {
-  opaque
-  every truth: F64 {
-    if could_be_end(truth, end, kept.day, points) { kept.reading.allows(truth) }
   }
 }
 
@@ -330,4 +197,14 @@ spec fn has_certain_fall(points: [Point]) -> Bool {
       earlier.day < later.day and later.reading.is_certainly_below(earlier.reading)
     }
   }
+}
+
+spec fn counts_a_rise(picked: [Point]) -> Bool {
+  opaque
+  any at in 0..picked.size { pairs.rises_to(picked.map(kept => kept.reading), at) > 0 }
+}
+
+spec fn counts_a_fall(picked: [Point]) -> Bool {
+  opaque
+  any at in 0..picked.size { pairs.falls_to(picked.map(kept => kept.reading), at) > 0 }
 }

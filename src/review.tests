@@ -1,6 +1,7 @@
 import random
 import ./helpers { Laboratory, Small, estimate, in_groups, on_day, on_days, or_unknown, reject }
 import ./qualifiers { Meaning }
+import ./reading { Reading }
 
 test "lists every result that's over or inconclusive, oldest first, duplicates too" {
   review = of(on_days([4, 3, 2, 2, 2, 1, 5], "7 <10 6 6 <20 5 <5"), 5.0, 0.05)
@@ -52,15 +53,6 @@ test "a verdict stands if each date's lowest and highest results both give it" {
 test "steady lowest results don't hide rising highest ones behind no trend" {
   review = of(in_groups(["1 2", "1 3", "1 4", "1 5", "1 6", "1 7", "1 8", "1 9"]), 5.0, 0.05)
   expect review.verdict == :insufficient(:ends_disagree)
-}
-
-test "the cutoff is the highest detected estimate that's strictly below a nondetect's limit" {
-  estimates = on_days([1, 2, 3, 4], "3 1 5 <4").map(estimate)
-  expect cutoff_of(estimates + on_days([5, 6], "<5 4.5")) == 3.0
-  expect cutoff_of(estimates + on_days([5], "<5.00000000000001")) == 5.0
-  expect cutoff_of(estimates + on_days([5], "<9").map(reject)) == 3.0
-  expect cutoff_of(estimates[..3] + on_days([5], "<1")) is none
-  expect cutoff_of([]) is none
 }
 
 test "a result at the cutoff is below the very next one, and its other pairs are uncertain" {

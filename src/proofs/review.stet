@@ -1,27 +1,6 @@
 // Lemmas that carry what's proved of one result for each date over to all of a well's samples.
 part of review
 
-// Whether it's the same result, or else a nondetect that allows all that the original does.
-spec fn is_blurred(counted: Point, original: Point) -> Bool {
-  counted.day == original.day and match (counted.reading, original.reading) {
-    (:below(bound), :detected(value)) => value < bound
-    (:below(bound), :below(other)) => other <= bound
-    else => identical(counted.reading, original.reading)
-  }
-}
-
-spec fn are_backed_by(counted: [Point], points: [Point]) -> Bool {
-  every each in counted {
-    any point in points { is_blurred(each, point) }
-  }
-}
-
-spec fn is_blurred_copy(counted: [Point], points: [Point]) -> Bool {
-  are_backed_by(counted, points) and every point in points {
-    any each in counted { is_blurred(each, point) }
-  }
-}
-
 proof fn different_dates_are_all_counted(picked: [Point], points: [Point]) {
   require has_rising_dates(picked), are_backed_by(picked, points)
   claim picked.size <= count_dates(points)
@@ -62,16 +41,6 @@ proof fn counted_dates_are_real(picked: [Point], points: [Point]) {
     picked.filter(kept => kept.reading is :detected(_)),
     points.filter(point => point.reading is :detected(_)),
   )
-}
-
-spec fn counts_a_rise(picked: [Point]) -> Bool {
-  opaque
-  any at in 0..picked.size { pairs.rises_to(picked.map(kept => kept.reading), at) > 0 }
-}
-
-spec fn counts_a_fall(picked: [Point]) -> Bool {
-  opaque
-  any at in 0..picked.size { pairs.falls_to(picked.map(kept => kept.reading), at) > 0 }
 }
 
 proof fn counted_changes_are_real(picked: [Point], points: [Point]) {
