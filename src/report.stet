@@ -6,7 +6,7 @@ import ./limits { Limits }
 import ./recent
 import ./review { Review }
 import ./sample { Sample, dates_of }
-import ./sample_file { Series }
+import ./series { Series }
 import ./standing { Limit }
 import ./trend { Alpha, Shortage, Trend, Verdict }
 

@@ -1,3 +1,5 @@
+import ./sample_file
+
 // Reports on one well that was sampled once a year, and has these results. A slash joins results
 // from one date. Any last rows are whole lines, which end with a qualifier.
 fn report_on(results: Str, alpha: Alpha = 0.05, last_rows: Str = "") -> Text {

@@ -2,23 +2,16 @@
 import csv
 import time
 import unicode
-import ./limits { Given, Limits }
+import ./conversion
+import ./limits { Limits }
 import ./names
 import ./qualifiers { Meaning, Qualifiers }
-import ./reading { Concentration, Reading }
+import ./reading { Concentration }
 import ./result_cell
 import ./sample { Sample }
 import ./sample_types { SkippedTypes }
+import ./series { Series }
 import ./units
-
-// All the samples of one contaminant in one well.
-pub data Series {
-  well: Text,
-  contaminant: Text,
-  unit: Text?,
-  samples: List<Sample>,       // Those that remain, which may be none.
-  skipped: List<Sample> = [],  // Those that are skipped for their sample type.
-}
 
 pub data Invalid { line: Size, problem: Text }
 
@@ -33,9 +26,7 @@ table Column      | heading: Str      | is_required: Bool | holds_names: Bool {
   sample_type     | "sample type"     | false             | true
 }
 
-// Wells come in the order of their first rows, and so do each well's contaminants. The results
-// of each contaminant that has a limit come in that limit's unit. Skipped rows are read, checked
-// and converted like the others, and only then set apart.
+// Skipped rows are read, checked and converted like the others, and only then set apart.
 pub fn parse(
   bytes: [u8],
   ignored_columns: [Text] = [],
@@ -56,185 +47,8 @@ pub fn parse(
     fail Invalid { line: 1, problem: "every row below the header is skipped by its sample type" }
   }
 
-  convert(edit rows, allowed)
-  gather(rows)
-}
-
-// A contaminant's limit, and the unit that it's in: its own, or else that of the first result.
-data Target { limit: Given, unit: Text? }
-
-fn convert(edit rows: List<Row>, allowed: Limits) {
-  var targets = Map<Text, Target?>()
-  for edit row in rows {
-    some(target) = targets.get_or_insert_by(row.contaminant, () => {
-      allowed.get(row.contaminant).map(limit => Target { limit, unit: limit.unit else row.unit })
-    }) else continue
-
-    if row.unit != target.unit {
-      row.sample.reported = target.convert(row)
-      row.unit = target.unit
-    }
-  }
-}
-
-fn Target.convert(self, row: Row) -> Reading {
-  (some(from), some(to)) = (row.unit, @unit)
-    else fail @invalid("it has a unit, but the file has no \"unit\" column for {row.contaminant}")
-  places = units.shift(from, to)
-    else fail @invalid("{row.contaminant} is in {from}, which doesn't convert to {to}")
-  if places == 0 { return row.sample.reported }
-
-  if @limit.unit is none {
-    fail @invalid("{row.contaminant} is in both {to} and {from}, so its limit needs a unit")
-  }
-
-  units.convert(row.sample.reported, places) else fail @invalid(
-    "{row.contaminant} has {row.sample.reported.text()} {from}, which is out of range in {to}"
-  )
-}
-
-fn Target.invalid(self, take problem: Text) -> limits.Invalid {
-  limits.Invalid { argument: @limit.argument, problem }
-}
-
-fn gather(take rows: List<Row>) -> List<Series> {
-  // Each row is in the one series of its well and contaminant, and a series has nothing else.
-  claim every row in old rows {
-    any series in result { series.is_for(row) }
-  }
-
-  claim every series in result { series.has_its_rows(old rows) }
-  claim are_all_different(result)
-
-  var all = List<Series>()
-  wells = by_well(rows)
-  for well, of_well in wells {
-    invariant every row in old rows {
-      _rest.has(row.well) or any series in all { series.is_for(row) }
-    }
-
-    invariant every series in all { series.has_its_rows(old rows) and not _rest.has(series.well) }
-    invariant are_all_different(all)
-
-    found = gather_well(well, of_well)
-    prove every series in found { series.has_its_rows(old rows) } by {
-      narrowing_keeps_rows(series, old rows)
-    }
-
-    all.append(found)
-  }
-
-  all
-}
-
-// Takes the rows so that they're freed before the series are built, which lowers the peak memory.
-fn by_well(take rows: List<Row>) -> Map<Text, List<Row>> { rows.group_by(row => row.well) }
-
-fn gather_well(well: Text, rows: [Row]) -> List<Series> {
-  proved require every row in rows { row.well == well }
-  claim every row in rows {
-    any series in result { series.is_for(row) }
-  }
-
-  claim every series in result { series.well == well and series.has_its_rows(rows) }
-  claim are_all_different(result)
-
-  var all = List<Series>()
-  contaminants = rows.group_by(row => row.contaminant)
-  for contaminant, matching in contaminants {
-    samples = matching.filter_map(row => if row.is_skipped { none } else { row.sample })
-    skipped = matching.filter_map(row => if row.is_skipped { row.sample } else { none })
-    series = Series { well, contaminant, unit: matching[0].unit, samples, skipped }
-    proof filter_same(rows, row => row.contaminant == contaminant, row => series.is_for(row))
-    all.push(series)
-  }
-
-  all
-}
-
-spec fn Series.is_for(self, row: Row) -> Bool {
-  @well == row.well and @contaminant == row.contaminant
-}
-
-spec fn Series.has_its_rows(self, rows: [Row]) -> Bool {
-  own = rows.filter(row => @is_for(row))
-  own.size > 0
-    and identical(@samples, own.filter(row => not row.is_skipped).map(row => row.sample))
-    and identical(@skipped, own.filter(row => row.is_skipped).map(row => row.sample))
-}
-
-spec fn are_all_different(all: [Series]) -> Bool {
-  every later in 0..all.size {
-    every earlier in 0..later {
-      all[earlier].well != all[later].well or all[earlier].contaminant != all[later].contaminant
-    }
-  }
-}
-
-spec fn differ_only_where_skipped(a: [Row], b: [Row]) -> Bool {
-  a.size == b.size and every at in 0..a.size {
-    if a[at].is_skipped { b[at].is_skipped } else { identical(a[at], b[at]) }
-  }
-}
-
-// Whatever results the skipped rows have, a well and contaminant has the same remaining samples.
-pub proof fn skipped_results_change_no_samples(a: [Row], b: [Row], first: Series, second: Series) {
-  require differ_only_where_skipped(a, b)
-  require first.well == second.well and first.contaminant == second.contaminant
-  require first.has_its_rows(a), second.has_its_rows(b)
-  claim identical(first.samples, second.samples)
-
-  the_same_rows_remain(a, b, first)
-}
-
-// Nor do their results change the dates that it has skipped rows on.
-pub proof fn skipped_results_change_no_dates(a: [Row], b: [Row], first: Series, second: Series) {
-  require differ_only_in_results(a, b)
-  require first.well == second.well and first.contaminant == second.contaminant
-  require first.has_its_rows(a), second.has_its_rows(b)
-  claim identical(first.skipped.map(each => each.date), second.skipped.map(each => each.date))
-
-  the_same_rows_are_skipped(a, b, first)
-}
-
-spec fn differ_only_in_results(a: [Row], b: [Row]) -> Bool {
-  a.size == b.size and every at in 0..a.size {
-    a[at].well == b[at].well
-      and a[at].contaminant == b[at].contaminant
-      and a[at].sample.date == b[at].sample.date
-      and a[at].is_skipped == b[at].is_skipped
-  }
-}
-
-proof fn the_same_rows_are_skipped(a: [Row], b: [Row], series: Series) {
-  require differ_only_in_results(a, b)
-  claim differ_only_in_results(
-    a.filter(row => series.is_for(row)).filter(row => row.is_skipped),
-    b.filter(row => series.is_for(row)).filter(row => row.is_skipped),
-  )
-
-  if a.size > 0 {
-    the_same_rows_are_skipped(a[..a.size - 1], b[..b.size - 1], series)
-  }
-}
-
-proof fn the_same_rows_remain(a: [Row], b: [Row], series: Series) {
-  require differ_only_where_skipped(a, b)
-  claim identical(
-    a.filter(row => series.is_for(row)).filter(row => not row.is_skipped),
-    b.filter(row => series.is_for(row)).filter(row => not row.is_skipped),
-  )
-
-  if a.size > 0 {
-    the_same_rows_remain(a[..a.size - 1], b[..b.size - 1], series)
-  }
-}
-
-proof fn narrowing_keeps_rows(series: Series, rows: [Row]) {
-  claim identical(
-    rows.filter(row => row.well == series.well).filter(row => series.is_for(row)),
-    rows.filter(row => series.is_for(row)),
-  )
+  conversion.to_units_of_limits(edit rows, allowed)
+  series.gather(rows)
 }
 
 // That's the first line that isn't UTF-8, unless there's another mistake above it.
@@ -263,7 +77,7 @@ fn first_mistake_in_bad_text(
 
 fn not_csv(e: csv.ParseError) -> Invalid { Invalid { line: e.line, problem: "{e.kind.message()}" } }
 
-data Row { well: Text, contaminant: Text, unit: Text?, sample: Sample, is_skipped: Bool }
+pub data Row { well: Text, contaminant: Text, unit: Text?, sample: Sample, is_skipped: Bool }
 
 // csv.named_reader would refuse a blank row that isn't as wide as the header.
 type Sheet { reader: csv.Reader, names: List<Text> = [] }
