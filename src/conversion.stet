@@ -1,7 +1,7 @@
 // Puts each contaminant's results in the unit of its limit.
 import ./limits { Given, Limits }
 import ./reading { Reading }
-import ./sample_file { Row }
+import ./rows { Row }
 import ./units
 
 // A contaminant's limit, and the unit that it's in: its own, or else that of the first result.

@@ -5,8 +5,10 @@ import system
 import ./limits
 import ./qualifiers
 import ./report
+import ./rows
 import ./sample_file
 import ./sample_types
+import ./sheet
 import ./trend
 
 // Tests groundwater samples for exceeded limits and rising contamination.
@@ -29,11 +31,15 @@ Options is cli.Cli {
 
 fn make_report(options: Options) -> Text {
   allowed = limits.parse(options.limits)
-  codes = qualifiers.parse(options.qualifiers)
-  to_skip = sample_types.parse(options.skipped)
+  settings = rows.Settings {
+    ignored_columns: options.ignored,
+    codes: qualifiers.parse(options.qualifiers),
+    to_skip: sample_types.parse(options.skipped),
+  }
+
   bytes = io.reader_or_stdin(options.file.path()).read_all()
-  all = sample_file.parse(bytes, options.ignored, codes, allowed, to_skip)
-  report.write(all, allowed, options.alpha, is_skipping: not to_skip.is_empty())
+  all = sample_file.parse(bytes, settings, allowed)
+  report.write(all, allowed, options.alpha, is_skipping: settings.is_skipping())
 }
 
 // Prints the message on standard error, with any control characters escaped, and returns the code.
@@ -45,7 +51,7 @@ fn main() -> u8 {
   options = cli.read<Options>("welltrend", reject_repeats: true) catch e { return cli.report(e) }
   text = make_report(options) catch failure {
     return match failure {
-      sample_file.Invalid(e) => stop(1, "line {e.line}: {e.problem}")
+      sheet.Invalid(e) => stop(1, "line {e.line}: {e.problem}")
       limits.Invalid(e) => stop(2, "--limit \"{e.argument}\": {e.problem}")
       qualifiers.Invalid(e) => stop(2, "--qualifier \"{e.argument}\": {e.problem}")
       sample_types.Invalid(e) => stop(2, "--skip-type: {e.problem}")

@@ -105,9 +105,9 @@ fn check_damaged(valid: [u8], position: u16, new_byte: u8?, given: [Text], meani
   index = Int(position) % input.size
   if new_byte is some(byte) { input[index] = byte } else { input.truncate(index) }
   allowed = limits.parse(given)
-  codes = qualifiers.parse(meanings)
+  settings = rows.Settings { codes: qualifiers.parse(meanings) }
   _ = tasks.isolated(limits: tasks.Limits { cpu: :total(1s), memory: 1 << 28 }, () => {
-    report.write(sample_file.parse(input, [], codes, allowed), allowed, 0.05).size catch _ { 0 }
+    report.write(sample_file.parse(input, settings, allowed), allowed, 0.05).size catch _ { 0 }
   })
 }
 

@@ -1,4 +1,6 @@
 import random
+import time
+import ./sample { Sample }
 
 const header = "well,contaminant,date,result\n"
 
@@ -29,8 +31,12 @@ test "a row with only one cell filled in isn't blank" {
     .starts_with("2: ")
 }
 
+fn parse_ignoring(text: [u8], ignored_columns: [Text]) -> List<Series> {
+  parse(text, Settings { ignored_columns })
+}
+
 fn refusal(text: [u8], ignored_columns: [Text] = []) -> Text {
-  _ = parse(text, ignored_columns) catch Invalid(e) { return "{e.line}: {e.problem}" }
+  _ = parse_ignoring(text, ignored_columns) catch Invalid(e) { return "{e.line}: {e.problem}" }
   "accepted"
 }
 
@@ -56,7 +62,7 @@ test "refuses a bad row, and gives its line" {
 test "reads the detection limit column, even if it's named as one to ignore" {
   text = "well,contaminant,date,result,Detection  Limit\n"
     + ["ND,2", "<1, 4 ", "<3,", "5,4"].map(cells => "A,lead,2020-01-01,{cells}\n").join("")
-  all = parse(text, [each("note", "detection limit")])
+  all = parse_ignoring(text, [each("note", "detection limit")])
   expect all[0].samples.map(sample => sample.reported.text()) == ["<2", "<4", "<3", "5"]
 }
 
@@ -70,7 +76,7 @@ test "refuses a detection limit that isn't a number above 0, on any row" {
 test "a column named detection_limit is still an unknown one" {
   text = "well,contaminant,date,result,detection_limit\nA,lead,2020-01-01,<1,5"
   expect refusal(text).starts_with(`1: unknown column "detection_limit"`)
-  expect parse(text, ["detection_limit"])[0].samples[0].reported == :below(1.0)
+  expect parse_ignoring(text, ["detection_limit"])[0].samples[0].reported == :below(1.0)
 }
 
 test "a name with nothing visible is empty" {
@@ -83,13 +89,13 @@ test "a name with nothing visible is empty" {
   // As with empty ones, a row of such names is skipped, and two columns may have them.
   blank = "{name},{name},,\n"
   expect outline(blank + header + blank + "A,lead,2020-01-01,1") == ["A lead 1"]
-  expect parse("{name},{name},{header},,A,lead,2020-01-01,1", [""]).size == 1
+  expect parse_ignoring("{name},{name},{header},,A,lead,2020-01-01,1", [""]).size == 1
 }
 
 test "two ditto marks don't swallow the sample between them" {
   text = "well,contaminant,date,result,note\nA,lead,2019-01-01,1,dry\n"
     + "A,lead,2020-01-01,1,\"\nA,lead,2021-01-01,99,\"\n"
-  expect parse(text, ["note"]) fails Invalid { line: 3, .. }
+  expect parse_ignoring(text, ["note"]) fails Invalid { line: 3, .. }
 }
 
 test "wherever two stray quotes fall, a file is refused or has a sample for each line" {
@@ -105,12 +111,12 @@ test "wherever two stray quotes fall, a file is refused or has a sample for each
   text = lines
     .map(cells => (cells[first_column..] + cells[..first_column]).join(",") + line_end)
     .join("")
-  expect parse(text, ["note"]).sum(series => series.samples.size) == 3
+  expect parse_ignoring(text, ["note"]).sum(series => series.samples.size) == 3
 
   for close in 0..=text.size {
     for open in 0..=close {
       damaged = text[..open] + "\"" + text[open..close] + "\"" + text[close..]
-      all = parse(damaged, ["note"]) catch _ { continue }
+      all = parse_ignoring(damaged, ["note"]) catch _ { continue }
       expect all.sum(series => series.samples.size) == 3
     }
   }
@@ -137,7 +143,7 @@ test "however a file is mistyped, each line that isn't blank is one sample or st
       text.add(line_ends[rng.below(line_ends.size)] + cells.join(","))
     }
 
-    all = parse(text, ["lab", "method", "sampler"]) catch _ { continue }
+    all = parse_ignoring(text, ["lab", "method", "sampler"]) catch _ { continue }
     expect (text, all.sum(series => series.samples.size)) == (text, filled_lines)
     accepted += 1
   }
@@ -209,7 +215,7 @@ test "refuses a contaminant in two units that don't convert, even in different w
 const typed_header = "well,contaminant,date,result,unit,Sample Type\n"
 
 fn skipping_fd(text: [u8], ignored_columns: [Text] = []) -> List<Series> {
-  parse(text, ignored_columns, to_skip: sample_types.parse(["FD"]))
+  parse(text, Settings { ignored_columns, to_skip: sample_types.parse(["FD"]) })
 }
 
 test "sets skipped rows apart, but takes the order and spelling of names from them too" {
@@ -234,7 +240,7 @@ fn results(samples: [Sample]) -> Text { samples.map(sample => sample.reported.te
 test "with no type to skip, the sample type is an unknown column" {
   text = typed_header + "A,lead,2020-01-01,1,ug/L,FD"
   expect refusal(text).starts_with(`1: unknown column "sample type"`)
-  expect parse(text, ["sample type"])[0].samples.size == 1
+  expect parse_ignoring(text, ["sample type"])[0].samples.size == 1
 }
 
 test "a mistake in a skipped row is refused like any other" {

@@ -1,8 +1,8 @@
 // Gathers rows by well and contaminant.
 part proofs/series
 
+import ./rows { Row }
 import ./sample { Sample }
-import ./sample_file { Row }
 
 // All the samples of one contaminant in one well.
 pub data Series {
