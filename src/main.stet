@@ -2,6 +2,7 @@
 import cli
 import io
 import system
+import ./entry
 import ./limits
 import ./qualifiers
 import ./report
@@ -39,7 +40,8 @@ fn make_report(options: Options) -> Text {
 
   bytes = io.reader_or_stdin(options.file.path()).read_all()
   all = sample_file.parse(bytes, settings, allowed)
-  report.write(all, allowed, options.alpha, is_skipping: settings.is_skipping())
+  entries = entry.judge_all(all, allowed, options.alpha)
+  report.write(entries, options.alpha, is_skipping: settings.is_skipping())
 }
 
 // Prints the message on standard error, with any control characters escaped, and returns the code.
@@ -55,7 +57,7 @@ fn main() -> u8 {
       limits.Invalid(e) => stop(2, "--limit \"{e.argument}\": {e.problem}")
       qualifiers.Invalid(e) => stop(2, "--qualifier \"{e.argument}\": {e.problem}")
       sample_types.Invalid(e) => stop(2, "--skip-type: {e.problem}")
-      report.MissingLimits(e) => stop(2, "no --limit was given for {e.contaminants.join("; ")}")
+      entry.MissingLimits(e) => stop(2, "no --limit was given for {e.contaminants.join("; ")}")
       io.Error(e) => stop(2, "{e}")
     }
   }

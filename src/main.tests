@@ -107,7 +107,8 @@ fn check_damaged(valid: [u8], position: u16, new_byte: u8?, given: [Text], meani
   allowed = limits.parse(given)
   settings = rows.Settings { codes: qualifiers.parse(meanings) }
   _ = tasks.isolated(limits: tasks.Limits { cpu: :total(1s), memory: 1 << 28 }, () => {
-    report.write(sample_file.parse(input, settings, allowed), allowed, 0.05).size catch _ { 0 }
+    all = sample_file.parse(input, settings, allowed) catch _ { return 0 }
+    report.write(entry.judge_all(all, allowed, 0.05), 0.05).size catch _ { 0 }
   })
 }
 

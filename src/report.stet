@@ -1,57 +1,14 @@
-// Reviews every series, and lays out the report.
+// Lays out the report, and words what was found.
 import printf
 import unicode
+import ./entry { Entry }
 import ./limit_check { Lists }
-import ./limits { Limits }
 import ./recent
 import ./review { Review }
 import ./sample { Sample, dates_of }
-import ./series { Series }
-import ./standing { Limit }
 import ./trend { Alpha, Shortage, Trend, Verdict }
 
-pub data MissingLimits { contaminants: List<Text> }
-
-// Only the remaining samples are reviewed and counted. But skipping a row mustn't hide that it's
-// over the limit, inconclusive or rejected, so the skipped ones have lists of their own.
-data Entry { series: read Series, limit: Limit, review: Review, skipped: Lists }
-
-fn Entry.new(series: Series, limit: Limit, alpha: Alpha) -> Entry {
-  // Only a skipped row's date has any part in a trend's verdict.
-  claim identical(result.review, review.of(series.samples, limit, alpha, dates_of(series.skipped)))
-  claim result.skipped.are_those_of(series.skipped, limit)
-
-  // Skipping never hides water that may really be over the limit, or a rejected result.
-  claim every sample in series.skipped {
-    every truth: F64 {
-      if sample.reading().allows(truth) and truth > limit { result.skipped.has(sample) }
-    }
-  }
-
-  claim every sample in series.skipped {
-    if sample.qualifier is :rejected { result.skipped.rejected.has(sample) }
-  }
-
-  Entry {
-    series,
-    limit,
-    review: review.of(series.samples, limit, alpha, dates_of(series.skipped)),
-    skipped: limit_check.of(series.skipped, limit),
-  }
-}
-
-pub fn write(all: [Series], allowed: Limits, alpha: Alpha, is_skipping: Bool = false) -> Text {
-  var entries = List<Entry>(), missing = List<Text>()
-  for series in all {
-    if allowed.get(series.contaminant) is some(given) {
-      entries.push(Entry(series, given.value, alpha))
-    } else {
-      missing.push_unique(series.contaminant)
-    }
-  }
-
-  if not missing.is_empty() { fail MissingLimits { contaminants: missing } }
-
+pub fn write(entries: [Entry], alpha: Alpha, is_skipping: Bool = false) -> Text {
   var text = "Mann-Kendall trend test, two-sided, at significance level {alpha}\n"
   if is_skipping { text.add(skipped_counts(entries)) }
   text.add("\n" + summary(entries))
@@ -61,10 +18,10 @@ pub fn write(all: [Series], allowed: Limits, alpha: Alpha, is_skipping: Bool = f
 }
 
 fn skipped_counts(entries: [Entry]) -> Text {
-  line = "Rows skipped by sample type: {entries.sum(entry => entry.series.skipped.size)}\n"
-  over = entries.sum(entry => entry.skipped.over.size)
-  inconclusive = entries.sum(entry => entry.skipped.inconclusive.size)
-  rejected = entries.sum(entry => entry.skipped.rejected.size)
+  line = "Rows skipped by sample type: {entries.sum(entry => entry.series.skipped_samples.size)}\n"
+  over = entries.sum(entry => entry.skipped_lists.over.size)
+  inconclusive = entries.sum(entry => entry.skipped_lists.inconclusive.size)
+  rejected = entries.sum(entry => entry.skipped_lists.rejected.size)
   if over + inconclusive + rejected == 0 { return line }
 
   line
@@ -103,7 +60,7 @@ fn summary(entries: [Entry]) -> Text {
 }
 
 fn details(entry: Entry, alpha: Alpha) -> Text {
-  lists = listed_results(entry.review.lists, entry.skipped)
+  lists = listed_results(entry.review.lists, entry.skipped_lists)
   if entry.series.samples.is_empty() {
     if lists.is_empty() { return "" }
     return "\n" + heading(entry) + lists + "  Every row was skipped, so there's no trend test.\n"
@@ -140,8 +97,7 @@ fn result_lines(samples: [Sample], mark: Str) -> Text {
 }
 
 fn result_text(sample: Sample) -> Text {
-  is_estimated = sample.qualifier is :estimated and sample.reported is :detected(_)
-  sample.reported.text() + if is_estimated { " (estimated)" } else { "" }
+  sample.reported.text() + if sample.estimate() is not none { " (estimated)" } else { "" }
 }
 
 fn trend_details(entry: Entry, alpha: Alpha) -> Text {

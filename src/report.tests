@@ -1,4 +1,6 @@
+import ./limits
 import ./sample_file
+import ./series { Series }
 
 // Reports on one well that was sampled once a year, and has these results. A slash joins results
 // from one date. Any last rows are whole lines, which end with a qualifier.
@@ -12,7 +14,7 @@ fn report_on(results: Str, alpha: Alpha = 0.05, last_rows: Str = "") -> Text {
 }
 
 fn report_of(all: [Series], alpha: Alpha = 0.05) -> Text {
-  write(all, limits.parse(["lead=15", "zinc=15"]), alpha)
+  write(entry.judge_all(all, limits.parse(["lead=15", "zinc=15"]), alpha), alpha)
 }
 
 test "words each verdict, and says why the data is insufficient" {

@@ -228,7 +228,7 @@ test "sets skipped rows apart, but takes the order and spelling of names from th
     """
 
   found = skipping_fd(text, [each("note", "sample type")]).map(series => {
-    (kept, skipped) = (results(series.samples), results(series.skipped))
+    (kept, skipped) = (results(series.samples), results(series.skipped_samples))
     "{series.well} {series.contaminant} {kept}/{skipped}"
   })
 

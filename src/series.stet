@@ -9,8 +9,8 @@ pub data Series {
   well: Text,
   contaminant: Text,
   unit: Text?,
-  samples: List<Sample>,       // Those that remain, which may be none.
-  skipped: List<Sample> = [],  // Those that are skipped for their sample type.
+  samples: List<Sample>,               // Those that remain, which may be none.
+  skipped_samples: List<Sample> = [],  // Those that are skipped for their sample type.
 }
 
 // Wells come in the order of their first rows, and so do each well's contaminants.
@@ -60,8 +60,8 @@ fn gather_well(well: Text, rows: [Row]) -> List<Series> {
   contaminants = rows.group_by(row => row.contaminant)
   for contaminant, matching in contaminants {
     samples = matching.filter_map(row => if row.is_skipped { none } else { row.sample })
-    skipped = matching.filter_map(row => if row.is_skipped { row.sample } else { none })
-    series = Series { well, contaminant, unit: matching[0].unit, samples, skipped }
+    skipped_samples = matching.filter_map(row => if row.is_skipped { row.sample } else { none })
+    series = Series { well, contaminant, unit: matching[0].unit, samples, skipped_samples }
     proof filter_same(rows, row => row.contaminant == contaminant, row => series.is_for(row))
     all.push(series)
   }
@@ -84,7 +84,10 @@ pub proof fn skipped_results_change_no_dates(a: [Row], b: [Row], first: Series, 
   require differ_only_in_results(a, b)
   require first.well == second.well and first.contaminant == second.contaminant
   require first.has_its_rows(a), second.has_its_rows(b)
-  claim identical(first.skipped.map(each => each.date), second.skipped.map(each => each.date))
+  claim identical(
+    first.skipped_samples.map(each => each.date),
+    second.skipped_samples.map(each => each.date),
+  )
 
   the_same_rows_are_skipped(a, b, first)
 }
@@ -99,7 +102,7 @@ spec fn Series.has_its_rows(self, rows: [Row]) -> Bool {
   own = rows.filter(row => @is_for(row))
   own.size > 0
     and identical(@samples, own.filter(row => not row.is_skipped).map(row => row.sample))
-    and identical(@skipped, own.filter(row => row.is_skipped).map(row => row.sample))
+    and identical(@skipped_samples, own.filter(row => row.is_skipped).map(row => row.sample))
 }
 
 spec fn are_all_different(all: [Series]) -> Bool {
