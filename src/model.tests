@@ -443,7 +443,7 @@ fn reason(verdict: Verdict, own: [Row]) -> Str {
   match shortage {
     :too_few_to_test => ", as the test needs 4 usable dates, 2 detected"
     :too_few_for_no_trend => ", as finding no trend needs 8 usable dates"
-    :mostly_uncertain => if has_rejected_date {
+    :mostly_uncertain | :mostly_uncertain_with_rejected => if has_rejected_date {
       ", as nondetects or rejected results hide the order of most pairs"
     } else {
       ", as nondetects hide the order of most pairs"

@@ -102,18 +102,17 @@ fn result_text(sample: Sample) -> Text {
 
 fn trend_details(entry: Entry, alpha: Alpha) -> Text {
   reviewed = entry.review
-  samples = entry.series.samples
-  dates = dates_of(samples)
+  dates = dates_of(entry.series.samples)
   (some(first), some(last)) = (dates.min(), dates.max()) else panic("a sample remains")
   period = "from {first} to {last}"
 
   var text = "  Trend: {label(reviewed.verdict)}"
-  if reviewed.verdict is :insufficient(shortage) { text.add(", as {explain(shortage, samples)}") }
+  if reviewed.verdict is :insufficient(shortage) { text.add(", as {explain(shortage)}") }
   text.add("\n")
   if reviewed.lowest == reviewed.highest { return text + workings(reviewed.highest, period, alpha) }
 
   for (end, found) in [("highest", reviewed.highest), ("lowest", reviewed.lowest)] {
-    text.add("    Each date's {end} result {finding(found.verdict, samples)}:\n")
+    text.add("    Each date's {end} result {finding(found.verdict)}:\n")
     for line in workings(found, period, alpha).lines() { text.add("  {line}\n") }
   }
 
@@ -145,12 +144,11 @@ fn p_text(p: F64, alpha: Alpha) -> Text {
   if is_faithful { "p = {rounded.to_fixed(4)}" } else { "p = {p}" }
 }
 
-fn explain(shortage: Shortage, samples: [Sample]) -> Text {
+fn explain(shortage: Shortage) -> Text {
   match shortage {
     :too_few_to_test => "the test needs {trend.min_usable_to_test} usable dates, {trend.min_detected_to_test} detected"
     :too_few_for_no_trend => "finding no trend needs {trend.min_usable_for_no_trend} usable dates"
-    :mostly_uncertain if has_rejected_date(samples) =>
-      "nondetects or rejected results hide the order of most pairs"
+    :mostly_uncertain_with_rejected => "nondetects or rejected results hide the order of most pairs"
     :mostly_uncertain => "nondetects hide the order of most pairs"
     :alpha_out_of_reach => "even a steady rise would not be significant at this level"
     :nothing_recent => "none of the last {recent.dates} dates is usable"
@@ -160,19 +158,13 @@ fn explain(shortage: Shortage, samples: [Sample]) -> Text {
   }
 }
 
-// Whether some date has only rejected results.
-fn has_rejected_date(samples: [Sample]) -> Bool {
-  used = Set.of(samples.filter(each => each.qualifier is not :rejected).map(each => each.date))
-  samples.any(each => not used.has(each.date))
-}
-
 // What one of the two tests found. It avoids the labels, so a search for one finds only verdicts.
-fn finding(verdict: Verdict, samples: [Sample]) -> Text {
+fn finding(verdict: Verdict) -> Text {
   match verdict {
     :increasing => "shows a rise"
     :decreasing => "shows a fall"
     :no_trend => "shows neither a rise nor a fall"
-    :insufficient(shortage) => "tells too little, as {explain(shortage, samples)}"
+    :insufficient(shortage) => "tells too little, as {explain(shortage)}"
   }
 }
 

@@ -16,12 +16,13 @@ pub type Verdict = increasing | decreasing | no_trend | insufficient(Shortage)
 pub type Shortage =
   | too_few_to_test
   | too_few_for_no_trend
-  | mostly_uncertain
-  | alpha_out_of_reach  // Even a steady rise in the detected results wouldn't be significant.
-  | nothing_recent      // None of the latest dates is usable.
-  | recent_skipped      // None is, once the dates with only skipped rows count too.
-  | recent_limits_high  // Those dates have only nondetects above most detected results.
-  | ends_disagree       // Each date's lowest result gives one verdict, and its highest another.
+  | mostly_uncertain                // Nondetects hide the order of most pairs.
+  | mostly_uncertain_with_rejected  // The same, but some date has only rejected results.
+  | alpha_out_of_reach              // Even a steady rise wouldn't be significant.
+  | nothing_recent                  // None of the latest dates is usable.
+  | recent_skipped                  // None is, once the dates with only skipped rows count too.
+  | recent_limits_high              // Those dates have only nondetects above most detected results.
+  | ends_disagree                   // Each date's lowest and highest results differ in verdict.
 
 pub data Trend {
   dates: Size,
@@ -79,7 +80,8 @@ pub fn assess(readings: [Reading], alpha: Alpha) -> Trend {
   } else if usable < min_usable_for_no_trend {
     :insufficient(:too_few_for_no_trend)
   } else if compared.uncertain > compared.rises + compared.falls + compared.ties {
-    :insufficient(:mostly_uncertain)
+    has_rejected = readings.has(:unknown)
+    :insufficient(if has_rejected { :mostly_uncertain_with_rejected } else { :mostly_uncertain })
   } else if chance_of_steady_rise(levels).p > alpha {
     :insufficient(:alpha_out_of_reach)
   } else if compared.score() > 0 and not could_be_significant(compared, levels, alpha) {

@@ -43,13 +43,18 @@ test "an unknown reading is a date that isn't usable, and whose pairs are all un
 ) {
   // That's also true of a nondetect whose detection limit is above every result.
   hidden = results.map(small => small?.reading() else Reading.below(99.0))
-  expect assess(results.map(helpers.or_unknown), 0.3) == assess(hidden, 0.3)
+  var expected = assess(hidden, 0.3)
+  if expected.verdict is :insufficient(:mostly_uncertain) and results.any(small => small is none) {
+    expected.verdict = :insufficient(:mostly_uncertain_with_rejected)
+  }
+
+  expect assess(results.map(helpers.or_unknown), 0.3) == expected
 }
 
 test "unknown readings can hide most pairs" {
   measured = "3 1 4 1 5 9 2 6 "
   expect verdict(each(measured + "? ?", "? ? ? " + measured)) == :no_trend
-  expect verdict("? ? ? ? " + measured) == :insufficient(:mostly_uncertain)
+  expect verdict("? ? ? ? " + measured) == :insufficient(:mostly_uncertain_with_rejected)
   expect verdict("? 1 2 3", 0.9) == :insufficient(:too_few_to_test)
 }
 
