@@ -25,7 +25,7 @@ pub fn levels(readings: [Reading]) -> List<Level> {
   var found = List<Level>(), below = 0
   for equal in readings.sorted_by(each => each.rank()).chunks_by(each => each) {
     if equal[0] is :detected(_) { found.push(Level { tied: equal.size, below }) }
-    if equal[0] is not :unknown { below += equal.size }
+    if equal[0] is not :rejected { below += equal.size }
   }
 
   found

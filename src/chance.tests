@@ -1,4 +1,4 @@
-import ./helpers { Small, or_unknown, series }
+import ./helpers { Small, or_rejected, series }
 import ./pairs
 import ./trend
 
@@ -38,7 +38,7 @@ fn add_scores(edit scores: List<Int>, edit readings: List<Reading>, fixed: Size)
 type Few = List<Small?> where it.size <= 7
 
 test "the p-value and the variance match a trial of every order" (results: Few) {
-  var readings = results.map(or_unknown), scores = List<Int>()
+  var readings = results.map(or_rejected), scores = List<Int>()
   add_scores(edit scores, edit readings, 0)
   observed = pairs.compare_all(readings).score().abs()
 

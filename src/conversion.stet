@@ -1,6 +1,6 @@
 // Puts each contaminant's results in the unit of its limit.
 import ./limits { Given, Limits }
-import ./reading { Reading }
+import ./reported { Reported }
 import ./rows { Row }
 import ./units
 
@@ -22,7 +22,7 @@ pub fn to_units_of_limits(edit rows: List<Row>, allowed: Limits) {
   }
 }
 
-fn Target.convert(self, row: Row) -> Reading {
+fn Target.convert(self, row: Row) -> Reported {
   (some(from), some(to)) = (row.unit, @unit)
     else fail @invalid("it has a unit, but the file has no \"unit\" column for {row.contaminant}")
   places = units.shift(from, to)

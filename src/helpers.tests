@@ -1,11 +1,13 @@
 import time
 import ./reading { Reading }
+import ./reported
 import ./sample { Sample }
 
-// Reads results that are separated by spaces, as in "<1 2 3". A ? is an unknown one.
+// Reads results that are separated by spaces, as in "<1 2 3". A ? is a rejected one.
 pub fn series(text: Str) -> List<Reading> {
   text.words().map(word => {
-    if word == "?" { :unknown } else { reading.parse(word) else panic("{word} isn't a reading") }
+    if word == "?" { return Reading.rejected }
+    reported.parse(word)?.at_face_value() else panic("{word} isn't a result")
   })
 }
 
@@ -17,8 +19,8 @@ pub fn Small.reading(self) -> Reading {
   if @is_detected { :detected(F64(@value)) } else { :below(F64(@value)) }
 }
 
-// None stands for an unknown reading.
-pub fn or_unknown(small: Small?) -> Reading { small?.reading() else :unknown }
+// None stands for a rejected reading.
+pub fn or_rejected(small: Small?) -> Reading { small?.reading() else :rejected }
 
 pub type Laboratory = unchanged | improves_once | improves_steadily | worsens | improves_briefly
 
@@ -39,8 +41,14 @@ pub fn Laboratory.measure(self, truth: F64, progress: F64) -> Reading {
   if truth < limit { :below(limit) } else { :detected(truth) }
 }
 
+// Returns a sample that has this reading.
 pub fn on_day(day: Int, reading: Reading) -> Sample {
-  Sample { date: time.Date.of(2020, 1, day) else panic("a day in January"), reported: reading }
+  date = time.Date.of(2020, 1, day) else panic("a day in January")
+  match reading {
+    :detected(value) => Sample { date, reported: :detected(value) }
+    :below(detection_limit) => Sample { date, reported: :below(detection_limit) }
+    :rejected => Sample { date, reported: :empty, qualifier: :rejected }
+  }
 }
 
 pub fn on_days(days: [Int], results: Str) -> List<Sample> {

@@ -19,7 +19,7 @@ pub fn of(samples: [Sample], limit: Limit) -> Lists {
   Lists {
     over: in_order(with_standing(samples, limit, :over)),
     inconclusive: in_order(with_standing(samples, limit, :inconclusive)),
-    rejected: in_order(with_standing(samples, limit, :unknown)),
+    rejected: in_order(with_standing(samples, limit, :rejected)),
   }
 }
 
@@ -32,7 +32,7 @@ fn with_standing(samples: [Sample], limit: Limit, wanted: Standing) -> List<Samp
 fn in_order(samples: [Sample]) -> List<Sample> {
   claim is_permutation(result, samples) and is_oldest_first(result)
 
-  samples.sorted_by(sample => (sample.date.day_number(), sample.reported.rank()))
+  samples.sorted_by(sample => (sample.date.day_number(), sample.reported.at_face_value().rank()))
 }
 
 // The terms that the claims use.
@@ -41,7 +41,7 @@ fn in_order(samples: [Sample]) -> List<Sample> {
 pub spec fn Lists.are_those_of(self, samples: [Sample], limit: Limit) -> Bool {
   over = samples.filter(sample => sample.reading() is :detected(value) and value > limit)
   inconclusive = samples.filter(sample => sample.reading() is :below(bound) and bound > limit)
-  rejected = samples.filter(sample => sample.reading() is :unknown)
+  rejected = samples.filter(sample => sample.reading() is :rejected)
   is_permutation(@over, over)
     and is_oldest_first(@over)
     and is_permutation(@inconclusive, inconclusive)

@@ -206,7 +206,7 @@ fn Row.sample(self, cutoff: Int?) -> Sample {
   Sample {
     date: time.Date.of(@year, 1 + @well, 10 + @contaminant) else panic("a real date"),
     reported: if @is_rejected {
-      :unknown
+      :empty
     } else if cutoff is some(top) and @value <= top {
       :below(F64(top) + 0.5)
     } else if @is_detected {
@@ -214,6 +214,7 @@ fn Row.sample(self, cutoff: Int?) -> Sample {
     } else {
       :below(F64(@value))
     },
+    qualifier: if @is_rejected { :rejected } else { :plain },
   }
 }
 

@@ -5,7 +5,7 @@ pub data Pairs {
   rises: Size = 0,
   falls: Size = 0,
   ties: Size = 0,       // Both were detected, at the same value.
-  uncertain: Size = 0,  // A nondetect or an unknown reading hides the order.
+  uncertain: Size = 0,  // A nondetect or a rejected reading hides the order.
 }
 
 pub fn Pairs.score(self) -> Int { @rises - @falls }
@@ -94,7 +94,7 @@ spec fn is_uncertain(a: Reading, b: Reading) -> Bool {
   match (a, b) {
     (:detected(_), :detected(_)) => false
     (:detected(value), :below(bound)) | (:below(bound), :detected(value)) => value < bound
-    (:below(_), :below(_)) | (:unknown, _) | (_, :unknown) => true
+    (:below(_), :below(_)) | (:rejected, _) | (_, :rejected) => true
   }
 }
 

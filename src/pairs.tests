@@ -1,4 +1,4 @@
-import ./helpers { Small, or_unknown, series }
+import ./helpers { Small, or_rejected, series }
 
 test "counts each kind of pair" {
   expect compare_all([]) == Pairs {}
@@ -35,5 +35,5 @@ test "a pair counts only if all the concentrations that fit it agree" (results: 
     }
   }
 
-  expect compare_all(results.map(or_unknown)) == expected
+  expect compare_all(results.map(or_rejected)) == expected
 }

@@ -10,7 +10,7 @@ pub type End = lowest | highest
 // gets its highest nondetect. A lower one would fit too, but then a low concentration would show
 // on that date more readily than a higher one, which on a long record looks like a trend.
 //
-// An unknown reading ranks first, and is kept only if its date has nothing else.
+// A rejected reading ranks first, and is kept only if its date has nothing else.
 pub fn one_per_date(in_order: [Point], end: End) -> List<Point> {
   proved require is_oldest_first(in_order), is_each_date_ranked(in_order)
   claim has_rising_dates(result)
@@ -36,7 +36,7 @@ pub fn one_per_date(in_order: [Point], end: End) -> List<Point> {
       picked.push(point)
     } else if end is :highest
         or point.reading is :below(_)
-        or picked[picked.size - 1].reading is :unknown {
+        or picked[picked.size - 1].reading is :rejected {
       picked[picked.size - 1] = point
     }
   }
@@ -55,8 +55,8 @@ pub spec fn has_rising_dates(points: [Point]) -> Bool {
 spec fn stands_for(kept: Point, point: Point, end: End) -> Bool {
   kept.day == point.day and match end {
     :lowest => match (kept.reading, point.reading) {
-      (_, :unknown) => true
-      (:unknown, _) => false
+      (_, :rejected) => true
+      (:rejected, _) => false
       (:detected(value), :detected(other)) => value <= other
       (:detected(_), :below(_)) => false
       (:below(_), :detected(_)) => true
@@ -74,12 +74,12 @@ pub spec fn fits_end(kept: Point, end: End, points: [Point]) -> Bool {
 }
 
 // Whether this could be the lowest, or the highest, of the true concentrations on that day: one
-// sample could have had it, and no sample has to be beyond it. Unknown readings are left out,
+// sample could have had it, and no sample has to be beyond it. Rejected readings are left out,
 // unless the day has nothing else.
 pub spec fn could_be_end(truth: F64, end: End, day: Int, points: [Point]) -> Bool {
-  is_blank = every point in points { point.day != day or point.reading is :unknown }
+  is_blank = every point in points { point.day != day or point.reading is :rejected }
   is_possible = any point in points {
-    point.day == day and point.reading is not :unknown and point.reading.allows(truth)
+    point.day == day and point.reading is not :rejected and point.reading.allows(truth)
   }
 
   (is_blank or is_possible) and every point in points {
@@ -87,7 +87,7 @@ pub spec fn could_be_end(truth: F64, end: End, day: Int, points: [Point]) -> Boo
       (:lowest, :detected(value)) => truth <= value
       (:lowest, :below(bound)) => truth < bound
       (:highest, :detected(value)) => value <= truth
-      (:highest, :below(_)) | (_, :unknown) => true
+      (:highest, :below(_)) | (_, :rejected) => true
     }
   }
 }

@@ -47,8 +47,8 @@ pub spec fn is_each_date_ranked(points: [Point]) -> Bool {
 // Results rank by their number, with <5 just under 5.
 pub spec fn is_no_higher(a: Reading, b: Reading) -> Bool {
   match (a, b) {
-    (:unknown, _) => true
-    (_, :unknown) => false
+    (:rejected, _) => true
+    (_, :rejected) => false
     (:detected(first), :below(second)) => first < second
     (:detected(first), :detected(second)) => first <= second
     (:below(first), :detected(second) | :below(second)) => first <= second

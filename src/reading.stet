@@ -1,4 +1,4 @@
-// One laboratory result, and what can be known from it for certain.
+// What can be known for certain from one result.
 
 // Concentrations are only ever compared, so no rounding builds up. Numbers of up to 15 significant
 // digits compare exactly as they were written.
@@ -7,7 +7,7 @@ pub type Concentration = F64 where it > 0.0 and it.is_finite()
 pub type Reading =
   | detected(Concentration)
   | below(Concentration)  // A nondetect, with the laboratory's detection limit.
-  | unknown               // Nothing is known, as of a rejected result.
+  | rejected              // Nothing is known, whatever number was reported.
 
 // Whether a sample with this true concentration could have given this reading. The claims use this
 // to say what "certain" means.
@@ -15,23 +15,7 @@ pub spec fn Reading.allows(self, truth: F64) -> Bool {
   match self {
     :detected(value) => truth == value
     :below(detection_limit) => 0.0 <= truth < detection_limit
-    :unknown => true
-  }
-}
-
-// Reads "12.5", "1.2e-6" or "<0.5". Zero is refused, since it's usually a nondetect in disguise.
-pub fn parse(text: Str) -> Reading? {
-  number = try parse_number(text.trim_prefix("<").trim())
-  if text.starts_with("<") { :below(number) } else { :detected(number) }
-}
-
-pub fn parse_number(text: Str) -> Concentration? { Concentration.of(try text.to_float()) }
-
-pub fn Reading.text(self) -> Text {
-  match self {
-    :detected(value) => "{value}"
-    :below(detection_limit) => "<{detection_limit}"
-    :unknown => "no result"
+    :rejected => true
   }
 }
 
@@ -56,7 +40,7 @@ pub fn Reading.is_certainly_below(self, other: Reading) -> Bool {
   match self {
     :detected(low) => low < high
     :below(detection_limit) => detection_limit <= high
-    :unknown => false
+    :rejected => false
   }
 }
 
@@ -86,12 +70,12 @@ pub fn Reading.censored(self, cutoff: Cutoff?) -> Reading {
   }
 }
 
-// A sort key that puts every reading before those that it's certainly below. An unknown one
+// A sort key that puts every reading before those that it's certainly below. A rejected one
 // comes first.
 pub fn Reading.rank(self) -> (F64, Bool) {
   match self {
     :detected(value) => (value, true)
     :below(detection_limit) => (detection_limit, false)
-    :unknown => (0.0, false)
+    :rejected => (0.0, false)
   }
 }

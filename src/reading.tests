@@ -1,17 +1,7 @@
-test "reads detected results and nondetects" {
-  expect parse("12.5") == :detected(12.5)
-  expect parse("1.2E-6") == :detected(0.0000012)
-  expect parse("<0.5") == :below(0.5)
-  expect parse("< .50") == :below(0.5)
-}
-
-test "refuses what is neither a concentration nor a detection limit" {
-  expect parse(each("", "ND", "<", "<<1", ">5", "<=5", "5 U", "1,5", "nan", "inf", "1e999")) is none
-  expect parse(each("0", "<0", "-1", "<-1", "1e-999")) is none
-}
+import ./helpers { series }
 
 fn is_below(low: Str, high: Str) -> Bool {
-  (some(first), some(second)) = (parse(low), parse(high)) else panic("both are readings")
+  [first, second] = series("{low} {high}") else panic("there are two readings")
   first.is_certainly_below(second)
 }
 
@@ -28,12 +18,4 @@ test "a nondetect is below a result at or above its detection limit" {
 
 test "nothing is certainly below a nondetect" {
   expect not is_below(each("1", "<1", "<5", "9"), "<5")
-}
-
-test "a reading is printed without losing anything" (reading: Reading) {
-  if reading is :unknown {
-    expect reading.text() == "no result" and parse(reading.text()) is none
-  } else {
-    expect parse(reading.text()) == reading
-  }
 }

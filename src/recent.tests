@@ -19,7 +19,7 @@ test "one of the last three dates has to be usable" {
   expect verdict_on(longer + "<50 ".repeat(7)) == :insufficient(:mostly_uncertain)
 }
 
-fn days(numbers: [Int]) -> List<time.Date> { numbers.map(day => on_day(day, :unknown).date) }
+fn days(numbers: [Int]) -> List<time.Date> { numbers.map(day => on_day(day, :rejected).date) }
 
 test "a skipped row's date counts once among the last three, wherever it falls" {
   steady = on_days([1, 2, 3, 4, 5, 6, 7, 10], "2 3 2 1 3 2 1 2")
@@ -82,7 +82,7 @@ test "a well whose last three dates couldn't have seen most of its results has n
     if review.of(samples, 1000.0, 0.05).verdict is :no_trend { reassuring_before += 1 }
 
     middle =
-      samples.map(sample => sample.reported.rank().0).sorted_by(value => value)[samples.size / 2]
+      samples.map(sample => sample.reading().rank().0).sorted_by(value => value)[samples.size / 2]
     for day in dates + 1..=dates + 3 {
       for _ in 0..=rng.below(2) {
         match rng.below(4) {

@@ -1,17 +1,18 @@
 // Works out what a row's result cell means, given the rest of its row.
 import ./qualifiers { Meaning }
-import ./reading { Concentration, Reading }
+import ./reading { Concentration }
+import ./reported { Reported }
 
 pub type Mistake = empty | unreadable | no_detection_limit | below_detection_limit
 
-pub fn read(text: Str, qualifier: Meaning, detection_limit: Concentration?) -> Reading {
+pub fn read(text: Str, qualifier: Meaning, detection_limit: Concentration?) -> Reported {
   // A result that's flagged as a nondetect, or written as one, is never treated as detected.
   spec is_nd = text.equals_no_case_ascii("ND")
   spec is_nondetect = qualifier is :nondetect or text.starts_with("<") or is_nd
   claim if succeeds { (result is :below(_)) == is_nondetect }
 
   // Its detection limit is the higher of the two numbers that a row may have.
-  spec number = if is_nd { none } else { reading.parse(text)?.rank().0 }
+  spec number = if is_nd { none } else { reported.parse(text)?.at_face_value().rank().0 }
   claim if succeeds and result is :below(bound) {
     (bound == number or bound == detection_limit)
       and bound >= (number else 0.0)
@@ -19,7 +20,7 @@ pub fn read(text: Str, qualifier: Meaning, detection_limit: Concentration?) -> R
   }
 
   // Any other result is what it would be with no qualifier and no detection limit.
-  claim if succeeds and not is_nondetect { result == (reading.parse(text) else :unknown) }
+  claim if succeeds and not is_nondetect { result == (reported.parse(text) else :empty) }
 
   // Nothing passes as a plain measurement that its own row says couldn't have been measured.
   claim if succeeds and result is :detected(value) and detection_limit is some(limit) {
@@ -35,7 +36,7 @@ pub fn read(text: Str, qualifier: Meaning, detection_limit: Concentration?) -> R
       and value < limit
   }
 
-  if qualifier is :rejected and text.is_empty() { return :unknown }
+  if qualifier is :rejected and text.is_empty() { return :empty }
 
   is_flagged = qualifier is :nondetect
   is_placeholder = is_flagged and (text.is_empty() or text.to_float() == 0.0)
@@ -44,17 +45,17 @@ pub fn read(text: Str, qualifier: Meaning, detection_limit: Concentration?) -> R
   }
 
   if text.is_empty() { fail Mistake.empty }
-  written = reading.parse(text) else fail Mistake.unreadable
+  written = reported.parse(text) else fail Mistake.unreadable
   match written {
     :detected(number) if is_flagged => nondetect(number, detection_limit)
     :detected(value) if qualifier is :plain and detection_limit is some(limit) and value < limit =>
       fail Mistake.below_detection_limit
     :below(number) => nondetect(number, detection_limit)
-    :detected(_) | :unknown => written
+    :detected(_) | :empty => written
   }
 }
 
 // Some exports put half the detection limit in the result, so only the higher number is certain.
-fn nondetect(number: Concentration, detection_limit: Concentration?) -> Reading {
+fn nondetect(number: Concentration, detection_limit: Concentration?) -> Reported {
   if detection_limit is some(limit) and limit > number { :below(limit) } else { :below(number) }
 }

@@ -40,5 +40,5 @@ test "a flagged result that's empty or 0 gives no number" {
 }
 
 test "a rejected result may be empty" {
-  expect read("", :rejected, each<Concentration?>(none, 5.0)) == :unknown
+  expect read("", :rejected, each<Concentration?>(none, 5.0)) == :empty
 }

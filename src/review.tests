@@ -1,7 +1,8 @@
 import random
-import ./helpers { Laboratory, Small, estimate, in_groups, on_day, on_days, or_unknown, reject }
+import ./helpers { Laboratory, Small, estimate, in_groups, on_day, on_days, or_rejected, reject }
 import ./qualifiers { Meaning }
 import ./reading { Reading }
+import ./reported { Reported }
 
 test "lists every result that's over or inconclusive, oldest first, duplicates too" {
   review = of(on_days([4, 3, 2, 2, 2, 1, 5], "7 <10 6 6 <20 5 <5"), 5.0, 0.05)
@@ -74,8 +75,8 @@ test "the trend is tested on each day's lowest result, and on its highest" (
     outcomes = taken.filter(each => each.0 == day).map(each => each.1)
     results = outcomes.filter_map(outcome => outcome)
     if results.is_empty() and not outcomes.is_empty() {
-      lowest.push(:unknown)
-      highest.push(:unknown)
+      lowest.push(:rejected)
+      highest.push(:rejected)
     }
 
     values = results.map(small => small.value)
@@ -86,7 +87,7 @@ test "the trend is tested on each day's lowest result, and on its highest" (
     highest.push(Small { value: high, is_detected: is_high_detected }.reading())
   }
 
-  review = of(taken.map(((day, small)) => on_day(day, or_unknown(small))), 3.0, 0.3)
+  review = of(taken.map(((day, small)) => on_day(day, or_rejected(small))), 3.0, 0.3)
   expect review.lowest == trend_of(daily(lowest), [], 0.3)
   expect review.highest == trend_of(daily(highest), [], 0.3)
 }
@@ -96,8 +97,8 @@ test "a rejected result's number changes nothing but its own line" (
   rejected: List<(Day, Small?)>,
 ) {
   samples = kept.map(((day, small)) => on_day(day, small.reading()))
-  numbered = rejected.map(((day, small)) => reject(on_day(day, or_unknown(small))))
-  emptied = rejected.map(((day, _)) => reject(on_day(day, :unknown)))
+  numbered = rejected.map(((day, small)) => reject(on_day(day, or_rejected(small))))
+  emptied = rejected.map(((day, _)) => reject(on_day(day, :rejected)))
   review = of(numbered + samples, 3.0, 0.3)
   expect review.lists.rejected.size == rejected.size
   other = of(samples + emptied, 3.0, 0.3)
@@ -106,7 +107,7 @@ test "a rejected result's number changes nothing but its own line" (
 }
 
 test "the limit check alone gives the lists of a whole review" (taken: List<(Day, Small?)>) {
-  samples = taken.map(((day, small)) => on_day(day, or_unknown(small)))
+  samples = taken.map(((day, small)) => on_day(day, or_rejected(small)))
   expect limit_check.of(samples, 3.0) == of(samples, 3.0, 0.3).lists
 }
 
@@ -182,8 +183,8 @@ test "noisy wells with no trend raise few false alarms when a date's detection l
       date = time.Date.of(2000 + at / 12, 1 + at % 12, 1) else panic("the first of a month")
       for limit in periods[at * periods.size / dates] {
         truth = 1 + rng.below(100)
-        reading: Reading = if truth < limit { :below(F64(limit)) } else { :detected(F64(truth)) }
-        samples.push(Sample { date, reported: reading })
+        reported: Reported = if truth < limit { :below(F64(limit)) } else { :detected(F64(truth)) }
+        samples.push(Sample { date, reported })
       }
     }
 

@@ -3,6 +3,7 @@ import time
 import ./names
 import ./qualifiers { Meaning, Qualifiers }
 import ./reading { Concentration }
+import ./reported
 import ./result_cell
 import ./sample { Sample }
 import ./sample_types { SkippedTypes }
@@ -100,7 +101,7 @@ fn read_qualifier(sheet: Sheet, codes: Qualifiers) -> Meaning {
 
 fn read_detection_limit(sheet: Sheet) -> Concentration? {
   text = try optional_cell(sheet, :detection_limit)
-  reading.parse_number(text)
+  reported.parse_number(text)
     else fail sheet.invalid("\"{text}\" isn't a detection limit: write a number above 0")
 }
 

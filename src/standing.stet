@@ -4,12 +4,12 @@ import ./reading { Reading }
 // A limit of 0 means that any amount is too much.
 pub type Limit = F64 where it >= 0.0
 
-pub type Standing = within | over | inconclusive | unknown
+pub type Standing = within | over | inconclusive | rejected
 
 pub fn of(reading: Reading, limit: Limit) -> Standing {
   claim (result is :over) == (reading is :detected(value) and value > limit)
   claim (result is :inconclusive) == (reading is :below(bound) and bound > limit)
-  claim (result is :unknown) == (reading is :unknown)
+  claim (result is :rejected) == (reading is :rejected)
 
   // Water that's really over the limit never passes, and water that isn't is never called over.
   claim every truth: F64 {
@@ -21,7 +21,7 @@ pub fn of(reading: Reading, limit: Limit) -> Standing {
   match reading {
     :detected(value) => if value > limit { :over } else { :within }
     :below(detection_limit) => if detection_limit > limit { :inconclusive } else { :within }
-    :unknown => :unknown
+    :rejected => :rejected
   }
 }
 
@@ -30,4 +30,4 @@ expect of(:detected(5.001), 5.0) == :over
 expect of(:below(5.0), 5.0) == :within
 expect of(:below(5.001), 5.0) == :inconclusive
 expect of(:below(0.001), 0.0) == :inconclusive
-expect of(:unknown, 5.0) == :unknown
+expect of(:rejected, 5.0) == :rejected

@@ -80,7 +80,7 @@ pub fn assess(readings: [Reading], alpha: Alpha) -> Trend {
   } else if usable < min_usable_for_no_trend {
     :insufficient(:too_few_for_no_trend)
   } else if compared.uncertain > compared.rises + compared.falls + compared.ties {
-    has_rejected = readings.has(:unknown)
+    has_rejected = readings.has(:rejected)
     :insufficient(if has_rejected { :mostly_uncertain_with_rejected } else { :mostly_uncertain })
   } else if chance_of_steady_rise(levels).p > alpha {
     :insufficient(:alpha_out_of_reach)
@@ -106,7 +106,7 @@ pub spec fn is_usable(reading: Reading, readings: [Reading]) -> Bool {
   match reading {
     :detected(_) => true
     :below(bound) => any other in readings { other is :detected(value) and value >= bound }
-    :unknown => false
+    :rejected => false
   }
 }
 

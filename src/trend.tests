@@ -38,7 +38,7 @@ test "finding no trend takes a known order or a tie in half of the pairs" {
   expect verdict(measured + "<50 ".repeat(7)) == :insufficient(:mostly_uncertain)
 }
 
-test "an unknown reading is a date that isn't usable, and whose pairs are all uncertain" (
+test "a rejected reading is a date that isn't usable, and whose pairs are all uncertain" (
   results: List<Small?>,
 ) {
   // That's also true of a nondetect whose detection limit is above every result.
@@ -48,10 +48,10 @@ test "an unknown reading is a date that isn't usable, and whose pairs are all un
     expected.verdict = :insufficient(:mostly_uncertain_with_rejected)
   }
 
-  expect assess(results.map(helpers.or_unknown), 0.3) == expected
+  expect assess(results.map(helpers.or_rejected), 0.3) == expected
 }
 
-test "unknown readings can hide most pairs" {
+test "rejected readings can hide most pairs" {
   measured = "3 1 4 1 5 9 2 6 "
   expect verdict(each(measured + "? ?", "? ? ? " + measured)) == :no_trend
   expect verdict("? ? ? ? " + measured) == :insufficient(:mostly_uncertain_with_rejected)
@@ -91,7 +91,7 @@ fn all_records(kinds: [Reading]) -> List<List<Reading>> {
 test "an upward lean is out of reach exactly when no order of the same results is a rise" {
   kinds = series(each("1 2 3", "<1 1 2", "1 <2 2"))
   alpha: Alpha = each(0.1, 0.05, 0.01)
-  by_results = all_records(kinds).group_by(record => record.map(each => each.text()).sorted())
+  by_results = all_records(kinds).group_by(record => record.map(each => "{each}").sorted())
   for _, orders in by_results {
     trends = orders.map(order => assess(order, alpha))
     could_rise = trends.any(found => found.verdict is :increasing)

@@ -1,6 +1,7 @@
 // Converts results between ng/L, ug/L and mg/L.
 import ./names
-import ./reading { Concentration, Reading }
+import ./reading { Concentration }
+import ./reported { Reported }
 
 // Returns the power of ten that turns a number in one unit into the other, which is 0 if they're
 // the same unit, or none if they don't convert.
@@ -19,7 +20,7 @@ table power_of_ten(key: Str) -> Int? {
 }
 
 // Returns none if the number would be too large or too small to keep its digits.
-pub fn convert(original: Reading, places: Int) -> Reading? {
+pub fn convert(original: Reported, places: Int) -> Reported? {
   claim if result is some(converted) {
     (converted is :detected(_)) == (original is :detected(_))
       and (converted is :below(_)) == (original is :below(_))
@@ -28,7 +29,7 @@ pub fn convert(original: Reading, places: Int) -> Reading? {
   match original {
     :detected(value) => :detected(try move_point(value, places))
     :below(detection_limit) => :below(try move_point(detection_limit, places))
-    :unknown => :unknown
+    :empty => :empty
   }
 }
 

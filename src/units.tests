@@ -13,10 +13,10 @@ test "any other unit converts only to itself" {
   expect shift("ug/kg", "mg/kg") is none
 }
 
-test "converts each kind of reading, unless its number won't fit" {
+test "converts each kind of result, unless its number won't fit" {
   expect convert(:detected(0.0041), 3) == :detected(4.1)
   expect convert(:below(4100.0), -6) == :below(0.0041)
-  expect convert(:unknown, 3) == :unknown
+  expect convert(:empty, 3) == :empty
   expect convert(:detected(1e306), 3) is none
   expect convert(:below(1e-306), -3) is none
 }
@@ -30,13 +30,13 @@ test "up to 15 digits convert to just what they'd be read as in the other unit" 
 ) {
   places = each(-6, -3, 0, 3, 6)
   sign = each("", "<")
-  original = reading.parse("{sign}{digits}e{exponent}") else panic("that's a reading")
-  expect convert(original, places) == reading.parse("{sign}{digits}e{exponent + places}")
+  original = reported.parse("{sign}{digits}e{exponent}") else panic("that's a result")
+  expect convert(original, places) == reported.parse("{sign}{digits}e{exponent + places}")
 }
 
 test "every result of four digits in mg/L ties with the same in ug/L" {
   for digits in 1..10_000 {
-    original = reading.parse("0.{digits.zero_pad(4)}") else panic("that's a reading")
-    expect convert(original, 3) == reading.parse("{digits / 10}.{digits % 10}")
+    original = reported.parse("0.{digits.zero_pad(4)}") else panic("that's a result")
+    expect convert(original, 3) == reported.parse("{digits / 10}.{digits % 10}")
   }
 }

@@ -97,6 +97,6 @@ proof fn the_same_readings_give_the_same_counts(a: [Sample], b: [Sample], limit:
     == b.count(sample => sample.reading() is :detected(value) and value > limit)
   claim a.count(sample => sample.reading() is :below(bound) and bound > limit)
     == b.count(sample => sample.reading() is :below(bound) and bound > limit)
-  claim a.count(sample => sample.reading() is :unknown)
-    == b.count(sample => sample.reading() is :unknown)
+  claim a.count(sample => sample.reading() is :rejected)
+    == b.count(sample => sample.reading() is :rejected)
 }
