@@ -30,7 +30,7 @@ pub fn parse(arguments: [Text]) -> Limits {
 
 fn parse_one(argument: Str) -> (Text, Given)? {
   (name, some(value)) = argument.cut_last('=') else return none
-  if name.is_blank() or names.is_empty(name) { return none }
+  if names.is_empty_or_blank(name) { return none }
   (number, unit) = try cut_unit(value.trim())
   (names.key(name), Given { argument, value: try Limit.of(try number.to_float()), unit })
 }

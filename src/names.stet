@@ -1,4 +1,5 @@
-// Decides when two names of wells, contaminants, units or columns are the same.
+// Decides when two names of wells, contaminants, units, qualifiers, sample types or columns are the
+// same.
 import unicode
 
 // Names are the same if their keys are. Case, invisible characters, and the kind and length of each
@@ -22,6 +23,10 @@ pub fn key(name: Str) -> Text {
 pub fn is_empty(name: Str) -> Bool {
   name.chars.all(each => each.is_space() or is_invisible(each))
 }
+
+// Whether it's empty as a name, or blank as a text. Neither covers the other: only a name ignores
+// soft hyphens and direction marks, and only Str.is_blank ignores the joiners U+200C and U+200D.
+pub fn is_empty_or_blank(text: Str) -> Bool { text.is_blank() or is_empty(text) }
 
 // A soft hyphen, a zero-width space, the two direction marks, a word joiner or a byte-order mark.
 fn is_invisible(character: Char) -> Bool {

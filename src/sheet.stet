@@ -61,9 +61,7 @@ pub fn Sheet.invalid(self, take problem: Text) -> Invalid {
 }
 
 // Spreadsheets leave rows of commas.
-fn Sheet.is_row_blank(self) -> Bool {
-  @reader.row.all(each => each.is_blank() or names.is_empty(each))
-}
+fn Sheet.is_row_blank(self) -> Bool { @reader.row.all(each => names.is_empty_or_blank(each)) }
 
 fn Sheet.broken_row(self) -> Invalid {
   @invalid("a cell holds a line break: remove the stray quote or the line break")

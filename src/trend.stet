@@ -83,8 +83,11 @@ pub fn assess(readings: [Reading], alpha: Alpha) -> Trend {
     has_rejected = readings.has(:rejected)
     :insufficient(if has_rejected { :mostly_uncertain_with_rejected } else { :mostly_uncertain })
   } else if chance_of_steady_rise(levels).p > alpha {
+    // The record is too short for this significance level, even if none of its results were tied.
     :insufficient(:alpha_out_of_reach)
   } else if compared.score() > 0 and not could_be_significant(compared, levels, alpha) {
+    // It's long enough, but so tied that no order of it is a trend. That's no reason to doubt flat
+    // or falling results, but these lean upward, and the test couldn't have said so.
     :insufficient(:alpha_out_of_reach)
   } else {
     :no_trend
