@@ -29,10 +29,13 @@ fn with_standing(samples: [Sample], limit: Limit, wanted: Standing) -> List<Samp
 
 // A date's results rank by what was reported, so rejected ones have the order that they'd have if
 // they counted.
-fn in_order(samples: [Sample]) -> List<Sample> {
-  claim is_permutation(result, samples) and is_oldest_first(result)
+fn in_order(take samples: List<Sample>) -> List<Sample> {
+  claim is_permutation(result, old samples) and is_oldest_first(result)
 
-  samples.sorted_by(sample => (sample.date.day_number(), sample.reported.at_face_value().rank()))
+  // Two stable sorts are quicker than one that has both keys.
+  samples.sort_by(sample => sample.reported.at_face_value().rank())
+  samples.sort_by_int(sample => sample.date.day_number())
+  samples
 }
 
 // The terms that the claims use.

@@ -89,15 +89,16 @@ fn listed_results(counted: Lists, skipped: Lists) -> Text {
 
 fn list(title: Str, counted: [Sample], skipped: [Sample]) -> Text {
   if counted.is_empty() and skipped.is_empty() { return "" }
-  "  {title}:\n" + result_lines(counted, "") + result_lines(skipped, " (skipped)")
+
+  var text = "  {title}:\n"
+  for sample in counted { add_result(edit text, sample, "") }
+  for sample in skipped { add_result(edit text, sample, " (skipped)") }
+  text
 }
 
-fn result_lines(samples: [Sample], mark: Str) -> Text {
-  samples.map(sample => "    {sample.date}  {result_text(sample)}{mark}\n").join("")
-}
-
-fn result_text(sample: Sample) -> Text {
-  sample.reported.text() + if sample.estimate() is not none { " (estimated)" } else { "" }
+fn add_result(edit text: Text, sample: Sample, mark: Str) {
+  estimated: Str = if sample.estimate() is none { "" } else { " (estimated)" }
+  text.add("    {sample.date}  {sample.reported.text()}{estimated}{mark}\n")
 }
 
 fn trend_details(entry: Entry, alpha: Alpha) -> Text {
