@@ -3,7 +3,7 @@
 // A laboratory that estimates 2 below its limit of 5 writes <5 only for water that's lower still.
 // Under a limit of 1, that water is certainly below the 2, but under 5 it isn't. So low results
 // would count in one part of the record and not in another, which looks like a trend.
-import ./point { Point, is_each_date_ranked, is_oldest_first }
+import ./point { Point, is_oldest_first }
 import ./reading { Cutoff }
 import ./sample { Sample }
 
@@ -35,7 +35,6 @@ pub fn censor(points: [Point], cutoff: Cutoff?) -> List<Point> {
 
   claim is_blurred_copy(result, points)
   claim if is_oldest_first(points) { is_oldest_first(result) }
-  claim if is_each_date_ranked(points) { is_each_date_ranked(result) }
 
   points.map(point => Point { ..point, reading: point.reading.censored(cutoff) })
 }

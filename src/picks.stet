@@ -1,18 +1,13 @@
 // Picks the one reading that stands for each date in a trend test.
-import ./point { Point, is_each_date_ranked, is_no_higher, is_oldest_first }
+import ./point { Point, is_oldest_first }
+import ./reading { Reading }
 
 pub type End = lowest | highest
 
 // Points from one date have no order in time, and duplicates aren't separate evidence. So a test
-// gets one reading for each date, which is the first or the last by rank.
-//
-// But a nondetect could be below any other result, so a date that has one has no known lowest. It
-// gets its highest nondetect. A lower one would fit too, but then a low concentration would show
-// on that date more readily than a higher one, which on a long record looks like a trend.
-//
-// A rejected reading ranks first, and is kept only if its date has nothing else.
+// gets one reading for each date.
 pub fn one_per_date(in_order: [Point], end: End) -> List<Point> {
-  proved require is_oldest_first(in_order), is_each_date_ranked(in_order)
+  proved require is_oldest_first(in_order)
   claim has_rising_dates(result)
   claim every kept in result { in_order.has(kept) }
 
@@ -34,14 +29,27 @@ pub fn one_per_date(in_order: [Point], end: End) -> List<Point> {
 
     if picked.last()?.day != point.day {
       picked.push(point)
-    } else if end is :highest
-        or point.reading is :below(_)
-        or picked[picked.size - 1].reading is :rejected {
+    } else if replaces(point.reading, picked[picked.size - 1].reading, end) {
       picked[picked.size - 1] = point
     }
   }
 
   picked
+}
+
+// A date's pick is its first or its last reading by rank, and a rejected one only if it has no
+// other.
+//
+// But a nondetect could be below any other result, so a date that has one has no known lowest. It
+// gets its highest nondetect. A lower one would fit too, but then a low concentration would show
+// on that date more readily than a higher one, which on a long record looks like a trend.
+fn replaces(other: Reading, kept: Reading, end: End) -> Bool {
+  match (end, other, kept) {
+    (:lowest, :detected(value), :detected(lowest)) => value < lowest
+    (:lowest, :below(_), :detected(_)) => true
+    (:lowest, :detected(_), :below(_)) => false
+    else => other.rank() > kept.rank()
+  }
 }
 
 // The terms that the claims use.
@@ -63,6 +71,17 @@ spec fn stands_for(kept: Point, point: Point, end: End) -> Bool {
       (:below(bound), :below(other)) => bound >= other
     }
     :highest => is_no_higher(point.reading, kept.reading)
+  }
+}
+
+// Results rank by their number, with <5 just under 5.
+spec fn is_no_higher(a: Reading, b: Reading) -> Bool {
+  match (a, b) {
+    (:rejected, _) => true
+    (_, :rejected) => false
+    (:detected(first), :below(second)) => first < second
+    (:detected(first), :detected(second)) => first <= second
+    (:below(first), :detected(second) | :below(second)) => first <= second
   }
 }
 

@@ -20,11 +20,10 @@ pub fn readings_of(points: [Point]) -> List<Reading> {
   points.map(point => point.reading)
 }
 
-pub fn by_date_and_rank(points: [Point]) -> List<Point> {
-  claim is_permutation(result, points)
-  claim is_oldest_first(result) and is_each_date_ranked(result)
+pub fn by_date(points: [Point]) -> List<Point> {
+  claim is_permutation(result, points) and is_oldest_first(result)
 
-  points.sorted_by(point => (point.day, point.reading.rank()))
+  points.sorted_by(point => point.day)
 }
 
 // The terms that the claims use.
@@ -32,25 +31,5 @@ pub fn by_date_and_rank(points: [Point]) -> List<Point> {
 pub spec fn is_oldest_first(points: [Point]) -> Bool {
   every later in 0..points.size {
     every earlier in 0..later { points[earlier].day <= points[later].day }
-  }
-}
-
-pub spec fn is_each_date_ranked(points: [Point]) -> Bool {
-  every later in 0..points.size {
-    every earlier in 0..later {
-      points[earlier].day != points[later].day
-        or is_no_higher(points[earlier].reading, points[later].reading)
-    }
-  }
-}
-
-// Results rank by their number, with <5 just under 5.
-pub spec fn is_no_higher(a: Reading, b: Reading) -> Bool {
-  match (a, b) {
-    (:rejected, _) => true
-    (_, :rejected) => false
-    (:detected(first), :below(second)) => first < second
-    (:detected(first), :detected(second)) => first <= second
-    (:below(first), :detected(second) | :below(second)) => first <= second
   }
 }

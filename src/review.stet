@@ -6,7 +6,7 @@ import ./estimates { are_backed_by, censor, cutoff_of, is_blurred, is_blurred_co
 import ./limit_check { Lists }
 import ./pairs
 import ./picks { End, could_be_end, fits_end, has_rising_dates, one_per_date }
-import ./point { Point, by_date_and_rank, points_of, readings_of }
+import ./point { Point, by_date, points_of, readings_of }
 import ./reading { Cutoff }
 import ./recent
 import ./sample { Sample }
@@ -62,7 +62,7 @@ pub fn of(
   // never has no trend if its last three dates have only skipped rows, rejected results, or
   // nondetects above most of its detected results.
   claim identical(result.cutoff, cutoff_of(samples))
-  spec sorted = censor(by_date_and_rank(all), result.cutoff)
+  spec sorted = censor(by_date(all), result.cutoff)
   claim identical(result.lowest, trend_of(one_per_date(sorted, :lowest), skipped_dates, alpha))
   claim identical(result.highest, trend_of(one_per_date(sorted, :highest), skipped_dates, alpha))
   claim every verdict: Verdict {
@@ -76,7 +76,7 @@ pub fn of(
   lists = limit_check.of(samples, limit)
   cutoff = cutoff_of(samples)
   points = points_of(samples)
-  counted = censor(by_date_and_rank(points), cutoff)
+  counted = censor(by_date(points), cutoff)
   lows = one_per_date(counted, :lowest)
   highs = one_per_date(counted, :highest)
   highest = trend_of(highs, skipped_dates, alpha)
