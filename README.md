@@ -1,7 +1,16 @@
 # welltrend
 
-Checks groundwater samples for exceeded limits and rising contamination, without mistaking a change
-in the laboratory's detection limit for a trend.
+welltrend is a command for analysts who monitor groundwater. It reads a file of dated samples from
+wells. For each well and contaminant, it lists the results that are over the allowed limit, and runs
+the Mann-Kendall test to see whether the concentration is rising or falling.
+
+Some results are *nondetects*, such as `<5`, which say only that the concentration was below the
+laboratory's detection limit. That limit changes over the years, and the change can look like a
+trend. So welltrend counts a rise or a fall between two results only when their order is certain.
+
+## Running it
+From the project's folder, build the command and try it on the example file. `--alpha` is the test's
+significance level, and each `--limit` is one contaminant's allowed limit.
 
     stet build -o tmp/welltrend
     tmp/welltrend examples/samples.csv --alpha 0.05 --limit benzene=5 --limit arsenic=10
@@ -26,11 +35,28 @@ The report has a line for each well and contaminant, and then the details of eac
         Pairs: 20 rising, 1 falling, 0 tied, 7 uncertain
         Score: 19, variance 44.33, p = 0.0028 (exact)
 
-It exits with 0 after a report, whatever that says, 1 for a mistake in the file, 2 for a wrong or
-missing option or an unreadable file, and 3 if the report couldn't be written.
+A nondetect is *inconclusive* if its detection limit is above the allowed limit, since the water
+may have been over.
+
+The command exits with 0 after a report, whatever that says, 1 for a mistake in the file, 2 for a
+wrong or missing option or an unreadable file, and 3 if the report couldn't be written.
+
+## How far to trust it
+These things are proved of the samples, once they've been read:
+- The results that are over the limit, inconclusive or rejected are all found, and no other result
+  is taken for one of those.
+- No rise or fall is reported if one unchanging concentration could have given all of a well's
+  results, whatever the detection limits were.
+- A well is never `no trend found` with fewer than 8 usable dates, or with nothing usable on its last
+  3. [Method](#method) says which dates are usable.
+
+Reading the file, computing the p-value and printing the report are only tested. So is how often
+results that scatter, as real ones do, raise a false alarm when the detection limit changes.
+[What's proved and what's tested](#whats-proved-and-whats-tested) has the details.
 
 ## Input
-A UTF-8 CSV file, or `-` for standard input. Its rows and columns can be in any order.
+The input is a UTF-8 CSV file, and `-` in place of its name reads standard input. Its rows and
+columns can be in any order.
 
     well,contaminant,date,result,unit
     MW-1,benzene,2018-04-15,<10,ug/L
@@ -252,7 +278,7 @@ report is printed. So they don't rule out a row that's lost or misread, or a cra
 result at its word: 2 is exactly 2, even if it's estimated, and `<5` is anything below 5. Where they
 speak of a p-value, that's the one that the program computes. That it's right is only tested.
 
-Proved about rows and limits:
+These things are proved about rows and limits:
 - A result is a nondetect exactly when it's flagged or written as one, and its detection limit is
   then the higher of its two numbers. Converting its unit never makes it detected. A number
   below its own detection limit is never read as detected, unless it's estimated or rejected.
@@ -266,7 +292,7 @@ Proved about rows and limits:
   never changes how many results are over, inconclusive or rejected either. Marking a result as
   estimated changes none of those three counts.
 
-Proved about trends, which use only the remaining rows:
+These things are proved about trends, which use only the remaining rows:
 - The cutoff is the estimate that Method describes. Each result up to it becomes a nondetect that's
   certainly below just the detected results above the cutoff, and no other result changes.
 - Then one test gets each date's highest result and the other its lowest, as Method describes,
@@ -290,29 +316,29 @@ Proved about trends, which use only the remaining rows:
   make the p-value significant.
 - Several samples from one date never count as more than one date toward those minimums.
 
-Only tested:
-- Reading the file and the options, matching names, finding each contaminant's limit, the order of
-  the wells, the counts of samples, nondetects and skipped rows, and printing, which includes the
-  lists of skipped results and the wording of reasons. The whole report is compared with a plain
-  model's, on generated files and options whose names are respelled in all the ways above, with and
-  without skipped rows. Refusals and exit codes have examples.
-- That every line below the header that isn't blank is read as one sample, or stops the run. That's
-  tried on generated files with stray quotes, bad dates and mixed line ends.
-- That the report is the same whichever way nondetects and units are written. The generated exports
-  mix those ways. That converting a unit is exact is tried on numbers of up to 15 digits.
-- The p-value and the variance. They're compared with a trial of every order up to 7 dates. The
-  p-value of every possible score is compared with the true chance for up to 30 different values, up
-  to 24 dates of four kinds of result, and a few records of up to 101 dates. There, the normal
+These things are only tested:
+- The whole report is compared with a plain model's, on generated files and options whose names are
+  respelled in all the ways above, with and without skipped rows. That covers reading the file and
+  the options, matching names, finding each contaminant's limit, the order of the wells, the counts
+  of samples, nondetects and skipped rows, and printing, which includes the lists of skipped results
+  and the wording of reasons. Refusals and exit codes have examples.
+- Every line below the header that isn't blank is read as one sample, or stops the run. That's tried
+  on generated files with stray quotes, bad dates and mixed line ends.
+- The report is the same whichever way nondetects and units are written. The generated exports mix
+  those ways. That converting a unit is exact is tried on numbers of up to 15 digits.
+- The p-value and the variance are compared with a trial of every order up to 7 dates. The p-value
+  of every possible score is compared with the true chance for up to 30 different values, up to 24
+  dates of four kinds of result, and a few records of up to 101 dates. There, the normal
   approximation is within 0.01 of it. Its values with ties and nondetects are also compared with
   ones that were worked out separately.
-- Whether a steady rise would have been significant, and that results which lean upward get that
-  reason just when no order of them is a rise. That's tried on every order of eight results of up to
-  three kinds.
-- That noisy wells with no trend raise no more false alarms than about the significance level
-  allows, in simulations where the detection limit and the number of samples on a date both change,
-  where one date's samples have different detection limits, and where `J` results lie below a
-  reporting limit that changes.
-- That a steep real rise is still found when dates have several samples.
+- The program is right about whether a steady rise would have been significant, and results that
+  lean upward get that reason just when no order of them is a rise. That's tried on every order of
+  eight results of up to three kinds.
+- Noisy wells with no trend raise no more false alarms than about the significance level allows.
+  That's tried in simulations where the detection limit and the number of samples on a date both
+  change, where one date's samples have different detection limits, and where `J` results lie below
+  a reporting limit that changes.
+- A steep real rise is still found when dates have several samples.
 
 A million rows from 10,000 wells take about a second and 360 MB. Time grows with the square of one
 well's dates. A century of daily samples takes 6 to 12 seconds, and twice that if some date has two
