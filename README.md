@@ -52,7 +52,8 @@ These things are proved of the samples, once they've been read:
 
 Reading the file, computing the p-value and printing the report are only tested. So is how often
 results that scatter, as real ones do, raise a false alarm when the detection limit changes.
-[What's proved and what's tested](#whats-proved-and-whats-tested) has the details.
+[What's proved and what's tested](#whats-proved-and-whats-tested) has the details, and
+[Known limits](#known-limits) says where a report can still mislead.
 
 ## Input
 The input is a UTF-8 CSV file, and `-` in place of its name reads standard input. Its rows and
@@ -195,9 +196,9 @@ even in a well that has none. With `--limit toluene=40`, the report above has:
         2023-04-15  <50 (skipped)
 
 ## Method
-**Limits.** A detected result above the limit is over, and a nondetect whose detection limit is
-above it is inconclusive. Any other result is within the limit, including one that equals it. This
-and what follows leave out rejected results, apart from the dates that have nothing else.
+**Allowed limits.** A detected result above the limit is over, and a nondetect whose detection limit
+is above it is inconclusive. Any other result is within the limit, including one that equals it.
+This and what follows leave out rejected results, apart from the dates that have nothing else.
 
 **Pairs.** The Mann-Kendall score is the rising pairs minus the falling ones. `<5` is certainly
 below a detected 5 or more. Against a detected 3, or any other nondetect, its order is *uncertain*.
@@ -209,42 +210,20 @@ Equal detected results are *tied*. Tied and uncertain pairs score nothing.
 among a well and contaminant's remaining, unrejected rows. If there is one, the trend counts every
 result up to and including it, flagged or not, as a nondetect with a limit just above it. That goes
 for all that follows, and the details end by saying so. The table's counts and the listed results
-don't change. **This can miss a real rise,** since nothing that happens up to the cutoff is seen:
-`<10`, 1, 2, 4, 6, `8 J` is `insufficient data`, and without the `J` it would be `INCREASING`.
+don't change.
 
 **Samples from one date** are each checked against the limit, but count once in the trend. Taking
 more samples raises a date's highest result and lowers its lowest, so neither can be trusted alone.
 The test is run on each date's highest result and again on its lowest, and a verdict needs both to
 give it. If their figures differ, the details show both. Results rank by their number, with `<5`
 just under 5, so of 3 and `<5` the highest is `<5`. But `<5` might also be below 3, so if a date has
-any nondetects, the highest of them counts as its lowest result. This is cautious: if the number of
-samples on a date changes a lot, a real trend may show in just one test, and be `insufficient data`.
+any nondetects, the highest of them counts as its lowest result.
 
 **The p-value** is the two-sided chance of so lopsided a score if the same results came in a random
 order, which allows for both ties and nondetects. It's exact up to 18 dates, and for longer records
 that are mostly ties or nondetects. Otherwise it's the normal approximation, with a continuity
-correction. With no nondetects, the variance is the textbook's tie-corrected one. The test assumes
-that dates are independent. It doesn't allow for seasons, or for the number of wells tested: at
-0.05, about one in twenty with no real trend will show one. More will if each result tends to follow
-the one before, as with frequent sampling.
-
-**A limit on long records.** False alarms can also exceed the significance level if a record has
-many nondetects, and the number of samples on a date goes both down and up. Say that the first half
-has 6 samples a date, 90% of them nondetects, and then a quarter has 1 and a quarter 3. In trials of
-that history at 0.05, with one date's samples about 15% apart, false alarms stayed under 3% up to
-240 dates. They reached 34% when those samples varied as much as dates do. Even so, dates are
-compared however many samples each has. Wells are often resampled just when they start to rise, and
-comparing only dates with equally many samples would hide them.
-
-**Other limits.**
-- Numbers are taken as exact, so coarse rounding can make a trend when the detection limit or the
-  number of digits changes. Water that's always 0.0016 is `INCREASING` if it's written as `<0.002`
-  four times and then as 0.002 four times.
-- The test sees only order, so it can miss a late jump. 2, 1, 2, 1, 2, 1, 2, 1, 40, 400 is `no trend
-  found`.
-- Unflagged results between the cutoff and a higher reporting limit still count as detected. In
-  trials at 0.05 with few nondetects and a limit that rose above nearly every result, up to 7% of
-  wells with no trend got one.
+correction. With no nondetects, the variance is the textbook's tie-corrected one. For a one-sided test
+of rises at 0.05, give `--alpha 0.1`.
 
 **Verdicts.** A date is *usable* if its result is detected, or is certainly below one that is.
 
@@ -271,6 +250,49 @@ If both tests find no trend, the last need must also be met by the well's remain
 were reported, which include all of a date's samples and those up to the cutoff.
 
 No well is ever called stable: `no trend found` only says that this test found none.
+
+## Known limits
+**It can report a trend that isn't there.**
+- The test doesn't allow for seasons, or for the number of wells tested. At 0.05, about one well in
+  twenty with no real trend will show one.
+- It assumes that dates are independent, so more will if each result tends to follow the one before,
+  as with frequent sampling. In trials with 40 dates, about 13% did at a correlation of 0.3 from one
+  date to the next, and half at 0.8. Eight days in a row also count as eight dates.
+- Numbers are taken as exact, so coarse rounding can make a trend when the detection limit or the
+  number of digits changes. Water that's always 0.0016 is `INCREASING` if it's written as `<0.002`
+  four times and then as 0.002 four times.
+- Unflagged results between the cutoff and a higher reporting limit still count as detected. In
+  trials at 0.05 with few nondetects and a limit that rose above nearly every result, up to 7% of
+  wells with no trend got one.
+- False alarms can also exceed the significance level if a long record has many nondetects, and the
+  number of samples on a date goes both down and up. Say that the first half has 6 samples a date,
+  90% of them nondetects, and then a quarter has 1 and a quarter 3. In trials of that history at
+  0.05, with one date's samples about 15% apart, false alarms stayed under 3% up to 240 dates. They
+  reached 34% when those samples varied as much as dates do. Even so, dates are compared however
+  many samples each has. Wells are often resampled just when they start to rise, and comparing only
+  dates with equally many samples would hide them.
+
+**It can miss a real rise.**
+- The test sees only order, so it can miss a late jump. 2, 1, 2, 1, 2, 1, 2, 1, 40, 400 is `no trend
+  found`.
+- Nothing that happens up to the cutoff for estimates is seen. `<10`, 1, 2, 4, 6, `8 J` is
+  `insufficient data`, and without the `J` it would be `INCREASING`.
+- A trend that shows in just one of the two tests is `insufficient data`, and only the details show
+  it. That can happen if the number of samples on a date changes a lot, or if each date also has a
+  nondetect, as when 1, 2, 4 and so on up to 128 each have a `<1` beside them.
+
+**It doesn't notice some mistakes in the file or the options.**
+- Names that only look alike are different names. `MW-1` is another well if it's written with a
+  no-break hyphen (U+2011), or with a zero-width joiner (U+200D) after it.
+- Case never counts in a name, so Co (cobalt) and CO are one contaminant, and mBq/L and MBq/L are
+  one unit.
+- Any four-digit year is accepted, such as 0202 or 9999, so a mistyped year moves a sample in time.
+- A file that's cut inside its last number is accepted, since the last line needs no line break. So
+  12.5 can be read as 1.
+- `--alpha 0.95` is accepted, though whoever gives it probably means 95% confidence, which is
+  `--alpha 0.05`. At 0.95, mere noise is usually reported as a trend.
+- A limit with no unit takes that of its results. So `--limit benzene=5`, meant as ug/L, passes
+  0.9 mg/L in a file that's all in mg/L. The report does show the limit as `5 mg/L`.
 
 ## What's proved and what's tested
 Most of the proofs begin with the rows as they were read and converted, and all end before the
