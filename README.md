@@ -47,8 +47,8 @@ These things are proved of the samples, once they've been read:
   is taken for one of those.
 - No rise or fall is reported if one unchanging concentration could have given all of a well's
   results, whatever the detection limits were.
-- A well is never `no trend found` with fewer than 8 usable dates, or with nothing usable on its last
-  3. [Method](#method) says which dates are usable.
+- A well is never `no trend found` with fewer than 8 usable dates, or with nothing usable on its
+  last 3. [Method](#method) says which dates are usable.
 
 Reading the file, computing the p-value and printing the report are only tested. So is how often
 results that scatter, as real ones do, raise a false alarm when the detection limit changes.
@@ -69,8 +69,10 @@ columns can be in any order.
 - Names of wells, contaminants, units, qualifiers, sample types and columns match whatever their
   case, in the file and in options. The invisible characters U+00AD, U+200B, U+200E, U+200F, U+2060
   and U+FEFF are ignored. Then any run of white space, such as tabs and no-break spaces, counts as
-  one space, or as none at the ends. `MW1` and `MW 1` are different wells. A name is shown as it was
-  first written.
+  one space, or as none at the ends. `MW1` and `MW 1` are different wells.
+- A name is shown with the spelling that it first had, except for characters that could upset a
+  terminal. A tab or another control character in it shows as U+FFFD, the replacement character. So
+  do the direction marks U+200E and U+200F in a heading, though the table leaves them out.
 - Any other column is refused unless you pass `--ignore-column NAME`, because it might flag
   nondetects, which would then be read as detected.
 - Below the header, a cell that holds a line break is a mistake in the file, even a note in an
@@ -222,8 +224,8 @@ any nondetects, the highest of them counts as its lowest result.
 **The p-value** is the two-sided chance of so lopsided a score if the same results came in a random
 order, which allows for both ties and nondetects. It's exact up to 18 dates, and for longer records
 that are mostly ties or nondetects. Otherwise it's the normal approximation, with a continuity
-correction. With no nondetects, the variance is the textbook's tie-corrected one. For a one-sided test
-of rises at 0.05, give `--alpha 0.1`.
+correction. With no nondetects, the variance is the textbook's tie-corrected one. For a one-sided
+test of rises at 0.05, give `--alpha 0.1`.
 
 **Verdicts.** A date is *usable* if its result is detected, or is certainly below one that is.
 
@@ -362,6 +364,17 @@ These things are only tested:
   a reporting limit that changes.
 - A steep real rise is still found when dates have several samples.
 
-A million rows from 10,000 wells take about a second and 360 MB. Time grows with the square of one
-well's dates. A century of daily samples takes 6 to 12 seconds, and twice that if some date has two
-different results, since the test then runs twice.
+## Time and memory
+These were measured on generated files, on a virtual machine with Xeon processors. A slower machine
+may take half as long again, or more.
+
+| File | Time | Peak memory |
+|-|-|-|
+| A million rows from 10,000 wells of 100 dates, with just the four required columns (26 MB) | 1.2 s | 380 MB |
+| As many in an export with all eight columns, two units, qualifiers and skipped rows (42 MB) | 1.6 s | 430 MB |
+| A million rows from 500,000 wells of 2 dates, with four columns (26 MB) | 2 s | 620 MB |
+| A century of daily samples from one well, all detected | 2 s | 18 MB |
+| The same, with half of them nondetects | 9 s | 18 MB |
+
+Time grows with the square of one well's dates. A long record takes twice as long if some date has
+two different results, since the test then runs twice.

@@ -41,6 +41,15 @@ test "names that look the same are one well and one contaminant, in an option to
   expect_report("- --alpha 0.05 --limit vinyl\u{a0}chloride=7", input, stdout)
 }
 
+test "a tab in a name is replaced, and so is a direction mark in a heading" with scenarios {
+  input = "well,contaminant,date,result\nMW\t1,le\u{200e}a\u{200f}d,2020-04-15,1"
+  with_tool(() => {
+    report = run_command("- {options}", input: input).stdout
+    expect report.contains("\nMW\u{fffd}1  lead  ")
+    expect report.contains("\nMW\u{fffd}1, le\u{fffd}a\u{fffd}d (limit 15)\n")
+  })
+}
+
 test "a mistake in the file stops the run, with no report" with scenarios {
   with_tool(() => {
     expect run_command("- {options}", input: samples + "\nMW-2,benzene,2021-01-01,")
