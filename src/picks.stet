@@ -23,6 +23,8 @@ pub fn one_per_date(in_order: [Point], end: End) -> List<Point> {
   var picked = List<Point>()
   for at, point in in_order {
     invariant every kept in picked { in_order[..at].has(kept) }
+
+    // The picks so far stand for every point so far.
     invariant every done in 0..at {
       any kept in picked { stands_for(kept, in_order[done], end) }
     }

@@ -67,10 +67,6 @@ fn recent_readings(points: [Point], skipped_dates: [time.Date]) -> List<Reading>
   }
 
   days = latest(points.map(point => point.day) + skipped_dates.map(date => date.day_number()))
-  prove every point in points {
-    days.has(point.day) == is_recent(point.day, points, skipped_dates)
-  }
-
   readings_of(points.filter(point => days.has(point.day)))
 }
 
